@@ -1,0 +1,51 @@
+// Points and rectangles on the floor plan, where x runs to the right and y runs up. Every length is
+// a whole number of units, so all of the geometry is exact.
+
+pub data Point { x: Int, y: Int }
+
+// A rectangle with no width or no height holds no cells, and stands for a line such as a wall.
+pub data Rect { left: Int, bottom: Int, right: Int, top: Int }
+
+// The rectangle that has these two points as opposite corners.
+pub fn Rect.between(a: Point, b: Point) -> Rect {
+  Rect { left: min(a.x, b.x), bottom: min(a.y, b.y), right: max(a.x, b.x), top: max(a.y, b.y) }
+}
+
+pub fn Rect.width(self) -> Int { @right - @left }
+
+pub fn Rect.height(self) -> Int { @top - @bottom }
+
+pub fn Rect.is_empty(self) -> Bool { @right <= @left or @top <= @bottom }
+
+pub fn Rect.area(self) -> Int {
+  if @is_empty() { 0 } else { @width() * @height() }
+}
+
+// Whether it holds the cell, one unit square, whose lower left corner is at x, y.
+pub fn Rect.has(self, x: Int, y: Int) -> Bool { @left <= x < @right and @bottom <= y < @top }
+
+// The part that's in both rectangles, which may be empty.
+pub fn Rect.intersection(self, other: Rect) -> Rect {
+  Rect {
+    left: max(@left, other.left),
+    bottom: max(@bottom, other.bottom),
+    right: min(@right, other.right),
+    top: min(@top, other.top),
+  }
+}
+
+pub fn Rect.overlaps(self, other: Rect) -> Bool { not @intersection(other).is_empty() }
+
+pub fn Rect.grown(self, margin: Int) -> Rect {
+  Rect {
+    left: @left - margin,
+    bottom: @bottom - margin,
+    right: @right + margin,
+    top: @top + margin,
+  }
+}
+
+// Its mirror image, with x and y swapped.
+pub fn Rect.transposed(self) -> Rect {
+  Rect { left: @bottom, bottom: @left, right: @top, top: @right }
+}

@@ -1,0 +1,33 @@
+// Small shapes for tests.
+import ./rect { Rect }
+import ./region
+
+pub fn box(left: Int, bottom: Int, right: Int, top: Int) -> Rect {
+  Rect { left, bottom, right, top }
+}
+
+// A region from a picture, in which each # is a cell. The last row is at height 0.
+pub fn drawn(rows: [Str]) -> List<Rect> {
+  var cells = List<Rect>()
+  for y, row in rows.reversed() {
+    for x, mark in row.bytes {
+      if mark == '#' { cells.push(box(x, y, x + 1, y + 1)) }
+    }
+  }
+
+  cells
+}
+
+type Place = Int where 0 <= it <= 9
+type Side = Int where 1 <= it <= 5
+
+pub data Hole { x: Place, y: Place, width: Side, height: Side }
+
+pub fn Hole.rect(self) -> Rect { box(@x, @y, @x + @width, @y + @height) }
+
+// A square from 0 to 10, with these holes in it.
+pub fn punched(holes: [Hole]) -> List<Rect> {
+  var square: List<Rect> = [box(0, 0, 10, 10)]
+  for hole in holes { square = region.without(square, hole.rect()) }
+  square
+}
