@@ -1,10 +1,12 @@
 // Small shapes for tests.
-import ./rect { Rect }
+import ./rect { Point, Rect }
 import ./region
 
 pub fn box(left: Int, bottom: Int, right: Int, top: Int) -> Rect {
   Rect { left, bottom, right, top }
 }
+
+pub fn points(pairs: [(Int, Int)]) -> List<Point> { pairs.map(((x, y)) => Point { x, y }) }
 
 // A region from a picture, in which each # is a cell. The last row is at height 0.
 pub fn drawn(rows: [Str]) -> List<Rect> {
