@@ -1,6 +1,8 @@
 // Small shapes for tests.
+import ./plan { Plan }
 import ./rect { Point, Rect }
 import ./region
+import ./room { Room }
 
 pub fn box(left: Int, bottom: Int, right: Int, top: Int) -> Rect {
   Rect { left, bottom, right, top }
@@ -32,4 +34,21 @@ pub fn punched(holes: [Hole]) -> List<Rect> {
   var square: List<Rect> = [box(0, 0, 10, 10)]
   for hole in holes { square = region.without(square, hole.rect()) }
   square
+}
+
+// A plan with tiles of 10 by 10, and no joints, gaps or obstacles.
+pub fn plan_of(corners: [(Int, Int)]) -> Plan {
+  Plan {
+    room: Room.from_corners(points(corners)),
+    obstacles: [],
+    tile_width: 10,
+    tile_height: 10,
+    joint: 0,
+    wall_gap: 0,
+    obstacle_gap: 0,
+  }
+}
+
+pub fn plain_plan(width: Int, height: Int) -> Plan {
+  plan_of([(0, 0), (width, 0), (width, height), (0, height)])
 }

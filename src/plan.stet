@@ -1,0 +1,31 @@
+// Everything that the tile setter tells us about a job. Lengths are in tenths of a millimeter.
+import ./rect { Rect }
+import ./room { Room }
+
+// One kilometer. Within this distance of 0, 0, every area fits in an Int.
+pub const max_length = 10_000_000
+
+pub type Length = Int where 0 <= it <= max_length
+pub type Side = Int where 1 <= it <= max_length
+
+pub data Plan {
+  room: Room,
+  obstacles: List<Rect>,
+  tile_width: Side,
+  tile_height: Side,
+  joint: Length,
+  wall_gap: Length,
+  obstacle_gap: Length,
+}
+
+// Whether the cell at x, y keeps its distance from every wall and every obstacle.
+pub spec fn Plan.is_clear(self, x: Int, y: Int) -> Bool {
+  is_clear_of(@room.walls, @wall_gap, x, y) and is_clear_of(@obstacles, @obstacle_gap, x, y)
+}
+
+pub spec fn is_clear_of(things: [Rect], gap: Int, x: Int, y: Int) -> Bool {
+  every thing in things {
+    max(thing.left - (x + 1), x - thing.right) >= gap
+      or max(thing.bottom - (y + 1), y - thing.top) >= gap
+  }
+}
