@@ -1,0 +1,70 @@
+// An endless grid of tiles and joints.
+import ./plan { Length, Side }
+import ./rect { Rect }
+
+// The grid in one direction. Tile 0 starts at the offset, and a joint follows each tile.
+pub data Axis { tile: Side, joint: Length, offset: Int }
+
+pub data Grid { columns: Axis, rows: Axis }
+
+pub fn Axis.pitch(self) -> Int { @tile + @joint }
+
+pub fn Axis.start(self, index: Int) -> Int { @offset + index * @pitch() }
+
+// The first tile that reaches past `from`.
+pub fn Axis.first_after(self, from: Int) -> Int { (from - @offset + @joint).floor_div(@pitch()) }
+
+// The last tile that starts before `to`.
+pub fn Axis.last_before(self, to: Int) -> Int { (to - @offset - 1).floor_div(@pitch()) }
+
+// How much of a tile lies between `from` and `to`. It's 0 or less if none does.
+pub spec fn Axis.length_kept(self, index: Int, from: Int, to: Int) -> Int {
+  start = @offset + index * (@tile + @joint)
+  min(start + @tile, to) - max(start, from)
+}
+
+// The shortest length of tile between `from` and `to`, or none if there's only a joint there.
+pub fn Axis.shortest_cut(self, from: Int, to: Int) -> Int? {
+  claim if result is some(length) {
+    0 < length <= @tile and any index: Int { @length_kept(index, from, to) == length }
+  }
+
+  claim every index: Int {
+    if @length_kept(index, from, to) > 0 {
+      result is some(length) and length <= @length_kept(index, from, to)
+    }
+  }
+
+  first = @first_after(from)
+  last = @last_before(to)
+  if to <= from or last < first { return none }
+
+  // The tiles between these two are whole.
+  head = min(@start(first) + @tile, to) - max(@start(first), from)
+  tail = min(@start(last) + @tile, to) - max(@start(last), from)
+  prove head == @length_kept(first, from, to) and tail == @length_kept(last, from, to)
+  min(head, tail)
+}
+
+// Whether one tile reaches all the way from `from` to `to`.
+pub fn Axis.is_unbroken(self, from: Int, to: Int) -> Bool { @shortest_cut(from, to) == to - from }
+
+// The total length of tile between `from` and `to`.
+fn Axis.tiled_length(self, from: Int, to: Int) -> Int { @tiled_up_to(to) - @tiled_up_to(from) }
+
+fn Axis.tiled_up_to(self, end: Int) -> Int {
+  distance = end - @offset
+  distance.floor_div(@pitch()) * @tile + min(distance.floor_mod(@pitch()), @tile)
+}
+
+pub fn Grid.tile(self, column: Int, row: Int) -> Rect {
+  left = @columns.start(column)
+  bottom = @rows.start(row)
+  Rect { left, bottom, right: left + @columns.tile, top: bottom + @rows.tile }
+}
+
+// The area of the joints in a rectangle.
+pub fn Grid.grout_in(self, rect: Rect) -> Int {
+  rect.area()
+    - @columns.tiled_length(rect.left, rect.right) * @rows.tiled_length(rect.bottom, rect.top)
+}

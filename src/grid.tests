@@ -1,0 +1,28 @@
+import ./shapes { box }
+
+// Its tiles are at -12 to -2, 1 to 11, 14 to 24 and so on.
+const axis = Axis { tile: 10, joint: 3, offset: 1 }
+
+test "the shortest cut is at one end or the other" {
+  expect axis.shortest_cut(1, 37) == 10
+  expect axis.shortest_cut(-4, 37) == 2
+  expect axis.shortest_cut(4, 28) == 1
+  expect axis.shortest_cut(3, 7) == 4
+}
+
+test "an end that falls in a joint cuts nothing" {
+  expect axis.shortest_cut(-2, 27) == 10
+  expect axis.shortest_cut(11, 14) is none
+}
+
+test "only a stretch of one tile is unbroken" {
+  expect axis.is_unbroken(1, 11) and axis.is_unbroken(-5, -3)
+  expect not axis.is_unbroken(0, 5) and not axis.is_unbroken(5, 15)
+}
+
+test "the grout is all that no tile covers" {
+  grid = Grid { columns: axis, rows: Axis { tile: 4, joint: 3, offset: 0 } }
+  expect grid.tile(-1, 2) == box(-12, 14, -2, 18)
+  expect grid.grout_in(grid.tile(-1, 2)) == 0
+  expect grid.grout_in(box(-4, -1, 15, 9)) == 19 * 10 - (2 + 10 + 1) * (4 + 2)
+}
