@@ -1,9 +1,9 @@
 // An endless grid of tiles and joints.
 import ./plan { Length, Side }
-import ./rect { Rect }
+import ./rect { Coordinate, Rect }
 
 // The grid in one direction. Tile 0 starts at the offset, and a joint follows each tile.
-pub data Axis { tile: Side, joint: Length, offset: Int }
+pub data Axis { tile: Side, joint: Length, offset: Coordinate }
 
 pub data Grid { columns: Axis, rows: Axis }
 
@@ -24,7 +24,9 @@ pub spec fn Axis.length_kept(self, index: Int, from: Int, to: Int) -> Int {
 }
 
 // The shortest length of tile between `from` and `to`, or none if there's only a joint there.
-pub fn Axis.shortest_cut(self, from: Int, to: Int) -> Int? {
+pub fn Axis.shortest_cut(self, from: Coordinate, to: Coordinate) -> Int? {
+  claim never panics
+  claim if to - from > @joint { result is not none }
   claim if result is some(length) {
     0 < length <= @tile and any index: Int { @length_kept(index, from, to) == length }
   }
@@ -47,7 +49,9 @@ pub fn Axis.shortest_cut(self, from: Int, to: Int) -> Int? {
 }
 
 // Whether one tile reaches all the way from `from` to `to`.
-pub fn Axis.is_unbroken(self, from: Int, to: Int) -> Bool { @shortest_cut(from, to) == to - from }
+pub fn Axis.is_unbroken(self, from: Coordinate, to: Coordinate) -> Bool {
+  @shortest_cut(from, to) == to - from
+}
 
 // The total length of tile between `from` and `to`.
 fn Axis.tiled_length(self, from: Int, to: Int) -> Int { @tiled_up_to(to) - @tiled_up_to(from) }

@@ -1,10 +1,13 @@
 // Points and rectangles on the floor plan, where x runs to the right and y runs up. Every length is
 // a whole number of units, so all of the geometry is exact.
 
-pub data Point { x: Int, y: Int }
+// This has room for the largest plan, with its gaps and the tiles that overhang it.
+pub type Coordinate = Int where -100_000_000 <= it <= 100_000_000
+
+pub data Point { x: Coordinate, y: Coordinate }
 
 // A rectangle with no width or no height holds no cells, and stands for a line such as a wall.
-pub data Rect { left: Int, bottom: Int, right: Int, top: Int }
+pub data Rect { left: Coordinate, bottom: Coordinate, right: Coordinate, top: Coordinate }
 
 // The rectangle that has these two points as opposite corners.
 pub fn Rect.between(a: Point, b: Point) -> Rect {

@@ -43,6 +43,7 @@ pub fn Span.cut_width(self, grid: Grid) -> Int? {
 // The width of the narrowest piece that the grid makes of a floor with these spans. A whole tile is
 // as wide as its shorter side.
 pub fn narrowest_cut(floor: [Span], grid: Grid) -> Int {
+  claim never panics
   claim result <= grid.columns.tile and result <= grid.rows.tile
   claim every span in floor {
     if span.cut_width(grid) is some(width) { result <= width }

@@ -1,0 +1,169 @@
+// Finds the position of the grid whose narrowest piece is widest.
+//
+// The grid repeats, so sliding it by one tile and one joint in each direction covers every
+// position. That's 36 million positions for a tile of 600 mm, and nearly all of them are ruled out
+// by what their columns alone, or their rows alone, would cut.
+import ./grid { Axis, Grid }
+import ./plan { Length, Plan, Side }
+import ./rect { Coordinate }
+import ./width { Span, narrowest_cut }
+
+type Direction = across | up
+
+// A span, as the tiles of one direction meet it.
+data Stretch { from: Coordinate, to: Coordinate }
+
+// One place for the columns, or for the rows. Wherever the others go, some piece is no wider than
+// the ceiling.
+data Slide { axis: Axis, ceiling: Int }
+
+pub fn grid_at(plan: Plan, x: Coordinate, y: Coordinate) -> Grid {
+  Grid {
+    columns: Axis { tile: plan.tile_width, joint: plan.joint, offset: x },
+    rows: Axis { tile: plan.tile_height, joint: plan.joint, offset: y },
+  }
+}
+
+// Of the positions that tie, it takes the preferred columns, and then the preferred rows.
+pub fn best_grid(plan: Plan, floor: [Span]) -> Grid {
+  claim result == grid_at(plan, result.columns.offset, result.rows.offset)
+  claim every x in 0..plan.tile_width + plan.joint {
+    every y in 0..plan.tile_height + plan.joint {
+      narrowest_cut(floor, grid_at(plan, x, y)) <= narrowest_cut(floor, result)
+    }
+  }
+
+  columns = slides(floor, :across, plan.tile_width, plan.joint)
+  rows = slides(floor, :up, plan.tile_height, plan.joint)
+  first_best(floor, plan.joint, columns, rows)
+}
+
+fn first_best(floor: [Span], joint: Length, columns: [Slide], rows: [Slide]) -> Grid {
+  proved require every column in columns {
+    every row in rows {
+      narrowest_cut(floor, Grid { columns: column.axis, rows: row.axis })
+        <= min(column.ceiling, row.ceiling)
+    }
+  }
+
+  claim columns.any(column => column.axis == result.columns)
+    and rows.any(row => row.axis == result.rows)
+  claim every column in columns {
+    is_no_better(floor, column, rows, narrowest_cut(floor, result))
+  }
+
+  highest_row = rows.map(row => row.ceiling).max() else panic("there's a place for the rows")
+  avoidable = floor.filter(span => is_avoidable(span, joint))
+  var best = Grid { columns: columns[0].axis, rows: rows[0].axis }
+  var to_beat = narrowest_cut(floor, best)
+  for done, column in columns {
+    invariant to_beat == narrowest_cut(floor, best)
+    invariant every earlier in columns[..done] { is_no_better(floor, earlier, rows, to_beat) }
+
+    if min(column.ceiling, highest_row) <= to_beat { continue }
+    spec to_beat_before = to_beat
+    for at, row in rows {
+      invariant to_beat == narrowest_cut(floor, best)
+      invariant to_beat >= to_beat_before
+      invariant is_no_better(floor, column, rows[..at], to_beat)
+
+      if min(column.ceiling, row.ceiling) <= to_beat { continue }
+
+      grid = Grid { columns: column.axis, rows: row.axis }
+      if avoidable.any(span => span.cut_width(grid) is some(width) and width <= to_beat) {
+        prove narrowest_cut(floor, grid) <= to_beat
+        continue
+      }
+
+      narrowest = narrowest_cut(floor, grid)
+      if narrowest > to_beat {
+        best = grid
+        to_beat = narrowest
+      }
+    }
+  }
+
+  best
+}
+
+spec fn is_no_better(floor: [Span], column: Slide, rows: [Slide], width: Int) -> Bool {
+  every row in rows {
+    narrowest_cut(floor, Grid { columns: column.axis, rows: row.axis }) <= width
+  }
+}
+
+// Whether a joint that runs the same way as the span can take it away. The ceilings leave these
+// out.
+fn is_avoidable(span: Span, joint: Length) -> Bool {
+  match span {
+    :across(strip) => strip.height() <= joint
+    :up(strip) => strip.width() <= joint
+    :neck(_, _) => true
+  }
+}
+
+fn stretch_of(span: Span, direction: Direction) -> Stretch? {
+  match (span, direction) {
+    (:across(strip), :across) => Stretch { from: strip.left, to: strip.right }
+    (:up(strip), :up) => Stretch { from: strip.bottom, to: strip.top }
+    else => none
+  }
+}
+
+// Every place for the tiles of one direction, with the preferred ones first.
+fn slides(floor: [Span], direction: Direction, tile: Side, joint: Length) -> List<Slide> {
+  claim every slide in result { slide.axis.tile == tile and slide.axis.joint == joint }
+  claim every slide in result { slide.ceiling == ceiling(floor, direction, slide.axis) }
+  claim every offset in 0..tile + joint {
+    any slide in result { slide.axis.offset == offset }
+  }
+
+  var found = List<Slide>()
+  for offset in 0..tile + joint {
+    axis = Axis { tile, joint, offset }
+    found.push(Slide { axis, ceiling: ceiling(floor, direction, axis) })
+  }
+
+  stretches = Set.of(floor.filter_map(span => stretch_of(span, direction))).keys()
+  found.sort_by(slide => preference(slide.axis, stretches))
+  found
+}
+
+// A sort key that prefers the longest shortest cut, then the longest next one, and so on. Without
+// it, one narrow piece that no position avoids would excuse others as narrow along every wall. A
+// stretch that lies in a joint is as good as a whole tile.
+fn preference(axis: Axis, stretches: [Stretch]) -> List<Int> {
+  cuts = stretches.map(stretch => axis.shortest_cut(stretch.from, stretch.to) else axis.tile)
+  cuts.sorted().map(length => -length)
+}
+
+// The shortest cut that this axis makes, wherever the tiles of the other direction go.
+fn ceiling(floor: [Span], direction: Direction, axis: Axis) -> Int {
+  claim never panics
+  claim every grid: Grid {
+    if is_part_of(axis, direction, grid) { narrowest_cut(floor, grid) <= result }
+  }
+
+  var shortest: Int = axis.tile
+  for span in floor {
+    invariant every grid: Grid {
+      if is_part_of(axis, direction, grid) { narrowest_cut(floor, grid) <= shortest }
+    }
+
+    if is_avoidable(span, axis.joint) { continue }
+    stretch = stretch_of(span, direction) else continue
+    length = axis.shortest_cut(stretch.from, stretch.to) else continue
+    prove every grid: Grid {
+      if is_part_of(axis, direction, grid) { span.cut_width(grid) == length }
+    }
+
+    shortest = min(shortest, length)
+  }
+
+  shortest
+}
+
+spec fn is_part_of(axis: Axis, direction: Direction, grid: Grid) -> Bool {
+  grid.columns.joint == grid.rows.joint
+    and axis == if direction == :across { grid.columns } else { grid.rows }
+}
