@@ -48,6 +48,16 @@ pub fn Rect.grown(self, margin: Int) -> Rect {
   }
 }
 
+// Counterclockwise from the lower left.
+pub fn Rect.corners(self) -> [Point; 4] {
+  [
+    Point { x: @left, y: @bottom },
+    Point { x: @right, y: @bottom },
+    Point { x: @right, y: @top },
+    Point { x: @left, y: @top },
+  ]
+}
+
 // Its mirror image, with x and y swapped.
 pub fn Rect.transposed(self) -> Rect {
   Rect { left: @bottom, bottom: @left, right: @top, top: @right }

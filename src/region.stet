@@ -6,6 +6,10 @@ pub spec fn layers(rects: [Rect], x: Int, y: Int) -> Int {
   rects.count(rect => rect.left <= x < rect.right and rect.bottom <= y < rect.top)
 }
 
+pub spec fn all_layers(regions: [List<Rect>], x: Int, y: Int) -> Int {
+  regions.sum(region => layers(region, x, y))
+}
+
 pub fn area(region: [Rect]) -> Int { region.sum(rect => rect.area()) }
 
 pub fn has(region: [Rect], x: Int, y: Int) -> Bool { region.any(rect => rect.has(x, y)) }
@@ -82,7 +86,7 @@ fn around(rect: Rect, hole: Rect) -> List<Rect> {
   sides
 }
 
-pub fn transposed(region: [Rect]) -> List<Rect> { region.map(rect => rect.transposed()) }
+fn transposed(region: [Rect]) -> List<Rect> { region.map(rect => rect.transposed()) }
 
 // Each pair of neighboring heights at which one of the rectangles starts or ends, from the bottom
 // up. Nothing changes between the two heights of a pair.
@@ -115,6 +119,9 @@ pub fn strips(region: [Rect]) -> List<Rect> {
   found
 }
 
+// The same, with strips that each reach from one edge to the next above it.
+pub fn upright_strips(region: [Rect]) -> List<Rect> { transposed(strips(transposed(region))) }
+
 // The left and right end of each unbroken run of cells at height y.
 fn runs_at(from_left: [Rect], y: Int) -> List<(Int, Int)> {
   var runs = List<(Int, Int)>()
@@ -128,4 +135,42 @@ fn runs_at(from_left: [Rect], y: Int) -> List<(Int, Int)> {
   }
 
   runs
+}
+
+// Whether two rectangles share a length of edge. Touching at a corner isn't enough.
+fn are_joined(a: Rect, b: Rect) -> Bool {
+  common = a.intersection(b)
+  common.width() >= 0 and common.height() >= 0 and common.width() + common.height() > 0
+}
+
+// The connected parts of a region, ordered by their lowest edge, and then from the left.
+pub fn separate(region: [Rect]) -> List<List<Rect>> {
+  claim every x: Int, y: Int { all_layers(result, x, y) == layers(region, x, y) }
+
+  var groups = List<List<Rect>>()
+  for done, rect in region {
+    invariant every x: Int, y: Int { all_layers(groups, x, y) == layers(region[..done], x, y) }
+
+    var joined: List<Rect> = [rect], others = List<List<Rect>>()
+    for at, group in groups {
+      invariant every x: Int, y: Int {
+        layers(joined, x, y) + all_layers(others, x, y)
+          == Int(rect.has(x, y)) + all_layers(groups[..at], x, y)
+      }
+
+      if group.any(member => are_joined(member, rect)) {
+        joined.append(group)
+      } else {
+        others.push(group)
+      }
+    }
+
+    others.push(joined)
+    groups = others
+  }
+
+  groups.sort_by(
+    group => group.map(rect => (rect.bottom, rect.left)).min() else panic("no group is empty")
+  )
+  groups
 }

@@ -25,3 +25,8 @@ test "strips hold each cell once, whatever order the holes were made in" (holes:
     }
   }
 }
+
+test "parts that only touch at a corner are separate pieces" {
+  pieces = separate(drawn(["#.#..", "###..", "...##"]))
+  expect pieces.map(piece => bounds(piece)) == [box(3, 0, 5, 1), box(0, 1, 3, 3)]
+}

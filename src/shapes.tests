@@ -52,3 +52,14 @@ pub fn plan_of(corners: [(Int, Int)]) -> Plan {
 pub fn plain_plan(width: Int, height: Int) -> Plan {
   plan_of([(0, 0), (width, 0), (width, height), (0, height)])
 }
+
+// How many times these corners go counterclockwise around the cell at x, y.
+pub fn winding(corners: [Point], x: Int, y: Int) -> Int {
+  var turns = 0
+  for at, from in corners {
+    to = corners[(at + 1) % corners.size]
+    if from.x > x { turns += Int(from.y <= y < to.y) - Int(to.y <= y < from.y) }
+  }
+
+  turns
+}

@@ -70,7 +70,7 @@ pub fn of_piece(piece: [Rect]) -> Int {
 // All of a shape's spans, apart from necks that are at least `wide_enough`.
 pub fn spans(shape: [Rect], wide_enough: Int) -> List<Span> {
   across = region.strips(shape).map(strip => Span.across(strip))
-  up = region.strips(region.transposed(shape)).map(strip => Span.up(strip.transposed()))
+  up = region.upright_strips(shape).map(strip => Span.up(strip))
   necks(shape, wide_enough) + across + up
 }
 
@@ -78,15 +78,11 @@ pub fn spans(shape: [Rect], wide_enough: Int) -> List<Span> {
 data Tip { cell: Point, toward_x: Int, toward_y: Int }
 
 fn tips(shape: [Rect]) -> List<Tip> {
-  var corners = Set<(Int, Int)>()
-  for rect in shape {
-    for x in [rect.left, rect.right] {
-      for y in [rect.bottom, rect.top] { corners.add((x, y)) }
-    }
-  }
+  var corners = Set<Point>()
+  for rect in shape { corners.extend(rect.corners()) }
 
   var found = List<Tip>()
-  for (x, y) in corners {
+  for Point { x, y } in corners {
     cells = [(x - 1, y - 1), (x, y - 1), (x - 1, y), (x, y)]
     [(cell_x, cell_y)] = cells.filter(cell => not region.has(shape, cell.0, cell.1)) else continue
     found.push(Tip {
