@@ -86,6 +86,24 @@ fn around(rect: Rect, hole: Rect) -> List<Rect> {
   sides
 }
 
+// Whether the region holds every cell of the target.
+pub fn covers(region: [Rect], target: Rect) -> Bool {
+  claim if result {
+    every x: Int, y: Int { Int(target.has(x, y)) <= layers(region, x, y) }
+  }
+
+  var bare: List<Rect> = [target]
+  for at, rect in region {
+    invariant every x: Int, y: Int {
+      Int(target.has(x, y)) <= layers(bare, x, y) + layers(region[..at], x, y)
+    }
+
+    bare = without(bare, rect)
+  }
+
+  bare.is_empty()
+}
+
 fn transposed(region: [Rect]) -> List<Rect> { region.map(rect => rect.transposed()) }
 
 // Each pair of neighboring heights at which one of the rectangles starts or ends, from the bottom
