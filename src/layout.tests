@@ -1,4 +1,9 @@
-import ./shapes { box, plain_plan }
+import random
+import ./model { Cell, Job }
+import ./outline
+import ./rect { Point }
+import ./room { Room }
+import ./shapes { box, plain_plan, winding }
 
 fn boxes(layout: Layout) -> List<Rect> { layout.pieces.map(piece => region.bounds(piece.parts)) }
 
@@ -31,4 +36,114 @@ test "a floor that would get no tile is refused" {
   }) fails NothingToTile {}
 
   expect Layout.best_for(Plan { ..plain_plan(2, 40), joint: 3 }) fails NothingToTile {}
+}
+
+// A room of up to three bays of different depths, with a few posts.
+fn random_job(seed: u64) -> Job {
+  var rng = random.new(seed)
+  var lower = List<Point>(), upper = List<Point>(), x = rng.between(0, 2)
+  for _ in 0..rng.between(1, 3) {
+    (next_x, bottom, top) = (x + rng.between(2, 5), rng.between(0, 4), rng.between(7, 14))
+    lower.extend([Point { x, y: bottom }, Point { x: next_x, y: bottom }])
+    upper.extend([Point { x, y: top }, Point { x: next_x, y: top }])
+    x = next_x
+  }
+
+  var corners = lower + upper.reversed()
+  corners.dedup()
+  var obstacles = List<Rect>()
+  for _ in 0..rng.between(0, 4) {
+    (left, bottom) = (rng.between(-1, x), rng.between(-1, 12))
+    obstacles.push(box(left, bottom, left + rng.between(1, 4), bottom + rng.between(1, 4)))
+  }
+
+  Job {
+    corners,
+    obstacles,
+    tile: (rng.between(1, 8), rng.between(1, 8)),
+    joint: rng.between(0, 2),
+    wall_gap: rng.between(0, 2),
+    obstacle_gap: rng.between(0, 1),
+  }
+}
+
+fn plan_for(job: Job) -> Plan {
+  Plan {
+    room: Room.from_corners(job.corners),
+    obstacles: job.obstacles,
+    tile_width: job.tile.0,
+    tile_height: job.tile.1,
+    joint: job.joint,
+    wall_gap: job.wall_gap,
+    obstacle_gap: job.obstacle_gap,
+  }
+}
+
+// Cuts the model's tiles at every position, checks that the search would measure each the same,
+// and returns the best.
+fn best_start(job: Job, floor: [Cell]) -> Cell {
+  plan = plan_for(job)
+  whole_width = min(job.tile.0, job.tile.1)
+  spans = width.spans(Floor.of(plan).tileable, whole_width)
+  turned = floor.map(((x, y)) => (y, x))
+  ups = List.filled_by(
+    job.tile.1 + job.joint,
+    y => model.cuts_across(turned, y, job.tile.1, job.joint),
+  )
+  var ranks = List<(Int, List<Int>, Int, List<Int>, Int)>()
+  for x in 0..job.tile.0 + job.joint {
+    across = model.cuts_across(floor, x, job.tile.0, job.joint)
+    for y, up in ups {
+      widths = job.pieces(floor, (x, y)).map(piece => model.width_of(piece))
+      narrowest = widths.min() else whole_width
+      expect width.narrowest_cut(spans, search.grid_at(plan, x, y)) == narrowest
+      ranks.push((narrowest, across, -x, up, -y))
+    }
+  }
+
+  best = ranks.max() else panic("there's a position")
+  (-best.2, -best.4)
+}
+
+// The cells that a piece's outline encloses.
+fn enclosed(piece: Piece) -> List<Cell> {
+  loops = outline.loops(piece.parts)
+  var cells = List<Cell>()
+  for x in 0..model.extent {
+    for y in 0..model.extent {
+      if loops.sum(corners => winding(corners, x, y)) != 0 { cells.push((x, y)) }
+    }
+  }
+
+  cells
+}
+
+fn check_against_model(job: Job) {
+  floor = job.cells(:tileable)
+  start = best_start(job, floor)
+  laid = job.pieces(floor, start)
+  if laid.is_empty() {
+    expect Layout.best_for(plan_for(job)) fails NothingToTile {}
+    return
+  }
+
+  layout = Layout.best_for(plan_for(job))
+  tile_area = job.tile.0 * job.tile.1
+  cut = laid.filter(piece => piece.size < tile_area)
+  expect (layout.grid.columns.offset, layout.grid.rows.offset) == start
+  expect layout.whole_count == laid.size - cut.size
+  expect layout.pieces.map(piece => (enclosed(piece), piece.width)).sorted()
+    == cut.map(piece => (piece, model.width_of(piece)))
+  expect layout.areas == Areas {
+    whole_tiles: (laid.size - cut.size) * tile_area,
+    cut_pieces: cut.sum(piece => piece.size),
+    grout: floor.size - laid.sum(piece => piece.size),
+    gaps: job.cells(:gap).size,
+    obstacles: job.cells(:obstacle).size,
+  }
+}
+
+test "the position, the pieces and the areas are the model's" (seed: u64) {
+  set_time_limit(120s)
+  check_against_model(random_job(seed))
 }

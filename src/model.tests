@@ -1,0 +1,122 @@
+// A slow model of the spec, which works one cell at a time and calls none of the program's code.
+import ./rect { Point, Rect }
+import ./shapes { winding }
+
+pub type Cell = (Int, Int)
+
+// A job whose room lies between 0 and `extent` each way.
+pub data Job {
+  corners: List<Point>,
+  obstacles: List<Rect>,
+  tile: (Int, Int),
+  joint: Int,
+  wall_gap: Int,
+  obstacle_gap: Int,
+}
+
+pub const extent = 18
+
+pub type Use = outside | obstacle | gap | tileable
+
+pub fn Job.use_of(self, x: Int, y: Int) -> Use {
+  if not @is_in_room(x, y) { return :outside }
+  if @is_in_obstacle(x, y) { return :obstacle }
+  if square_around(x, y, @wall_gap).any(cell => not @is_in_room(cell.0, cell.1)) { return :gap }
+  if square_around(x, y, @obstacle_gap).any(cell => @is_in_obstacle(cell.0, cell.1)) { return :gap }
+  :tileable
+}
+
+fn Job.is_in_room(self, x: Int, y: Int) -> Bool { winding(@corners, x, y) != 0 }
+
+fn Job.is_in_obstacle(self, x: Int, y: Int) -> Bool {
+  @obstacles.any(box => box.left <= x < box.right and box.bottom <= y < box.top)
+}
+
+fn square_around(x: Int, y: Int, reach: Int) -> List<Cell> {
+  cells_between((x - reach, y - reach), (x + reach, y + reach))
+}
+
+fn cells_between(a: Cell, b: Cell) -> List<Cell> {
+  var cells = List<Cell>()
+  for y in min(a.1, b.1)..=max(a.1, b.1) {
+    for x in min(a.0, b.0)..=max(a.0, b.0) { cells.push((x, y)) }
+  }
+
+  cells
+}
+
+pub fn Job.cells(self, use: Use) -> List<Cell> {
+  cells_between((0, 0), (extent, extent)).filter(cell => @use_of(cell.0, cell.1) == use)
+}
+
+// Every whole tile and cut piece when a tile's corner is at `start`, each as its sorted cells.
+pub fn Job.pieces(self, floor: [Cell], start: Cell) -> List<List<Cell>> {
+  var tiles = Map<Cell, Set<Cell>>()
+  for (x, y) in floor {
+    column = tile_at(x - start.0, @tile.0, @joint) else continue
+    row = tile_at(y - start.1, @tile.1, @joint) else continue
+    tiles.get_or_insert((column, row), Set()).add((x, y))
+  }
+
+  var pieces = List<List<Cell>>()
+  for _, edit cells in tiles {
+    while not cells.is_empty() { pieces.push(flood(edit cells)) }
+  }
+
+  pieces.sorted()
+}
+
+fn tile_at(distance: Int, tile: Int, joint: Int) -> Int? {
+  if distance.floor_mod(tile + joint) < tile { distance.floor_div(tile + joint) } else { none }
+}
+
+// Removes one connected piece from the cells.
+fn flood(edit cells: Set<Cell>) -> List<Cell> {
+  var piece = List<Cell>(), waiting: List<Cell> = [cells.keys()[0]]
+  while waiting.pop() is some((x, y)) {
+    if not cells.has((x, y)) { continue }
+    _ = cells.swap_remove((x, y))
+    piece.push((x, y))
+    waiting.extend([(x - 1, y), (x + 1, y), (x, y - 1), (x, y + 1)])
+  }
+
+  piece.sorted()
+}
+
+// The least distance between two cells that aren't tile, and have nothing but tile between them.
+pub fn width_of(piece: [Cell]) -> Int {
+  tile = Set.of(piece)
+  rim = Set.of(piece.flat_map(cell => square_around(cell.0, cell.1, 1))).difference(tile).keys()
+  var least = extent
+  for a in rim {
+    for b in rim {
+      (apart_x, apart_y) = (max((a.0 - b.0).abs() - 1, 0), max((a.1 - b.1).abs() - 1, 0))
+      distance = (apart_x * apart_x + apart_y * apart_y).isqrt()
+      if 0 < distance < least
+          and cells_between(a, b).all(cell => cell == a or cell == b or tile.has(cell)) {
+        least = distance
+      }
+    }
+  }
+
+  least
+}
+
+// README.md's rule for ties: the shortest cut in each distinct horizontal run of floor, from the
+// shortest up. A larger list is preferred.
+pub fn cuts_across(floor: [Cell], offset: Int, tile: Int, joint: Int) -> List<Int> {
+  cells = Set.of(floor)
+  var cuts = Map<(Int, Int), Int>()
+  for (from, y) in floor {
+    if cells.has((from - 1, y)) { continue }
+    var to = from, lengths = Map<Int, Int>()
+    while cells.has((to, y)) {
+      if tile_at(to - offset, tile, joint) is some(index) { lengths.increment(index) }
+      to += 1
+    }
+
+    cuts[(from, to)] = lengths.values().min() else tile
+  }
+
+  cuts.values().sorted()
+}
