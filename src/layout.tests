@@ -147,3 +147,35 @@ test "the position, the pieces and the areas are the model's" (seed: u64) {
   set_time_limit(120s)
   check_against_model(random_job(seed))
 }
+
+// Random posts seldom make a neck that matters, so these come in from opposite corners of the room.
+fn job_with_neck(seed: u64) -> Job {
+  var rng = random.new(seed)
+  (x, y) = (rng.between(4, 6), rng.between(4, 6))
+  var obstacles: List<Rect> = [
+    box(0, 0, x, y),
+    box(x + rng.between(-1, 3), y + rng.between(-1, 3), 13, 13),
+  ]
+  if rng.chance(0.3) {
+    (left, bottom) = (x + rng.between(-1, 1), y + rng.between(-1, 1))
+    obstacles.push(box(left, bottom, left + rng.between(1, 3), bottom + rng.between(1, 3)))
+  }
+
+  if rng.chance(0.5) {
+    obstacles = obstacles.map(post => Rect { ..post, left: 13 - post.right, right: 13 - post.left })
+  }
+
+  Job {
+    corners: box(0, 0, 13, 13).corners(),
+    obstacles,
+    tile: (rng.between(6, 9), rng.between(6, 9)),
+    joint: rng.between(0, 2),
+    wall_gap: 0,
+    obstacle_gap: 0,
+  }
+}
+
+test "a room with a neck is laid as the model lays it" (seed: u64) {
+  set_time_limit(120s)
+  check_against_model(job_with_neck(seed))
+}
