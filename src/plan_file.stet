@@ -1,0 +1,142 @@
+// Reads the file that describes a job. README.md gives its format.
+import ./millimeters
+import ./plan { Plan, max_length }
+import ./rect { Point, Rect }
+import ./region
+import ./room { Flaw, Room }
+
+// The line is none if the mistake is something that's missing.
+pub data Mistake { line: Int?, message: Text }
+
+table Keyword  | word: Str      | operands: Str      | repeats: Bool {
+  tile         | "tile"         | "WIDTH HEIGHT"     | false
+  joint        | "joint"        | "WIDTH"            | false
+  gap          | "gap"          | "WIDTH"            | false
+  obstacle_gap | "obstacle-gap" | "WIDTH"            | false
+  corner       | "corner"       | "X Y"              | true
+  obstacle     | "obstacle"     | "X Y WIDTH HEIGHT" | true
+}
+
+fn Keyword.usage(self) -> Text { "`{@word} {@operands}`" }
+
+// The least that an operand may be, in tenths of a millimeter.
+table minimum(keyword: Keyword, operand: Str) -> Int {
+  _                               | "X" or "Y" => -max_length
+  :joint or :gap or :obstacle_gap | _          => 0
+  _                               | _          => 1
+}
+
+// One line of the file, with a number in range for each of its keyword's operands.
+data Entry { line: Int, keyword: Keyword, numbers: List<Int> }
+
+pub fn read(text: Str) -> Plan {
+  entries = read_entries(text)
+  tile = required(entries, :tile)
+  joint = required(entries, :joint)[0]
+  wall_gap = required(entries, :gap)[0]
+  room = read_room(entries.filter(entry => entry.keyword == :corner))
+  inside = room.inside()
+  Plan {
+    room,
+    obstacles: entries
+      .filter(entry => entry.keyword == :obstacle)
+      .map(entry => read_obstacle(entry, inside)),
+    tile_width: tile[0],
+    tile_height: tile[1],
+    joint,
+    wall_gap,
+    obstacle_gap: if find(entries, :obstacle_gap) is some(entry) {
+      entry.numbers[0]
+    } else {
+      wall_gap
+    },
+  }
+}
+
+fn read_entries(text: Str) -> List<Entry> {
+  var entries = List<Entry>()
+  for index, whole_line in text.trim_prefix("\u{feff}").lines() {
+    line = index + 1
+    words = whole_line.cut('#').0.words().list()
+    if words.is_empty() { continue }
+
+    entry = read_entry(line, words)
+    if not entry.keyword.repeats and find(entries, entry.keyword) is some(first) {
+      fail Mistake {
+        line,
+        message: "`{entry.keyword.word}` was already given on line {first.line}",
+      }
+    }
+
+    entries.push(entry)
+  }
+
+  entries
+}
+
+fn read_entry(line: Int, words: [Str]) -> Entry {
+  keyword = Keyword.all.first_where(keyword => keyword.word == words[0]) else {
+    known = Keyword.all.map(keyword => keyword.word).join(", ")
+    fail Mistake { line, message: "`{words[0]}` isn't one of {known}" }
+  }
+
+  operands = keyword.operands.words().list()
+  if words.size != operands.size + 1 {
+    fail Mistake { line, message: "expected {keyword.usage()}" }
+  }
+
+  var numbers = List<Int>()
+  for at, word in words[1..] {
+    least = minimum(keyword, operands[at])
+    if millimeters.read(word) is some(number) and least <= number <= max_length {
+      numbers.push(number)
+    } else {
+      range = "from {millimeters.text(least)} to {millimeters.text(max_length)}"
+      message = "{operands[at]} must be millimeters {range}, with at most one decimal, not `{word}`"
+      fail Mistake { line, message }
+    }
+  }
+
+  Entry { line, keyword, numbers }
+}
+
+fn find(entries: [Entry], keyword: Keyword) -> read Entry? {
+  entries.first_where(entry => entry.keyword == keyword)
+}
+
+fn required(entries: [Entry], keyword: Keyword) -> List<Int> {
+  entry = find(entries, keyword)
+    else fail Mistake { line: none, message: "there's no line {keyword.usage()}" }
+  entry.numbers
+}
+
+fn read_room(corners: [Entry]) -> Room {
+  points = corners.map(corner => Point { x: corner.numbers[0], y: corner.numbers[1] })
+  Room.from_corners(points) catch flaw { fail explain(flaw, corners) }
+}
+
+fn explain(flaw: Flaw, corners: [Entry]) -> Mistake {
+  (line, message): (Int?, Text) = match flaw {
+    :too_few_corners => (none, "a room needs at least four lines {Keyword.corner.usage()}")
+    :repeated_corner(at) => (corners[at].line, "the next corner is the same as this one")
+    :slanted(at) =>
+      (corners[at].line, "the wall from here to the next corner isn't horizontal or vertical")
+    :collision(earlier, later) => (
+      corners[later].line,
+      "the wall from here runs into the wall from line {corners[earlier].line}",
+    )
+  }
+
+  Mistake { line, message }
+}
+
+// An obstacle may reach into a wall. One that misses the room altogether is a typing mistake.
+fn read_obstacle(entry: Entry, inside: [Rect]) -> Rect {
+  [left, bottom, width, height] = entry.numbers else panic("an obstacle has four operands")
+  obstacle = Rect { left, bottom, right: left + width, top: bottom + height }
+  if region.within(inside, obstacle).is_empty() {
+    fail Mistake { line: entry.line, message: "this obstacle is outside the room" }
+  }
+
+  obstacle
+}

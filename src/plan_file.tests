@@ -1,0 +1,61 @@
+import ./shapes { box }
+
+const settings = "tile 300 150\njoint 1.5\ngap 8\n"
+const outline = "corner 0 0\ncorner 900 0\ncorner 900 600\ncorner 0 600\n"
+
+// The mistake in a file, as "LINE: message".
+fn mistake_in(text: Str) -> Text {
+  _ = read(text) catch e { return "{e.line else 0}: {e.message}" }
+  "none"
+}
+
+test "a file may have comments, blank lines, a byte-order mark and CR LF" {
+  text = "\u{feff}# Hall\n\n" + outline + "  obstacle -10 20\t30 40.5 # a pipe\n" + settings
+  plan = read(text.replace("\n", "\r\n"))
+  expect (plan.tile_width, plan.tile_height, plan.joint, plan.wall_gap) == (3000, 1500, 15, 80)
+  expect plan.room.inside() == [box(0, 0, 9000, 6000)]
+  expect plan.obstacles == [box(-100, 200, 200, 605)]
+}
+
+test "obstacles get the walls' gap, unless they're given their own" {
+  expect read(settings + outline).obstacle_gap == 80
+  expect read(settings + outline + "obstacle-gap 0").obstacle_gap == 0
+}
+
+test "each setting is given once" {
+  expect mistake_in("") == "0: there's no line `tile WIDTH HEIGHT`"
+  expect mistake_in("tile 1 1\ngap 0") == "0: there's no line `joint WIDTH`"
+  expect mistake_in("tile 1 1\njoint 0") == "0: there's no line `gap WIDTH`"
+  expect mistake_in(settings + "joint 2") == "4: `joint` was already given on line 2"
+}
+
+test "a line needs a keyword and its operands" {
+  expect mistake_in("post 1 2")
+    == "1: `post` isn't one of tile, joint, gap, obstacle-gap, corner, obstacle"
+  expect mistake_in(each("tile 300", "tile 300 x 300")) == "1: expected `tile WIDTH HEIGHT`"
+}
+
+test "a number must be exact and in range" {
+  word = each("0", "-1", "0.25", "1,200", "1000000.1", "99999999999999999999", "nan")
+  expect mistake_in("tile 300 {word}")
+    == "1: HEIGHT must be millimeters from 0.1 to 1000000, with at most one decimal, not `{word}`"
+  expect mistake_in("gap -0.1").starts_with("1: WIDTH must be millimeters from 0 to")
+  expect mistake_in("obstacle 0 0 0 5").starts_with("1: WIDTH must be millimeters from 0.1 to")
+  expect mistake_in("corner -1000001 0").starts_with("1: X must be millimeters from -1000000 to")
+}
+
+test "a flaw in the outline is reported at its corner" {
+  expect mistake_in(settings) == "0: a room needs at least four lines `corner X Y`"
+  expect mistake_in(settings + outline + "corner 0 600")
+    == "7: the next corner is the same as this one"
+  expect mistake_in(settings + outline.replace("900 600", "901 600"))
+    == "5: the wall from here to the next corner isn't horizontal or vertical"
+  expect mistake_in(settings + outline + "corner 0 -50")
+    == "7: the wall from here runs into the wall from line 4"
+}
+
+test "an obstacle must be at least partly in the room" {
+  expect mistake_in(settings + outline + "obstacle 899.9 0 50 50") == "none"
+  expect mistake_in(settings + outline + "obstacle 900 0 50 50")
+    == "8: this obstacle is outside the room"
+}
