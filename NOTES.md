@@ -17,3 +17,16 @@
 5. Tiles, grout, gaps and obstacles add up to the whole room, with nothing counted twice.
 6. Every cut piece is listed, with its true shape and place.
 7. A mistake in my file is refused, and never turned into a layout.
+
+## Other rules
+- A whole tile counts as being as wide as its shorter side, so no cut piece is wider than that.
+- Parts of a tile that only touch at a corner are separate pieces, and each has its own width.
+- A neck's width is rounded down to 0.1 mm.
+- A gap has square corners where it goes around an obstacle or an outside corner.
+- Floor that's in both an obstacle and a gap counts as obstacle. Any part of an obstacle that's
+  beyond the walls isn't counted.
+- `tile`, `joint` and `gap` must each be given once. They have no defaults.
+- An outline is refused if its walls slant, cross, touch or double back. Its last corner may repeat
+  the first.
+- An obstacle that's wholly outside the room is refused, as a likely typing mistake.
+- A plan is refused if the best position would lay no tile at all.
