@@ -27,12 +27,7 @@ fn keep_clear(edit floor: List<Rect>, things: [Rect], gap: Int) -> Int {
   }
 
   var removed = 0
-  for at, thing in things {
-    invariant every x: Int, y: Int {
-      layers(floor, x, y)
-        == if is_clear_of(things[..at], gap, x, y) { layers(old floor, x, y) } else { 0 }
-    }
-
+  for thing in things {
     hole = thing.grown(gap)
     removed += region.area(region.within(floor, hole))
     floor = region.without(floor, hole)

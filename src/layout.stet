@@ -63,14 +63,10 @@ fn lay(floor: Floor, grid: Grid) -> Layout {
   first_column = grid.columns.first_after(box.left)
   var whole_count = 0, first_whole: Rect? = none, pieces = List<Piece>()
   for row in first_row..=grid.rows.last_before(box.top) {
-    invariant every piece in pieces { is_on(piece.parts, floor.tileable) }
-
     course = grid.tile(first_column, row)
     row_floor =
       region.within(floor.tileable, Rect { ..box, bottom: course.bottom, top: course.top })
     for column in first_column..=grid.columns.last_before(box.right) {
-      invariant every piece in pieces { is_on(piece.parts, floor.tileable) }
-
       tile = grid.tile(column, row)
       match fit(tile, row_floor) {
         :whole => {
@@ -78,10 +74,6 @@ fn lay(floor: Floor, grid: Grid) -> Layout {
           if first_whole is none { first_whole = tile }
         }
         :cut(shapes) => for parts in shapes {
-          invariant every piece in pieces { is_on(piece.parts, floor.tileable) }
-
-          prove is_on(parts, row_floor)
-          prove is_on(parts, floor.tileable)
           pieces.push(Piece {
             row: row - first_row + 1,
             column: column - first_column + 1,

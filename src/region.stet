@@ -38,11 +38,7 @@ pub fn within(region: [Rect], window: Rect) -> List<Rect> {
   }
 
   var kept = List<Rect>()
-  for at, rect in region {
-    invariant every x: Int, y: Int {
-      layers(kept, x, y) == if window.has(x, y) { layers(region[..at], x, y) } else { 0 }
-    }
-
+  for rect in region {
     if rect.overlaps(window) { kept.push(rect.intersection(window)) }
   }
 

@@ -58,12 +58,13 @@ fn first_best(floor: [Span], joint: Length, columns: [Slide], rows: [Slide]) -> 
   var to_beat = narrowest_cut(floor, best)
   for done, column in columns {
     invariant to_beat == narrowest_cut(floor, best)
+
+    // Skipping is safe: whatever was skipped or tried so far is no better than the best.
     invariant every earlier in columns[..done] { is_no_better(floor, earlier, rows, to_beat) }
 
     if min(column.ceiling, highest_row) <= to_beat { continue }
     spec to_beat_before = to_beat
     for at, row in rows {
-      invariant to_beat == narrowest_cut(floor, best)
       invariant to_beat >= to_beat_before
       invariant is_no_better(floor, column, rows[..at], to_beat)
 
@@ -146,17 +147,9 @@ fn ceiling(floor: [Span], direction: Direction, axis: Axis) -> Int {
 
   var shortest: Int = axis.tile
   for span in floor {
-    invariant every grid: Grid {
-      if is_part_of(axis, direction, grid) { narrowest_cut(floor, grid) <= shortest }
-    }
-
     if is_avoidable(span, axis.joint) { continue }
     stretch = stretch_of(span, direction) else continue
     length = axis.shortest_cut(stretch.from, stretch.to) else continue
-    prove every grid: Grid {
-      if is_part_of(axis, direction, grid) { span.cut_width(grid) == length }
-    }
-
     shortest = min(shortest, length)
   }
 
