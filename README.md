@@ -53,11 +53,11 @@ corners, can take 10 seconds.
 ## How sure it is
 
 **Proved, for every input:**
-- By the search's measure of the narrowest piece, no position beats the one chosen. That this
-  measure matches the real pieces at every position is only tested.
+- By the search's measure of the narrowest piece, no position within one repeat of the grid beats
+  the one that's laid. That this measure matches the real pieces at every position is only tested.
 - Between any two edges, the shortest length of tile that the search finds is the true shortest.
 - No cut piece enters an obstacle or a gap. The floor that's left to tile is just the room's inside,
-  less those. Finding the inside from the corners is only tested.
+  less those. Finding the walls and the inside from the corners is only tested.
 - When a tile is fitted, it's left whole only if there's floor under all of it. Otherwise its pieces
   cover just the floor that's under it. That every tile is visited and counted is only tested.
 

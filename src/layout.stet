@@ -36,6 +36,17 @@ pub fn Layout.best_for(plan: Plan) -> Layout {
     }
   }
 
+  // No position has a wider narrowest piece than the one that's laid.
+  claim if succeeds {
+    measured = width.spans(Floor.of(plan).tileable, min(plan.tile_width, plan.tile_height))
+    every x in 0..plan.tile_width + plan.joint {
+      every y in 0..plan.tile_height + plan.joint {
+        width.narrowest_cut(measured, search.grid_at(plan, x, y))
+          <= width.narrowest_cut(measured, result.grid)
+      }
+    }
+  }
+
   floor = Floor.of(plan)
   if floor.tileable.is_empty() { fail NothingToTile {} }
 
@@ -56,6 +67,7 @@ pub fn Layout.best_for(plan: Plan) -> Layout {
 }
 
 fn lay(floor: Floor, grid: Grid) -> Layout {
+  claim result.grid == grid
   claim every piece in result.pieces { is_on(piece.parts, floor.tileable) }
 
   box = region.bounds(floor.tileable)
