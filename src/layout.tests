@@ -1,7 +1,6 @@
-import random
+import ./jobs
 import ./model { Cell, Job }
 import ./outline
-import ./rect { Point }
 import ./room { Room }
 import ./shapes { box, plain_plan, winding }
 
@@ -36,35 +35,6 @@ test "a floor that would get no tile is refused" {
   }) fails NothingToTile {}
 
   expect Layout.best_for(Plan { ..plain_plan(2, 40), joint: 3 }) fails NothingToTile {}
-}
-
-// A room of up to three bays of different depths, with a few posts.
-fn random_job(seed: u64) -> Job {
-  var rng = random.new(seed)
-  var lower = List<Point>(), upper = List<Point>(), x = rng.between(0, 2)
-  for _ in 0..rng.between(1, 3) {
-    (next_x, bottom, top) = (x + rng.between(2, 5), rng.between(0, 4), rng.between(7, 14))
-    lower.extend([Point { x, y: bottom }, Point { x: next_x, y: bottom }])
-    upper.extend([Point { x, y: top }, Point { x: next_x, y: top }])
-    x = next_x
-  }
-
-  var corners = lower + upper.reversed()
-  corners.dedup()
-  var obstacles = List<Rect>()
-  for _ in 0..rng.between(0, 4) {
-    (left, bottom) = (rng.between(-1, x), rng.between(-1, 12))
-    obstacles.push(box(left, bottom, left + rng.between(1, 4), bottom + rng.between(1, 4)))
-  }
-
-  Job {
-    corners,
-    obstacles,
-    tile: (rng.between(1, 8), rng.between(1, 8)),
-    joint: rng.between(0, 2),
-    wall_gap: rng.between(0, 2),
-    obstacle_gap: rng.between(0, 1),
-  }
 }
 
 fn plan_for(job: Job) -> Plan {
@@ -106,16 +76,11 @@ fn best_start(job: Job, floor: [Cell]) -> Cell {
 }
 
 // The cells that a piece's outline encloses.
-fn enclosed(piece: Piece) -> List<Cell> {
+fn enclosed(job: Job, piece: Piece) -> List<Cell> {
   loops = outline.loops(piece.parts)
-  var cells = List<Cell>()
-  for x in 0..model.extent {
-    for y in 0..model.extent {
-      if loops.sum(corners => winding(corners, x, y)) != 0 { cells.push((x, y)) }
-    }
-  }
-
-  cells
+  model.cells_near(job.corners)
+    .filter(((x, y)) => loops.sum(corners => winding(corners, x, y)) != 0)
+    .sorted()
 }
 
 fn check_against_model(job: Job) {
@@ -132,7 +97,7 @@ fn check_against_model(job: Job) {
   cut = laid.filter(piece => piece.size < tile_area)
   expect (layout.grid.columns.offset, layout.grid.rows.offset) == start
   expect layout.whole_count == laid.size - cut.size
-  expect layout.pieces.map(piece => (enclosed(piece), piece.width)).sorted()
+  expect layout.pieces.map(piece => (enclosed(job, piece), piece.width)).sorted()
     == cut.map(piece => (piece, model.width_of(piece)))
   expect layout.areas == Areas {
     whole_tiles: (laid.size - cut.size) * tile_area,
@@ -145,37 +110,15 @@ fn check_against_model(job: Job) {
 
 test "the position, the pieces and the areas are the model's" (seed: u64) {
   set_time_limit(120s)
-  check_against_model(random_job(seed))
-}
-
-// Random posts seldom make a neck that matters, so these come in from opposite corners of the room.
-fn job_with_neck(seed: u64) -> Job {
-  var rng = random.new(seed)
-  (x, y) = (rng.between(4, 6), rng.between(4, 6))
-  var obstacles: List<Rect> = [
-    box(0, 0, x, y),
-    box(x + rng.between(-1, 3), y + rng.between(-1, 3), 13, 13),
-  ]
-  if rng.chance(0.3) {
-    (left, bottom) = (x + rng.between(-1, 1), y + rng.between(-1, 1))
-    obstacles.push(box(left, bottom, left + rng.between(1, 3), bottom + rng.between(1, 3)))
-  }
-
-  if rng.chance(0.5) {
-    obstacles = obstacles.map(post => Rect { ..post, left: 13 - post.right, right: 13 - post.left })
-  }
-
-  Job {
-    corners: box(0, 0, 13, 13).corners(),
-    obstacles,
-    tile: (rng.between(6, 9), rng.between(6, 9)),
-    joint: rng.between(0, 2),
-    wall_gap: 0,
-    obstacle_gap: 0,
-  }
+  check_against_model(jobs.with_bays(seed))
 }
 
 test "a room with a neck is laid as the model lays it" (seed: u64) {
   set_time_limit(120s)
-  check_against_model(job_with_neck(seed))
+  check_against_model(jobs.with_neck(seed))
+}
+
+test "a room with alcoves on any side of it and of 0, 0 is laid as the model lays it" (seed: u64) {
+  set_time_limit(120s)
+  check_against_model(jobs.with_alcoves(seed))
 }

@@ -4,7 +4,6 @@ import ./shapes { winding }
 
 pub type Cell = (Int, Int)
 
-// A job whose room lies between 0 and `extent` each way.
 pub data Job {
   corners: List<Point>,
   obstacles: List<Rect>,
@@ -13,8 +12,6 @@ pub data Job {
   wall_gap: Int,
   obstacle_gap: Int,
 }
-
-pub const extent = 18
 
 pub type Use = outside | obstacle | gap | tileable
 
@@ -45,8 +42,26 @@ fn cells_between(a: Cell, b: Cell) -> List<Cell> {
   cells
 }
 
+// Every cell of the rectangle around these corners, and of a border around that.
+pub fn cells_near(corners: [Point]) -> List<Cell> {
+  (xs, ys) = (corners.map(corner => corner.x).sorted(), corners.map(corner => corner.y).sorted())
+  cells_between((xs[0] - 1, ys[0] - 1), (xs[xs.size - 1], ys[ys.size - 1]))
+}
+
 pub fn Job.cells(self, use: Use) -> List<Cell> {
-  cells_between((0, 0), (extent, extent)).filter(cell => @use_of(cell.0, cell.1) == use)
+  cells_near(@corners).filter(cell => @use_of(cell.0, cell.1) == use)
+}
+
+// Whether a walk along the walls, one unit at a time, never slants or comes to a point twice.
+pub fn is_sound_outline(corners: [Point]) -> Bool {
+  var visited = List<Cell>()
+  for at, from in corners {
+    to = corners[(at + 1) % corners.size]
+    if (from.x == to.x) == (from.y == to.y) { return false }
+    visited.extend(cells_between((from.x, from.y), (to.x, to.y)).filter(p => p != (to.x, to.y)))
+  }
+
+  corners.size >= 4 and Set.of(visited).size == visited.size
 }
 
 // Every whole tile and cut piece when a tile's corner is at `start`, each as its sorted cells.
@@ -87,7 +102,7 @@ fn flood(edit cells: Set<Cell>) -> List<Cell> {
 pub fn width_of(piece: [Cell]) -> Int {
   tile = Set.of(piece)
   rim = Set.of(piece.flat_map(cell => square_around(cell.0, cell.1, 1))).difference(tile).keys()
-  var least = extent
+  var least = piece.size
   for a in rim {
     for b in rim {
       (apart_x, apart_y) = (max((a.0 - b.0).abs() - 1, 0), max((a.1 - b.1).abs() - 1, 0))

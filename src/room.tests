@@ -1,3 +1,6 @@
+import random
+import ./jobs
+import ./model
 import ./shapes { box, drawn, points }
 
 fn room_of(corners: [(Int, Int)]) -> Room { Room.from_corners(points(corners)) }
@@ -30,4 +33,20 @@ test "walls may not cross, touch or double back" {
     5,
   )
   expect room_of([(0, 0), (6, 0), (4, 0), (4, 3), (0, 3)]) fails :collision(0, 1)
+}
+
+test "an outline is refused just when a walk along it would cross its own path" (seed: u64) {
+  var rng = random.new(seed)
+  sound = jobs.with_alcoves(seed).corners
+  for _ in 0..10 {
+    corners = jobs.with_wall_pushed(sound, edit rng)
+    if model.is_sound_outline(corners) {
+      room = Room.from_corners(corners)
+      cells = model.cells_near(corners).filter(((x, y)) => shapes.winding(corners, x, y) != 0)
+      expect room.area == cells.size
+      expect room.inside() == region.strips(cells.map(((x, y)) => box(x, y, x + 1, y + 1)))
+    } else {
+      expect Room.from_corners(corners) fails :collision(_, _)
+    }
+  }
 }
