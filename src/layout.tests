@@ -49,30 +49,16 @@ fn plan_for(job: Job) -> Plan {
   }
 }
 
-// Cuts the model's tiles at every position, checks that the search would measure each the same,
-// and returns the best.
+// Checks that the search would measure each position as the model does, and returns the best.
 fn best_start(job: Job, floor: [Cell]) -> Cell {
   plan = plan_for(job)
-  whole_width = min(job.tile.0, job.tile.1)
-  spans = width.spans(Floor.of(plan).tileable, whole_width)
-  turned = floor.map(((x, y)) => (y, x))
-  ups = List.filled_by(
-    job.tile.1 + job.joint,
-    y => model.cuts_across(turned, y, job.tile.1, job.joint),
-  )
-  var ranks = List<(Int, List<Int>, Int, List<Int>, Int)>()
-  for x in 0..job.tile.0 + job.joint {
-    across = model.cuts_across(floor, x, job.tile.0, job.joint)
-    for y, up in ups {
-      widths = job.pieces(floor, (x, y)).map(piece => model.width_of(piece))
-      narrowest = widths.min() else whole_width
-      expect width.narrowest_cut(spans, search.grid_at(plan, x, y)) == narrowest
-      ranks.push((narrowest, across, -x, up, -y))
-    }
+  spans = width.spans(Floor.of(plan).tileable, min(job.tile.0, job.tile.1))
+  widths = job.narrowest_by_start(floor)
+  for (x, y), narrowest in widths {
+    expect width.narrowest_cut(spans, search.grid_at(plan, x, y)) == narrowest
   }
 
-  best = ranks.max() else panic("there's a position")
-  (-best.2, -best.4)
+  job.best_start(floor, widths)
 }
 
 // The cells that a piece's outline encloses.

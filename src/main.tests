@@ -1,5 +1,8 @@
 // These tests run the real main on a simulated machine.
+import random
 import server/scenarios { CommandResult, run_command, start_command }
+import ./jobs
+import ./printout
 
 const cloakroom: [u8] = embed "../examples/cloakroom.txt"
 const cloakroom_layout: [u8] = embed "../examples/cloakroom.out"
@@ -54,6 +57,26 @@ test "a pipe in the middle of a tile makes a hole" with scenarios {
     expect lines.last()
       == "1 1 1 0,0 300 x 300 140 outline 0,0 300,0 300,300 0,300; hole 140,140 140,160 160,160 160,140"
     expect lines[1] == "First whole tile none, since every tile is cut"
+  })
+}
+
+test "a random room that's read from a file is printed as the model lays it" (seed: u64)
+    with scenarios {
+  set_time_limit(120s)
+  var rng = random.new(seed)
+  job = jobs.with_alcoves(rng.next())
+  file = printout.file_for(job, edit rng)
+  floor = job.cells(:tileable)
+  start = job.best_start(floor, job.narrowest_by_start(floor))
+  with_tool(() => {
+    scenarios.write_file("plan", file)
+    run = run_command("plan")
+    if job.pieces(floor, start).is_empty() {
+      expect run == refusal(1, "the gaps, obstacles and joints leave no floor to tile")
+    } else {
+      expect (run.exit_code, run.stderr) == (0, "")
+      printout.check(run.stdout, job, start)
+    }
   })
 }
 

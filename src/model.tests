@@ -81,7 +81,7 @@ pub fn Job.pieces(self, floor: [Cell], start: Cell) -> List<List<Cell>> {
   pieces.sorted()
 }
 
-fn tile_at(distance: Int, tile: Int, joint: Int) -> Int? {
+pub fn tile_at(distance: Int, tile: Int, joint: Int) -> Int? {
   if distance.floor_mod(tile + joint) < tile { distance.floor_div(tile + joint) } else { none }
 }
 
@@ -117,9 +117,26 @@ pub fn width_of(piece: [Cell]) -> Int {
   least
 }
 
+// The width of the narrowest piece, for each position of the grid.
+pub fn Job.narrowest_by_start(self, floor: [Cell]) -> Map<Cell, Int> {
+  starts = cells_between((0, 0), (@tile.0 + @joint - 1, @tile.1 + @joint - 1))
+  Map.of(starts, start => {
+    (start, @pieces(floor, start).map(piece => width_of(piece)).min() else min(@tile.0, @tile.1))
+  })
+}
+
+pub fn Job.best_start(self, floor: [Cell], narrowest_by_start: Map<Cell, Int>) -> Cell {
+  turned = floor.map(((x, y)) => (y, x))
+  across = List.filled_by(@tile.0 + @joint, x => cuts_across(floor, x, @tile.0, @joint))
+  up = List.filled_by(@tile.1 + @joint, y => cuts_across(turned, y, @tile.1, @joint))
+  ranks = narrowest_by_start.map(((x, y), narrowest) => (narrowest, across[x], -x, up[y], -y))
+  best = ranks.max() else panic("there's a position")
+  (-best.2, -best.4)
+}
+
 // README.md's rule for ties: the shortest cut in each distinct horizontal run of floor, from the
 // shortest up. A larger list is preferred.
-pub fn cuts_across(floor: [Cell], offset: Int, tile: Int, joint: Int) -> List<Int> {
+fn cuts_across(floor: [Cell], offset: Int, tile: Int, joint: Int) -> List<Int> {
   cells = Set.of(floor)
   var cuts = Map<(Int, Int), Int>()
   for (from, y) in floor {

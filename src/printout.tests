@@ -1,0 +1,166 @@
+// What the model expects the command to read and to print. It calls none of the program's code.
+import random { Rng }
+import ./model { Cell, Job, tile_at }
+import ./rect { Point }
+import ./shapes { winding }
+
+// A cell is a tenth of a millimeter wide.
+fn length(cells: Int) -> Text {
+  sign = if cells < 0 { "-" } else { "" }
+  (whole, tenths) = (cells.abs() / 10, cells.abs() % 10)
+  if tenths == 0 { "{sign}{whole}" } else { "{sign}{whole}.{tenths}" }
+}
+
+fn place(cell: Cell) -> Text { "{length(cell.0)},{length(cell.1)}" }
+
+// The job as a file, with its other lines scattered among the corners.
+pub fn file_for(job: Job, edit rng: Rng) -> Text {
+  var lines = job.corners.map(corner => "corner {length(corner.x)} {length(corner.y)}")
+  if rng.chance(0.3) { lines.push(copy lines[0]) }
+  var others = job.obstacles.map(post => {
+    numbers = [post.left, post.bottom, post.right - post.left, post.top - post.bottom]
+    "obstacle " + numbers.map(number => length(number)).join(" ")
+  })
+
+  others.push("tile {length(job.tile.0)} {length(job.tile.1)}")
+  others.push("joint {length(job.joint)} # gap 9")
+  others.push("gap {length(job.wall_gap)}")
+  if job.obstacle_gap != job.wall_gap { others.push("obstacle-gap {length(job.obstacle_gap)}") }
+  for line in others { lines.insert(rng.between(0, lines.size), line) }
+  lines.join("\n")
+}
+
+// The lower left corner and the size of the rectangle around some cells.
+fn bounds(cells: [Cell]) -> (Cell, Cell) {
+  (xs, ys) = (cells.map(cell => cell.0).sorted(), cells.map(cell => cell.1).sorted())
+  ((xs[0], ys[0]), (xs[xs.size - 1] - xs[0] + 1, ys[ys.size - 1] - ys[0] + 1))
+}
+
+// Counts from 1, at the first tile that isn't wholly before the edge of the floor.
+fn number_from(edge: Int, at: Int, start: Int, tile: Int, joint: Int) -> Int {
+  Set.of(
+    List.filled_by(at - edge + 1, i => edge + i).filter_map(x => tile_at(x - start, tile, joint))
+  ).size
+}
+
+data Laid { row: Int, column: Int, lowest: (Int, Int), cells: List<Cell> }
+
+// The whole tiles and the cut pieces, in the order that they should be listed.
+fn in_order(job: Job, floor: [Cell], start: Cell) -> List<Laid> {
+  (edge, _) = bounds(floor)
+  laid = job.pieces(floor, start).map(cells => Laid {
+    row: number_from(edge.1, cells[0].1, start.1, job.tile.1, job.joint),
+    column: number_from(edge.0, cells[0].0, start.0, job.tile.0, job.joint),
+    lowest: cells.map(((x, y)) => (y, x)).sorted()[0],
+    cells,
+  })
+
+  laid.sorted_by(piece => (piece.row, piece.column, piece.lowest))
+}
+
+fn summary(job: Job, start: Cell, whole: [Laid], cut: [Laid]) -> List<Text> {
+  pitch = "{length(job.tile.0 + job.joint)} x {length(job.tile.1 + job.joint)}"
+  first_whole = if whole.is_empty() {
+    "none, since every tile is cut"
+  } else {
+    "lower left corner at {place(whole[0].cells[0])}"
+  }
+
+  widths = cut.map(piece => model.width_of(piece.cells))
+  narrowest = if widths.min() is some(least) and widths.find(least) is some(at) {
+    "{length(least)} mm (piece {at + 1})"
+  } else {
+    "none, since no tile is cut"
+  }
+
+  tiles = Set.of(cut.map(piece => (piece.row, piece.column))).size
+  cuts = match cut.size {
+    0 => ""
+    1 => ", and 1 cut to make 1 piece"
+    else => ", and {tiles} cut to make {cut.size} pieces"
+  }
+
+  [
+    "Grid position a tile's lower left corner at {place(start)}, repeating every {pitch} mm",
+    "First whole tile {first_whole}",
+    "Narrowest piece {narrowest}",
+    "Tiles {whole.size} whole{cuts}",
+  ]
+}
+
+fn area_table(job: Job, floor: [Cell], whole: [Laid], cut: [Laid]) -> List<Text> {
+  (in_whole, in_cut) = (whole.sum(tile => tile.cells.size), cut.sum(piece => piece.cells.size))
+  areas = [
+    ("Whole tiles", in_whole),
+    ("Cut pieces", in_cut),
+    ("Grout", floor.size - in_whole - in_cut),
+    ("Movement gaps", job.cells(:gap).size),
+    ("Obstacles", job.cells(:obstacle).size),
+    ("Room", model.cells_near(job.corners).size - job.cells(:outside).size),
+  ]
+
+  var lines: List<Text> = ["Area m² mm²"]
+  for (name, cells) in areas {
+    lines.push("{name} 0.00 {cells / 100}.{(cells % 100).zero_pad(2)}")
+  }
+
+  lines
+}
+
+fn read_corner(word: Str) -> Point {
+  [x, y] = word.split(',').map(number => (number.to_float() else F64.infinity()) * 10.0)
+    else panic("a corner is X,Y")
+  Point {
+    x: x.round().to_int() else panic("X is a number"),
+    y: y.round().to_int() else panic("Y is a number"),
+  }
+}
+
+// The cells that a printed outline and its holes enclose, if it's drawn from this place.
+fn enclosed(shape: Str, from: Cell) -> List<Cell> {
+  listed = shape.strip_prefix("outline ") else panic("a shape that's no rectangle has an outline")
+  loops =
+    listed.split_text("; hole ").map(corners => corners.words().map(word => read_corner(word)))
+  for corners in loops {
+    for at, corner in corners {
+      (next, after) = (corners[(at + 1) % corners.size], corners[(at + 2) % corners.size])
+      expect (corner.x == next.x) != (corner.y == next.y)
+      expect (corner.x == next.x) != (next.x == after.x)
+    }
+  }
+
+  model.cells_near(loops.flat_map(corners => corners))
+    .filter(((x, y)) => loops.sum(corners => winding(corners, x, y)) != 0)
+    .map(((x, y)) => (from.0 + x, from.1 + y))
+    .sorted()
+}
+
+fn check_piece(line: Str, number: Int, piece: Laid) {
+  (corner, (width, height)) = bounds(piece.cells)
+  size = "{length(width)} x {length(height)}"
+  thinnest = length(model.width_of(piece.cells))
+  columns = "{number} {piece.row} {piece.column} {place(corner)} {size} {thinnest} "
+  expect line.first_bytes(columns.size) == columns
+
+  shape = line.trim_prefix(columns)
+  if piece.cells.size == width * height {
+    expect shape == "rectangle"
+  } else {
+    expect enclosed(shape, corner) == piece.cells
+  }
+}
+
+// Checks every word that's printed for a job whose best position is `start`.
+pub fn check(printed: Str, job: Job, start: Cell) {
+  floor = job.cells(:tileable)
+  laid = in_order(job, floor, start)
+  whole = laid.filter(piece => piece.cells.size == job.tile.0 * job.tile.1)
+  cut = laid.filter(piece => piece.cells.size < job.tile.0 * job.tile.1)
+  var head = summary(job, start, whole, cut) + [""] + area_table(job, floor, whole, cut)
+  if not cut.is_empty() { head.extend(["", "Piece Row Column Place Size Width Shape"]) }
+
+  lines = printed.lines().map(line => line.words().list().join(" "))
+  expect lines.first_items(head.size) == head
+  expect lines.size == head.size + cut.size
+  for at, piece in cut { check_piece(lines[head.size + at], at + 1, piece) }
+}
