@@ -60,6 +60,24 @@ pub fn with_neck(seed: u64) -> Job {
   }
 }
 
+// The best grid seldom has a hole in a tile, so this room is about one tile, with pipes through it.
+pub fn with_pipes(seed: u64) -> Job {
+  var rng = random.new(seed)
+  obstacles = List.filled_by(rng.between(1, 3), _ => {
+    (left, bottom) = (rng.between(-3, 2), rng.between(-3, 2))
+    box(left, bottom, left + rng.between(1, 2), bottom + rng.between(1, 2))
+  })
+
+  Job {
+    corners: box(-5, -5, 5, 5).corners(),
+    obstacles,
+    tile: (rng.between(9, 10), rng.between(9, 10)),
+    joint: 0,
+    wall_gap: 0,
+    obstacle_gap: 0,
+  }
+}
+
 // A rectangle with parts of its walls pushed in or out, and then parts of the new walls. It may lie
 // on any side of 0, 0, start at any corner and go either way around.
 pub fn with_alcoves(seed: u64) -> Job {

@@ -64,7 +64,7 @@ test "a random room that's read from a file is printed as the model lays it" (se
     with scenarios {
   set_time_limit(120s)
   var rng = random.new(seed)
-  job = jobs.with_alcoves(rng.next())
+  job = if rng.chance(0.2) { jobs.with_pipes(rng.next()) } else { jobs.with_alcoves(rng.next()) }
   file = printout.file_for(job, edit rng)
   floor = job.cells(:tileable)
   start = job.best_start(floor, job.narrowest_by_start(floor))
