@@ -3,13 +3,14 @@ import ./floor { Floor }
 import ./grid { Grid }
 import ./plan { Plan }
 import ./rect { Rect }
-import ./region { all_layers, layers }
+import ./region { all_layers, is_region, layers }
 import ./search
 import ./width
 
 // One connected piece of a cut tile. Rows count from 1 at the bottom, and columns from 1 at the
 // left.
-pub data Piece { row: Int, column: Int, parts: List<Rect>, width: Int }
+pub type Piece { pub row: Int, pub column: Int, pub readonly parts: List<Rect>, pub width: Int }
+  claim not @parts.is_empty() and is_region(@parts)
 
 pub data Areas { whole_tiles: Int, cut_pieces: Int, grout: Int, gaps: Int, obstacles: Int }
 
@@ -67,6 +68,7 @@ pub fn Layout.best_for(plan: Plan) -> Layout {
 }
 
 fn lay(floor: Floor, grid: Grid) -> Layout {
+  proved require is_region(floor.tileable)
   claim result.grid == grid
   claim every piece in result.pieces { is_on(piece.parts, floor.tileable) }
 
@@ -116,6 +118,8 @@ spec fn is_on(parts: [Rect], floor: [Rect]) -> Bool {
 type Fit = whole | cut(List<List<Rect>>)
 
 fn fit(tile: Rect, floor: [Rect]) -> Fit {
+  proved require is_region(floor)
+
   // A tile is only left whole if there's floor under all of it.
   claim if result is :whole { is_on([tile], floor) }
 
@@ -127,7 +131,9 @@ fn fit(tile: Rect, floor: [Rect]) -> Fit {
   }
 
   claim if result is :cut(shapes) {
-    every shape in shapes { is_on(shape, floor) }
+    every shape in shapes {
+      is_on(shape, floor) and not shape.is_empty() and is_region(shape)
+    }
   }
 
   parts = region.within(floor, tile)

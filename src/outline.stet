@@ -15,6 +15,8 @@ fn Edge.turn_to(self, next: Edge) -> Int {
 // The corners of a connected shape. The first list goes counterclockwise around its outside, and
 // each of the others goes clockwise around a hole. Each starts at its lowest corner on the left.
 pub fn loops(piece: [Rect]) -> List<List<Point>> {
+  proved require region.is_region(piece)
+
   var unused = edges(piece)
   var found = List<List<Point>>()
   while unused.find_min_by(edge => (edge.from.y, edge.from.x)) is some(lowest) {
@@ -41,6 +43,8 @@ fn take_next(edit unused: List<Edge>, edge: Edge) -> Edge {
 
 // The ends of the strips that run across are the vertical edges, and likewise the other way.
 fn edges(piece: [Rect]) -> List<Edge> {
+  proved require region.is_region(piece)
+
   var found = List<Edge>()
   for strip in region.strips(piece) {
     [lower_left, lower_right, upper_right, upper_left] = strip.corners()

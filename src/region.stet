@@ -1,5 +1,5 @@
 // A region is any shape with square corners, kept as a list of rectangles that don't overlap.
-import ./rect { Rect }
+import ./rect { Coordinate, Rect }
 
 // How many of the rectangles hold the cell at x, y. In a region, that's 0 or 1.
 pub spec fn layers(rects: [Rect], x: Int, y: Int) -> Int {
@@ -8,6 +8,39 @@ pub spec fn layers(rects: [Rect], x: Int, y: Int) -> Int {
 
 pub spec fn all_layers(regions: [List<Rect>], x: Int, y: Int) -> Int {
   regions.sum(region => layers(region, x, y))
+}
+
+// No rectangle is empty, and no two hold the same cell.
+pub spec fn is_region(rects: [Rect]) -> Bool {
+  none_is_empty(rects) and every x: Int, y: Int { layers(rects, x, y) <= 1 }
+}
+
+pub spec fn none_is_empty(rects: [Rect]) -> Bool {
+  every rect in rects { rect.left < rect.right and rect.bottom < rect.top }
+}
+
+// Each row of the strip is in the shape, and reaches from one of its edges to the next.
+pub spec fn reaches_across(strip: Rect, shape: [Rect]) -> Bool {
+  every y in strip.bottom..strip.top { is_run(shape, strip.left, strip.right, y) }
+}
+
+pub spec fn is_run(shape: [Rect], left: Int, right: Int, y: Int) -> Bool {
+  left < right
+    and layers(shape, left - 1, y) == 0
+    and layers(shape, right, y) == 0
+    and every x in left..right { layers(shape, x, y) > 0 }
+}
+
+// The same, for each column of the strip.
+pub spec fn reaches_up(strip: Rect, shape: [Rect]) -> Bool {
+  every x in strip.left..strip.right { is_upright_run(shape, x, strip.bottom, strip.top) }
+}
+
+pub spec fn is_upright_run(shape: [Rect], x: Int, bottom: Int, top: Int) -> Bool {
+  bottom < top
+    and layers(shape, x, bottom - 1) == 0
+    and layers(shape, x, top) == 0
+    and every y in bottom..top { layers(shape, x, y) > 0 }
 }
 
 pub fn area(region: [Rect]) -> Int { region.sum(rect => rect.area()) }
@@ -33,6 +66,7 @@ pub fn bounds(region: [Rect]) -> Rect {
 
 // The part of a region that's inside the window.
 pub fn within(region: [Rect], window: Rect) -> List<Rect> {
+  claim none_is_empty(result)
   claim every x: Int, y: Int {
     layers(result, x, y) == if window.has(x, y) { layers(region, x, y) } else { 0 }
   }
@@ -47,6 +81,7 @@ pub fn within(region: [Rect], window: Rect) -> List<Rect> {
 
 // The part of a region that's outside the hole.
 pub fn without(region: [Rect], hole: Rect) -> List<Rect> {
+  claim if none_is_empty(region) { none_is_empty(result) }
   claim every x: Int, y: Int {
     layers(result, x, y) == if hole.has(x, y) { 0 } else { layers(region, x, y) }
   }
@@ -66,6 +101,7 @@ pub fn without(region: [Rect], hole: Rect) -> List<Rect> {
 // What's left of a rectangle below a hole, above it, and to each side of it.
 fn around(rect: Rect, hole: Rect) -> List<Rect> {
   require rect.overlaps(hole)
+  claim none_is_empty(result)
   claim every x: Int, y: Int {
     layers(result, x, y) == Int(rect.has(x, y) and not hole.has(x, y))
   }
@@ -100,27 +136,95 @@ pub fn covers(region: [Rect], target: Rect) -> Bool {
   bare.is_empty()
 }
 
-fn transposed(region: [Rect]) -> List<Rect> { region.map(rect => rect.transposed()) }
+fn transposed(region: [Rect]) -> List<Rect> {
+  claim result.size == region.size and every at, rect in region { result[at] == rect.transposed() }
+  claim every x: Int, y: Int { layers(result, x, y) == layers(region, y, x) }
+
+  region.map(rect => rect.transposed())
+}
 
 // Each pair of neighboring heights at which one of the rectangles starts or ends, from the bottom
 // up. Nothing changes between the two heights of a pair.
-pub fn bands(rects: [Rect]) -> List<(Int, Int)> {
+pub fn bands(rects: [Rect]) -> List<(Coordinate, Coordinate)> {
+  claim every band in result { is_band(rects, band.0, band.1) }
+  claim every y: Int { holding(result, y) <= 1 }
+  claim every rect in rects {
+    every y in rect.bottom..rect.top { holding(result, y) == 1 }
+  }
+
   var heights = rects.map(rect => rect.bottom) + rects.map(rect => rect.top)
+  prove every at, rect in rects {
+    heights[at] == rect.bottom and heights[rects.size + at] == rect.top
+  }
+
+  prove every rect in rects { heights.has(rect.bottom) and heights.has(rect.top) }
   heights.sort()
   heights.dedup()
-  var pairs = List<(Int, Int)>()
-  for at in 1..heights.size { pairs.push((heights[at - 1], heights[at])) }
+  prove every rect in rects { heights.has(rect.bottom) and heights.has(rect.top) }
+  var pairs = List<(Coordinate, Coordinate)>()
+  for at in 1..heights.size {
+    invariant every band in pairs { is_band(rects, band.0, band.1) }
+    invariant every y: Int {
+      holding(pairs, y) == Int(at > 1 and heights[0] <= y < heights[at - 1])
+    }
+
+    pairs.push((heights[at - 1], heights[at]))
+  }
+
   pairs
+}
+
+// No rectangle starts or ends between these two heights.
+pub spec fn is_band(rects: [Rect], bottom: Int, top: Int) -> Bool {
+  bottom < top
+    and every rect in rects { not (bottom < rect.bottom < top or bottom < rect.top < top) }
+}
+
+// How many of the ranges hold this number.
+pub spec fn holding(ranges: [(Coordinate, Coordinate)], at: Int) -> Int {
+  ranges.count(range => range.0 <= at < range.1)
 }
 
 // The same region, as strips that each reach from one of its edges to the next on the right, and
 // are as tall as they can be. They only depend on its shape, and are ordered by bottom, then left.
 pub fn strips(region: [Rect]) -> List<Rect> {
+  proved require is_region(region)
+  claim is_region(result)
+  claim every x: Int, y: Int { layers(result, x, y) == layers(region, x, y) }
+  claim every strip in result { reaches_across(strip, region) }
+
   from_left = region.sorted_by(rect => rect.left)
+  prove every x: Int, y: Int { layers(from_left, x, y) == layers(region, x, y) }
   var found = List<Rect>()
   var latest = Map<(Int, Int), Int>()  // The index of the highest strip with each left and right.
-  for (bottom, top) in bands(region) {
-    for (left, right) in runs_at(from_left, bottom) {
+  all_bands = bands(region)
+  for done, (bottom, top) in all_bands {
+    invariant every ends, at in latest {
+      0 <= at < found.size and found[at].left == ends.0 and found[at].right == ends.1
+    }
+
+    invariant every strip in found { strip.bottom < strip.top and reaches_across(strip, region) }
+    invariant every x: Int, y: Int {
+      layers(found, x, y)
+        == if holding(all_bands[..done], y) > 0 { layers(region, x, y) } else { 0 }
+    }
+
+    proof band_is_uniform(region, bottom, top)
+    runs = runs_at(from_left, bottom)
+    spec below = found
+    for next, (left, right) in runs {
+      invariant every ends, at in latest {
+        0 <= at < found.size and found[at].left == ends.0 and found[at].right == ends.1
+      }
+
+      invariant every strip in found { strip.bottom < strip.top and reaches_across(strip, region) }
+      invariant every x: Int, y: Int {
+        layers(found, x, y)
+          == layers(below, x, y) + if bottom <= y < top { holding(runs[..next], x) } else { 0 }
+      }
+
+      prove is_run(region, left, right, bottom)
+      prove every y in bottom..top { is_run(region, left, right, y) }
       if latest.get((left, right)) is some(at) and found[at].top == bottom {
         found[at].top = top
       } else {
@@ -133,14 +237,43 @@ pub fn strips(region: [Rect]) -> List<Rect> {
   found
 }
 
+proof fn band_is_uniform(rects: [Rect], bottom: Int, top: Int) {
+  require is_band(rects, bottom, top)
+  claim every x: Int, y: Int {
+    if bottom <= y < top { layers(rects, x, y) == layers(rects, x, bottom) }
+  }
+}
+
 // The same, with strips that each reach from one edge to the next above it.
-pub fn upright_strips(region: [Rect]) -> List<Rect> { transposed(strips(transposed(region))) }
+pub fn upright_strips(region: [Rect]) -> List<Rect> {
+  proved require is_region(region)
+  claim is_region(result)
+  claim every x: Int, y: Int { layers(result, x, y) == layers(region, x, y) }
+  claim every strip in result { reaches_up(strip, region) }
+
+  transposed(strips(transposed(region)))
+}
 
 // The left and right end of each unbroken run of cells at height y.
-fn runs_at(from_left: [Rect], y: Int) -> List<(Int, Int)> {
-  var runs = List<(Int, Int)>()
-  for rect in from_left {
+fn runs_at(from_left: [Rect], y: Coordinate) -> List<(Coordinate, Coordinate)> {
+  proved require is_region(from_left)
+  proved require every j in 0..from_left.size {
+    every i in 0..j { from_left[i].left <= from_left[j].left }
+  }
+
+  claim every x: Int { holding(result, x) == layers(from_left, x, y) }
+  claim every run in result { is_run(from_left, run.0, run.1, y) }
+
+  var runs = List<(Coordinate, Coordinate)>()
+  for done, rect in from_left {
+    invariant every x: Int { holding(runs, x) == layers(from_left[..done], x, y) }
+    invariant are_apart(runs)
+    invariant if runs.last() is some(run) { done > 0 and run.0 <= from_left[done - 1].left }
+
     if not (rect.bottom <= y < rect.top) { continue }
+    prove layers(from_left[..done + 1], rect.left, y) <= layers(from_left, rect.left, y)
+    prove holding(runs, rect.left) == 0
+    prove if runs.last() is some(run) { run.1 <= rect.left }
     if runs.last() is some((left, right)) and right == rect.left {
       runs[runs.size - 1] = (left, rect.right)
     } else {
@@ -148,7 +281,18 @@ fn runs_at(from_left: [Rect], y: Int) -> List<(Int, Int)> {
     }
   }
 
+  prove every run in runs { holding(runs, run.0 - 1) == 0 and holding(runs, run.1) == 0 }
+  prove every run in runs {
+    every x in run.0..run.1 { holding(runs, x) > 0 }
+  }
+
   runs
+}
+
+spec fn are_apart(runs: [(Coordinate, Coordinate)]) -> Bool {
+  every j, run in runs {
+    run.0 < run.1 and every i in 0..j { runs[i].1 < run.0 }
+  }
 }
 
 // Whether two rectangles share a length of edge. Touching at a corner isn't enough.
@@ -160,13 +304,26 @@ fn are_joined(a: Rect, b: Rect) -> Bool {
 // The connected parts of a region, ordered by their lowest edge, and then from the left.
 pub fn separate(region: [Rect]) -> List<List<Rect>> {
   claim every x: Int, y: Int { all_layers(result, x, y) == layers(region, x, y) }
+  claim if is_region(region) {
+    every part in result { not part.is_empty() and is_region(part) }
+  }
 
   var groups = List<List<Rect>>()
   for done, rect in region {
+    invariant if none_is_empty(region) {
+      every group in groups { group.size > 0 and none_is_empty(group) }
+    }
+
     invariant every x: Int, y: Int { all_layers(groups, x, y) == layers(region[..done], x, y) }
 
     var joined: List<Rect> = [rect], others = List<List<Rect>>()
     for at, group in groups {
+      invariant if none_is_empty(region) {
+        joined.size > 0
+          and none_is_empty(joined)
+          and every other in others { other.size > 0 and none_is_empty(other) }
+      }
+
       invariant every x: Int, y: Int {
         layers(joined, x, y) + all_layers(others, x, y)
           == Int(rect.has(x, y)) + all_layers(groups[..at], x, y)

@@ -5,7 +5,7 @@
 // the pieces would be at any position of the grid without cutting them.
 import ./grid { Grid }
 import ./rect { Point, Rect }
-import ./region
+import ./region { is_region }
 
 // A way through a shape, from edge to edge.
 pub type Span =
@@ -62,6 +62,8 @@ pub fn narrowest_cut(floor: [Span], grid: Grid) -> Int {
 
 // The width of a piece's thinnest arm or neck.
 pub fn of_piece(piece: [Rect]) -> Int {
+  proved require is_region(piece)
+
   box = region.bounds(piece)
   spans(piece, min(box.width(), box.height())).map(span => span.width()).min()
     else panic("a piece has a span")
@@ -69,6 +71,8 @@ pub fn of_piece(piece: [Rect]) -> Int {
 
 // All of a shape's spans, apart from necks that are at least `wide_enough`.
 pub fn spans(shape: [Rect], wide_enough: Int) -> List<Span> {
+  proved require is_region(shape)
+
   across = region.strips(shape).map(strip => Span.across(strip))
   up = region.upright_strips(shape).map(strip => Span.up(strip))
   necks(shape, wide_enough) + across + up
