@@ -6,6 +6,11 @@ import ./region { holding, is_band, is_region, layers, none_is_empty }
 pub type Room { pub readonly walls: List<Rect>, pub readonly area: Int }
   claim are_apart(@walls)
 
+  // The outline is closed, so a horizontal line that leads in also leads out.
+  claim every y: Int { crossings(@walls, y) % 2 == 0 }
+
+spec fn crossings(walls: [Rect], y: Int) -> Int { walls.count(wall => wall.bottom <= y < wall.top) }
+
 // Whether the cell at x, y is inside: the way to it from the far left crosses an odd number of
 // walls.
 pub spec fn Room.has(self, x: Int, y: Int) -> Bool {
@@ -26,13 +31,31 @@ pub type Flaw = too_few_corners | repeated_corner(Int) | slanted(Int) | collisio
 
 // The corners may go either way around, and the last may repeat the first.
 pub fn Room.from_corners(listed: [Point]) -> Room {
+  spec outline = without_repeat(listed)
+
+  // Every sound outline is accepted, and no other.
+  claim succeeds == is_sound(outline)
+  claim if succeeds {
+    result.walls.size == outline.size
+      and every at, wall in result.walls { wall == wall_from(outline, at) }
+  }
+
   is_closed = listed.size > 1 and listed.first() == listed.last()
   corners = if is_closed { listed[..listed.size - 1] } else { listed }
   if corners.size < 4 { fail Flaw.too_few_corners }
 
   var walls = List<Rect>(), signed_area = 0
   for at, from in corners {
+    invariant every y: Int {
+      crossings(walls, y) % 2
+        == Int((corners[0].y <= y) != (corners[if at < corners.size { at } else { 0 }].y <= y))
+    }
+
+    invariant walls.size == at
+      and every done, wall in walls { wall == wall_from(corners, done) and is_straight(wall) }
+
     to = corners[(at + 1) % corners.size]
+    prove Rect.between(from, to) == wall_from(corners, at)
     if from == to { fail Flaw.repeated_corner(at) }
     if from.x != to.x and from.y != to.y { fail Flaw.slanted(at) }
     walls.push(Rect.between(from, to))
@@ -43,9 +66,56 @@ pub fn Room.from_corners(listed: [Point]) -> Room {
   Room { walls, area: signed_area.abs() }
 }
 
+spec fn without_repeat(listed: [Point]) -> [Point] {
+  if listed.size > 1 and listed[0] == listed[listed.size - 1] {
+    listed[..listed.size - 1]
+  } else {
+    listed
+  }
+}
+
+spec fn wall_from(corners: [Point], at: Int) -> Rect {
+  require 0 <= at < corners.size
+
+  (from, to) = (corners[at], corners[if at + 1 < corners.size { at + 1 } else { 0 }])
+  Rect {
+    left: min(from.x, to.x),
+    bottom: min(from.y, to.y),
+    right: max(from.x, to.x),
+    top: max(from.y, to.y),
+  }
+}
+
+spec fn is_sound(corners: [Point]) -> Bool {
+  corners.size >= 4 and every later in 0..corners.size {
+    is_straight(wall_from(corners, later)) and every earlier in 0..later {
+      keep_apart(
+        wall_from(corners, earlier),
+        wall_from(corners, later),
+        later - earlier,
+        corners.size,
+      )
+    }
+  }
+}
+
+// It has a length, and is horizontal or vertical.
+spec fn is_straight(wall: Rect) -> Bool { (wall.left == wall.right) != (wall.bottom == wall.top) }
+
+// Two walls have no point in common, or just one if they're neighbors.
+spec fn keep_apart(a: Rect, b: Rect, distance: Int, wall_count: Int) -> Bool {
+  shared_xs = min(a.right, b.right) - max(a.left, b.left) + 1
+  shared_ys = min(a.top, b.top) - max(a.bottom, b.bottom) + 1
+  allowed = if distance == 1 or distance == wall_count - 1 { 1 } else { 0 }
+  min(shared_xs, shared_ys) <= 0 or max(shared_xs, shared_ys) <= allowed
+}
+
 fn refuse_collisions(walls: [Rect]) {
-  proved require every wall in walls { wall.left <= wall.right }
-  claim if succeeds { are_apart(walls) }
+  claim succeeds == every later, wall in walls {
+    every earlier in 0..later {
+      keep_apart(walls[earlier], wall, later - earlier, walls.size)
+    }
+  }
 
   for later in 1..walls.size {
     for earlier in 0..later {
@@ -103,9 +173,9 @@ fn Room.slices_between(self, bottom: Coordinate, top: Coordinate) -> List<Rect> 
     if bottom <= y < top { @has(x, y) == @has(x, bottom) }
   }
 
-  var slices = List<Rect>()
-  var at = 0
-  while at < crossed.size {
+  prove crossed.size == crossings(@walls, bottom)
+  var slices = List<Rect>(), at = 0
+  while at + 1 < crossed.size {
     invariant 0 <= at <= crossed.size and at % 2 == 0
     invariant none_is_empty(slices)
     invariant every x: Int, y: Int {
