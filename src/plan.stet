@@ -18,6 +18,18 @@ pub data Plan {
   obstacle_gap: Length,
 }
 
+// Each cell of the room has just one of these three uses.
+pub spec fn Plan.is_obstacle(self, x: Int, y: Int) -> Bool {
+  @room.has(x, y)
+    and any post in @obstacles { post.left <= x < post.right and post.bottom <= y < post.top }
+}
+
+pub spec fn Plan.is_gap(self, x: Int, y: Int) -> Bool {
+  @room.has(x, y) and not @is_obstacle(x, y) and not @is_clear(x, y)
+}
+
+pub spec fn Plan.is_tileable(self, x: Int, y: Int) -> Bool { @room.has(x, y) and @is_clear(x, y) }
+
 // Whether the cell at x, y keeps its distance from every wall and every obstacle.
 pub spec fn Plan.is_clear(self, x: Int, y: Int) -> Bool {
   is_clear_of(@room.walls, @wall_gap, x, y) and is_clear_of(@obstacles, @obstacle_gap, x, y)

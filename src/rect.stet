@@ -1,5 +1,6 @@
 // Points and rectangles on the floor plan, where x runs to the right and y runs up. Every length is
 // a whole number of units, so all of the geometry is exact.
+import ./cells
 
 // This has room for the largest plan, with its gaps and the tiles that overhang it.
 pub type Coordinate = Int where -100_000_000 <= it <= 100_000_000
@@ -21,6 +22,13 @@ pub fn Rect.height(self) -> Int { @top - @bottom }
 pub fn Rect.is_empty(self) -> Bool { @right <= @left or @top <= @bottom }
 
 pub fn Rect.area(self) -> Int {
+  claim result == cells.total((x, y) => Int(@left <= x < @right and @bottom <= y < @top))
+
+  proof cells.total_of_steps(
+    (x, y) => Int(@left <= x < @right and @bottom <= y < @top),
+    x => max(@left, min(x, @right)),
+    y => max(@bottom, min(y, @top)),
+  )
   if @is_empty() { 0 } else { @width() * @height() }
 }
 

@@ -1,4 +1,5 @@
 // A region is any shape with square corners, kept as a list of rectangles that don't overlap.
+import ./cells
 import ./rect { Coordinate, Rect }
 
 // How many of the rectangles hold the cell at x, y. In a region, that's 0 or 1.
@@ -43,7 +44,30 @@ pub spec fn is_upright_run(shape: [Rect], x: Int, bottom: Int, top: Int) -> Bool
     and every y in bottom..top { layers(shape, x, y) > 0 }
 }
 
-pub fn area(region: [Rect]) -> Int { region.sum(rect => rect.area()) }
+pub spec fn cell_count(rects: [Rect]) -> Int { cells.total((x, y) => layers(rects, x, y)) }
+
+pub fn area(region: [Rect]) -> Int {
+  claim result == cell_count(region)
+
+  proof areas_count_cells(region)
+  region.sum(rect => rect.area())
+}
+
+proof fn areas_count_cells(rects: [Rect]) {
+  claim rects.sum(rect => rect.area()) == cell_count(rects)
+
+  if rects.last() is some(last) {
+    others = rects[..rects.size - 1]
+    areas_count_cells(others)
+    cells.totals_add(
+      (x, y) => layers(others, x, y),
+      (x, y) => Int(last.left <= x < last.right and last.bottom <= y < last.top),
+      (x, y) => layers(rects, x, y),
+    )
+  } else {
+    cells.total_of_nothing((x, y) => layers(rects, x, y))
+  }
+}
 
 pub fn has(region: [Rect], x: Int, y: Int) -> Bool { region.any(rect => rect.has(x, y)) }
 

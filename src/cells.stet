@@ -1,0 +1,71 @@
+// What lengths and areas are, for claims: counts of cells, taken one at a time.
+
+// Every cell that a rectangle can hold is within this distance of 0, 0.
+pub const reach = 100_000_000
+
+// The total of a number that's given for each cell.
+pub spec fn total(of_cell: fn(Int, Int) -> Int) -> Int {
+  opaque
+  total_below(of_cell, reach)
+}
+
+spec fn total_below(of_cell: fn(Int, Int) -> Int, top: Int) -> Int {
+  decreases top + reach
+
+  if top <= -reach {
+    0
+  } else {
+    total_below(of_cell, top - 1) + total_of_row(of_cell, top - 1, reach)
+  }
+}
+
+spec fn total_of_row(of_cell: fn(Int, Int) -> Int, y: Int, right: Int) -> Int {
+  decreases right + reach
+
+  if right <= -reach { 0 } else { total_of_row(of_cell, y, right - 1) + of_cell(right - 1, y) }
+}
+
+pub proof fn totals_add(a: fn(Int, Int) -> Int, b: fn(Int, Int) -> Int, both: fn(Int, Int) -> Int) {
+  require every x: Int, y: Int { both(x, y) == a(x, y) + b(x, y) }
+  claim total(both) == total(a) + total(b)
+
+  prove every y in -reach..reach {
+    total_of_row(both, y, reach) == total_of_row(a, y, reach) + total_of_row(b, y, reach)
+  } by {
+    prove every x in -reach..reach + 1 {
+      total_of_row(both, y, x) == total_of_row(a, y, x) + total_of_row(b, y, x)
+    }
+  }
+
+  prove every y in -reach..reach + 1 {
+    total_below(both, y) == total_below(a, y) + total_below(b, y)
+  }
+}
+
+pub proof fn total_of_nothing(f: fn(Int, Int) -> Int) {
+  require every x: Int, y: Int { f(x, y) == 0 }
+  claim total(f) == 0
+
+  totals_add(f, f, f)
+}
+
+// A number for each cell that's the step in one function of x, times the step in one of y.
+pub proof fn total_of_steps(f: fn(Int, Int) -> Int, across: fn(Int) -> Int, up: fn(Int) -> Int) {
+  require every x in -reach..reach {
+    every y in -reach..reach { f(x, y) == (across(x + 1) - across(x)) * (up(y + 1) - up(y)) }
+  }
+
+  claim total(f) == (across(reach) - across(-reach)) * (up(reach) - up(-reach))
+
+  prove every y in -reach..reach {
+    total_of_row(f, y, reach) == (across(reach) - across(-reach)) * (up(y + 1) - up(y))
+  } by {
+    prove every x in -reach..reach + 1 {
+      total_of_row(f, y, x) == (across(x) - across(-reach)) * (up(y + 1) - up(y))
+    }
+  }
+
+  prove every y in -reach..reach + 1 {
+    total_below(f, y) == (across(reach) - across(-reach)) * (up(y) - up(-reach))
+  }
+}
