@@ -7,15 +7,72 @@ pub data Axis { tile: Side, joint: Length, offset: Coordinate }
 
 pub data Grid { columns: Axis, rows: Axis }
 
+// Where a tile starts.
+pub spec fn Axis.edge(self, index: Int) -> Int { @offset + index * (@tile + @joint) }
+
+// Whether the cell that starts here is on a tile, and not in a joint.
+pub spec fn Axis.is_tiled(self, at: Int) -> Bool {
+  opaque
+  any index: Int { @edge(index) <= at < @edge(index) + @tile }
+}
+
+pub spec fn Axis.is_tile(self, from: Int, to: Int) -> Bool {
+  opaque
+  any index: Int { from == @edge(index) and to == from + @tile }
+}
+
+pub spec fn Grid.is_tiled(self, x: Int, y: Int) -> Bool {
+  @columns.is_tiled(x) and @rows.is_tiled(y)
+}
+
+pub spec fn Grid.is_tile(self, rect: Rect) -> Bool {
+  @columns.is_tile(rect.left, rect.right) and @rows.is_tile(rect.bottom, rect.top)
+}
+
+// From the start of one tile to the start of the next, there's just that tile and one joint.
+pub proof fn one_repeat(axis: Axis, index: Int) {
+  require Int.min_value() <= index <= Int.max_value()
+  claim axis.edge(index + 1) == axis.edge(index) + axis.tile + axis.joint
+  claim axis.is_tile(axis.edge(index), axis.edge(index) + axis.tile)
+  claim every at in axis.edge(index)..axis.edge(index + 1) {
+    axis.is_tiled(at) == (at < axis.edge(index) + axis.tile)
+  }
+
+  prove every other: Int {
+    if other < index {
+      axis.edge(other) + axis.tile + axis.joint <= axis.edge(index)
+    }
+  }
+
+  prove every other: Int {
+    if other > index { axis.edge(other) >= axis.edge(index + 1) }
+  }
+}
+
 pub fn Axis.pitch(self) -> Int { @tile + @joint }
 
-pub fn Axis.start(self, index: Int) -> Int { @offset + index * @pitch() }
+pub fn Axis.start(self, index: Int) -> Int {
+  claim result == @edge(index)
+
+  @offset + index * @pitch()
+}
 
 // The first tile that reaches past `from`.
-pub fn Axis.first_after(self, from: Int) -> Int { (from - @offset + @joint).floor_div(@pitch()) }
+pub fn Axis.first_after(self, from: Int) -> Int {
+  claim @edge(result - 1) + @tile <= from < @edge(result) + @tile
+  claim every at in from..@edge(result) { not @is_tiled(at) }
+
+  index = (from - @offset + @joint).floor_div(@pitch())
+  proof if @joint > 0 { one_repeat(self, index - 1) }
+  index
+}
 
 // The last tile that starts before `to`.
-pub fn Axis.last_before(self, to: Int) -> Int { (to - @offset - 1).floor_div(@pitch()) }
+pub fn Axis.last_before(self, to: Int) -> Int {
+  claim @edge(result) < to <= @edge(result + 1)
+
+  (to - @offset - 1).floor_div(@pitch())
+}
 
 // How much of a tile lies between `from` and `to`. It's 0 or less if none does.
 pub spec fn Axis.length_kept(self, index: Int, from: Int, to: Int) -> Int {
@@ -62,6 +119,9 @@ fn Axis.tiled_up_to(self, end: Int) -> Int {
 }
 
 pub fn Grid.tile(self, column: Int, row: Int) -> Rect {
+  claim result.left == @columns.edge(column) and result.right == result.left + @columns.tile
+  claim result.bottom == @rows.edge(row) and result.top == result.bottom + @rows.tile
+
   left = @columns.start(column)
   bottom = @rows.start(row)
   Rect { left, bottom, right: left + @columns.tile, top: bottom + @rows.tile }

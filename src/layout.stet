@@ -1,6 +1,6 @@
 // Lays the tiles at the best position of the grid, and accounts for the whole room.
 import ./floor { Floor }
-import ./grid { Grid }
+import ./grid { Grid, one_repeat }
 import ./plan { Plan }
 import ./rect { Rect }
 import ./region { all_layers, is_region, layers }
@@ -9,7 +9,13 @@ import ./width
 
 // One connected piece of a cut tile. Rows count from 1 at the bottom, and columns from 1 at the
 // left.
-pub type Piece { pub row: Int, pub column: Int, pub readonly parts: List<Rect>, pub width: Int }
+pub type Piece {
+  pub row: Int,
+  pub column: Int,
+  pub readonly parts: List<Rect>,
+  pub width: Int,
+  pub tile: ProofOnly<Rect>,  // The tile that it's cut from.
+}
   claim not @parts.is_empty() and is_region(@parts)
 
 pub data Areas { whole_tiles: Int, cut_pieces: Int, grout: Int, gaps: Int, obstacles: Int }
@@ -20,20 +26,76 @@ pub data Layout {
   grid: Grid,
   whole_count: Int,
   first_whole: Rect?,
-  pieces: List<Piece>,  // Row by row from the bottom, and from left to right.
+  whole: ProofOnly<List<Rect>>,  // There can be millions, so the program only keeps the two above.
+  pieces: List<Piece>,           // Row by row from the bottom, and from left to right.
   areas: Areas,
+}
+
+// How many whole tiles and cut pieces lie on the cell at x, y.
+pub spec fn Layout.tiles_on(self, x: Int, y: Int) -> Int {
+  layers(@whole, x, y) + pieces_on(@pieces, x, y)
+}
+
+spec fn pieces_on(pieces: [Piece], x: Int, y: Int) -> Int {
+  pieces.sum(piece => layers(piece.parts, x, y))
+}
+
+// Whether these are the tiles that its grid makes of the floor.
+pub spec fn Layout.is_laid_on(self, floor: [Rect]) -> Bool {
+  are_whole(@whole, @grid) and are_cut(@pieces, @grid, floor) and every x: Int, y: Int {
+    @tiles_on(x, y) == if @grid.is_tiled(x, y) { layers(floor, x, y) } else { 0 }
+  }
+}
+
+spec fn are_whole(tiles: [Rect], grid: Grid) -> Bool {
+  every tile in tiles { grid.is_tile(tile) }
+}
+
+spec fn are_cut(pieces: [Piece], grid: Grid, floor: [Rect]) -> Bool {
+  every piece in pieces {
+    grid.is_tile(piece.tile) and is_cut_from(piece.parts, piece.tile, floor)
+  }
+}
+
+// The tile doesn't fit whole, and the parts are within it and on the floor.
+spec fn is_cut_from(parts: [Rect], tile: Rect, floor: [Rect]) -> Bool {
+  opaque
+  (any x: Int, y: Int { tile.has(x, y) and layers(floor, x, y) == 0 }) and every x: Int, y: Int {
+    if layers(parts, x, y) > 0 { tile.has(x, y) and layers(floor, x, y) > 0 }
+  }
 }
 
 // The gaps, the obstacles and the joints take up the whole room.
 pub type NothingToTile {}
 
 pub fn Layout.best_for(plan: Plan) -> Layout {
-  // No piece enters a gap or an obstacle.
+  claim if succeeds { result.is_laid_on(Floor.of(plan).tileable) }
   claim if succeeds {
-    every piece in result.pieces {
-      every x: Int, y: Int {
-        if layers(piece.parts, x, y) > 0 { plan.is_clear(x, y) }
-      }
+    result.grid == search.grid_at(plan, result.grid.columns.offset, result.grid.rows.offset)
+  }
+
+  claim if succeeds {
+    result.whole_count == result.whole.size and result.first_whole == result.whole.first()
+  }
+
+  // No tile, whole or cut, enters a gap or an obstacle, or lies outside the room.
+  claim if succeeds {
+    every x: Int, y: Int {
+      if result.tiles_on(x, y) > 0 { plan.room.has(x, y) and plan.is_clear(x, y) }
+    }
+  }
+
+  // Nor does the first whole tile, which the setter starts from.
+  claim if succeeds and result.first_whole is some(tile) {
+    result.grid.is_tile(tile) and every x: Int, y: Int {
+      if tile.has(x, y) { plan.is_tileable(x, y) }
+    }
+  }
+
+  // Each other cell of the room has exactly one tile on it, unless it's in a joint.
+  claim if succeeds {
+    every x: Int, y: Int {
+      if plan.is_tileable(x, y) { result.tiles_on(x, y) == Int(result.grid.is_tiled(x, y)) }
     }
   }
 
@@ -55,6 +117,13 @@ pub fn Layout.best_for(plan: Plan) -> Layout {
   spans = width.spans(floor.tileable, whole_width)
   layout = lay(floor, search.best_grid(plan, spans))
   if layout.whole_count == 0 and layout.pieces.is_empty() { fail NothingToTile {} }
+  prove if layout.first_whole is some(tile) {
+    every x: Int, y: Int {
+      if tile.has(x, y) {
+        layers(layout.whole, x, y) > 0 and pieces_on(layout.pieces, x, y) >= 0
+      }
+    }
+  }
 
   // Each side of these is worked out without the other, so a bug stops here and not on site.
   narrowest = layout.pieces.map(piece => piece.width).min() else whole_width
@@ -70,31 +139,53 @@ pub fn Layout.best_for(plan: Plan) -> Layout {
 fn lay(floor: Floor, grid: Grid) -> Layout {
   proved require is_region(floor.tileable)
   claim result.grid == grid
-  claim every piece in result.pieces { is_on(piece.parts, floor.tileable) }
+  claim result.is_laid_on(floor.tileable)
+  claim result.whole_count == result.whole.size and result.first_whole == result.whole.first()
 
   box = region.bounds(floor.tileable)
   first_row = grid.rows.first_after(box.bottom)
   first_column = grid.columns.first_after(box.left)
   var whole_count = 0, first_whole: Rect? = none, pieces = List<Piece>()
-  for row in first_row..=grid.rows.last_before(box.top) {
+  spec var whole = List<Rect>()
+  for row in first_row..grid.rows.last_before(box.top) + 1 {
+    invariant whole_count == whole.size and first_whole == whole.first()
+    invariant are_whole(whole, grid) and are_cut(pieces, grid, floor.tileable)
+
+    // The rows below this one are done.
+    invariant every x: Int, y: Int {
+      layers(whole, x, y) + pieces_on(pieces, x, y)
+        == if y < grid.rows.edge(row) and grid.is_tiled(x, y) {
+          layers(floor.tileable, x, y)
+        } else {
+          0
+        }
+    }
+
+    proof one_repeat(grid.rows, row)
     course = grid.tile(first_column, row)
     row_floor =
       region.within(floor.tileable, Rect { ..box, bottom: course.bottom, top: course.top })
-    for column in first_column..=grid.columns.last_before(box.right) {
+    for column in first_column..grid.columns.last_before(box.right) + 1 {
+      invariant whole_count == whole.size and first_whole == whole.first()
+      invariant are_whole(whole, grid) and are_cut(pieces, grid, floor.tileable)
+
+      // So are the tiles to the left of this one.
+      invariant every x: Int, y: Int {
+        is_done = y < course.bottom or (y < course.top and x < grid.columns.edge(column))
+        layers(whole, x, y) + pieces_on(pieces, x, y)
+          == if is_done and grid.is_tiled(x, y) { layers(floor.tileable, x, y) } else { 0 }
+      }
+
+      proof one_repeat(grid.columns, column)
       tile = grid.tile(column, row)
-      match fit(tile, row_floor) {
+      match fit(tile, row_floor, proof_only(floor.tileable)) {
         :whole => {
           whole_count += 1
           if first_whole is none { first_whole = tile }
+          spec whole = whole + [tile]
         }
-        :cut(shapes) => for parts in shapes {
-          pieces.push(Piece {
-            row: row - first_row + 1,
-            column: column - first_column + 1,
-            parts,
-            width: width.of_piece(parts),
-          })
-        }
+        :cut(shapes) =>
+          pieces.append(numbered(shapes, tile, row - first_row + 1, column - first_column + 1))
       }
     }
   }
@@ -107,21 +198,43 @@ fn lay(floor: Floor, grid: Grid) -> Layout {
     obstacles: floor.obstacle_area,
   }
 
-  Layout { grid, whole_count, first_whole, pieces, areas }
+  Layout { grid, whole_count, first_whole, whole: proof_only(whole), pieces, areas }
 }
 
-spec fn is_on(parts: [Rect], floor: [Rect]) -> Bool {
-  every x: Int, y: Int { layers(parts, x, y) <= layers(floor, x, y) }
+fn numbered(shapes: [List<Rect>], tile: Rect, row: Int, column: Int) -> List<Piece> {
+  proved require every shape in shapes { not shape.is_empty() and is_region(shape) }
+  claim every piece in result {
+    piece.tile == tile and any shape in shapes { piece.parts == shape }
+  }
+
+  claim every x: Int, y: Int { pieces_on(result, x, y) == all_layers(shapes, x, y) }
+
+  var pieces = List<Piece>()
+  for at, parts in shapes {
+    invariant every x: Int, y: Int { pieces_on(pieces, x, y) == all_layers(shapes[..at], x, y) }
+
+    pieces.push(Piece { row, column, parts, width: width.of_piece(parts), tile: proof_only(tile) })
+  }
+
+  pieces
 }
 
 // A tile that's off the floor is cut into no pieces.
 type Fit = whole | cut(List<List<Rect>>)
 
-fn fit(tile: Rect, floor: [Rect]) -> Fit {
-  proved require is_region(floor)
+// `nearby` has all of the floor that's under the tile.
+fn fit(tile: Rect, nearby: [Rect], floor: ProofOnly<List<Rect>>) -> Fit {
+  proved require is_region(floor) and not tile.is_empty()
+  proved require every x: Int, y: Int {
+    if tile.has(x, y) { layers(nearby, x, y) == layers(floor, x, y) }
+  }
 
   // A tile is only left whole if there's floor under all of it.
-  claim if result is :whole { is_on([tile], floor) }
+  claim if result is :whole {
+    every x: Int, y: Int {
+      if tile.has(x, y) { layers(floor, x, y) == 1 }
+    }
+  }
 
   // Otherwise, its pieces cover just the floor that's under it.
   claim if result is :cut(shapes) {
@@ -132,10 +245,10 @@ fn fit(tile: Rect, floor: [Rect]) -> Fit {
 
   claim if result is :cut(shapes) {
     every shape in shapes {
-      is_on(shape, floor) and not shape.is_empty() and is_region(shape)
+      is_cut_from(shape, tile, floor) and not shape.is_empty() and is_region(shape)
     }
   }
 
-  parts = region.within(floor, tile)
+  parts = region.within(nearby, tile)
   if region.covers(parts, tile) { :whole } else { :cut(region.separate(parts)) }
 }

@@ -8,7 +8,7 @@ fn boxes(layout: Layout) -> List<Rect> { layout.pieces.map(piece => region.bound
 
 test "a room that the tiles fit exactly has no pieces" {
   layout = Layout.best_for(Plan { ..plain_plan(36, 24), joint: 2, wall_gap: 1 })
-  expect (layout.whole_count, layout.first_whole, layout.pieces) == (6, box(1, 1, 11, 11), [])
+  expect (layout.whole_count, layout.first_whole, layout.pieces.size) == (6, box(1, 1, 11, 11), 0)
   expect layout.areas
     == Areas { whole_tiles: 600, cut_pieces: 0, grout: 148, gaps: 116, obstacles: 0 }
 }

@@ -74,6 +74,10 @@ pub fn has(region: [Rect], x: Int, y: Int) -> Bool { region.any(rect => rect.has
 // The smallest rectangle around a region.
 pub fn bounds(region: [Rect]) -> Rect {
   require not region.is_empty()
+  claim every rect in region { is_around(result, rect) }
+  claim every x: Int, y: Int {
+    if layers(region, x, y) > 0 { result.has(x, y) }
+  }
 
   var box = region[0]
   for rect in region {
@@ -86,6 +90,13 @@ pub fn bounds(region: [Rect]) -> Rect {
   }
 
   box
+}
+
+spec fn is_around(box: Rect, rect: Rect) -> Bool {
+  box.left <= rect.left
+    and rect.right <= box.right
+    and box.bottom <= rect.bottom
+    and rect.top <= box.top
 }
 
 // The part of a region that's inside the window.
@@ -148,13 +159,26 @@ pub fn covers(region: [Rect], target: Rect) -> Bool {
     every x: Int, y: Int { Int(target.has(x, y)) <= layers(region, x, y) }
   }
 
+  claim if not result and not target.is_empty() {
+    any x: Int, y: Int { target.has(x, y) and layers(region, x, y) == 0 }
+  }
+
   var bare: List<Rect> = [target]
   for at, rect in region {
     invariant every x: Int, y: Int {
       Int(target.has(x, y)) <= layers(bare, x, y) + layers(region[..at], x, y)
     }
 
+    invariant if not target.is_empty() { none_is_empty(bare) }
+    invariant every x: Int, y: Int {
+      if layers(bare, x, y) > 0 { target.has(x, y) and layers(region[..at], x, y) == 0 }
+    }
+
     bare = without(bare, rect)
+  }
+
+  prove if bare.size > 0 and not target.is_empty() {
+    layers(bare, bare[0].left, bare[0].bottom) > 0
   }
 
   bare.is_empty()
