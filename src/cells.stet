@@ -49,6 +49,14 @@ pub proof fn total_of_nothing(f: fn(Int, Int) -> Int) {
   totals_add(f, f, f)
 }
 
+pub proof fn totals_match(a: fn(Int, Int) -> Int, b: fn(Int, Int) -> Int) {
+  require every x: Int, y: Int { a(x, y) == b(x, y) }
+  claim total(a) == total(b)
+
+  total_of_nothing((_, _) => 0)
+  totals_add(a, (_, _) => 0, b)
+}
+
 // A number for each cell that's the step in one function of x, times the step in one of y.
 pub proof fn total_of_steps(f: fn(Int, Int) -> Int, across: fn(Int) -> Int, up: fn(Int) -> Int) {
   require every x in -reach..reach {

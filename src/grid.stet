@@ -1,6 +1,9 @@
 // An endless grid of tiles and joints.
+import ./cells
 import ./plan { Length, Side }
 import ./rect { Coordinate, Rect }
+
+part proofs/grid
 
 // The grid in one direction. Tile 0 starts at the offset, and a joint follows each tile.
 pub data Axis { tile: Side, joint: Length, offset: Coordinate }
@@ -27,26 +30,6 @@ pub spec fn Grid.is_tiled(self, x: Int, y: Int) -> Bool {
 
 pub spec fn Grid.is_tile(self, rect: Rect) -> Bool {
   @columns.is_tile(rect.left, rect.right) and @rows.is_tile(rect.bottom, rect.top)
-}
-
-// From the start of one tile to the start of the next, there's just that tile and one joint.
-pub proof fn one_repeat(axis: Axis, index: Int) {
-  require Int.min_value() <= index <= Int.max_value()
-  claim axis.edge(index + 1) == axis.edge(index) + axis.tile + axis.joint
-  claim axis.is_tile(axis.edge(index), axis.edge(index) + axis.tile)
-  claim every at in axis.edge(index)..axis.edge(index + 1) {
-    axis.is_tiled(at) == (at < axis.edge(index) + axis.tile)
-  }
-
-  prove every other: Int {
-    if other < index {
-      axis.edge(other) + axis.tile + axis.joint <= axis.edge(index)
-    }
-  }
-
-  prove every other: Int {
-    if other > index { axis.edge(other) >= axis.edge(index + 1) }
-  }
 }
 
 pub fn Axis.pitch(self) -> Int { @tile + @joint }
@@ -111,11 +94,31 @@ pub fn Axis.is_unbroken(self, from: Coordinate, to: Coordinate) -> Bool {
 }
 
 // The total length of tile between `from` and `to`.
-fn Axis.tiled_length(self, from: Int, to: Int) -> Int { @tiled_up_to(to) - @tiled_up_to(from) }
+fn Axis.tiled_length(self, from: Int, to: Int) -> Int {
+  claim result == @tile_before(to) - @tile_before(from)
+
+  @tiled_up_to(to) - @tiled_up_to(from)
+}
 
 fn Axis.tiled_up_to(self, end: Int) -> Int {
+  claim result == @tile_before(end)
+
   distance = end - @offset
   distance.floor_div(@pitch()) * @tile + min(distance.floor_mod(@pitch()), @tile)
+}
+
+// The length of tile from the offset to `end`. It's negative if `end` comes first.
+spec fn Axis.tile_before(self, end: Int) -> Int {
+  opaque
+  index = @index_at(end)
+  index * @tile + min(end - @edge(index), @tile)
+}
+
+// The tile that holds this cell, or that's just before its joint.
+spec fn Axis.index_at(self, at: Int) -> Int {
+  claim @edge(result) <= at < @edge(result + 1)
+
+  (at - @offset).floor_div(@tile + @joint)
 }
 
 pub fn Grid.tile(self, column: Int, row: Int) -> Rect {
@@ -129,6 +132,18 @@ pub fn Grid.tile(self, column: Int, row: Int) -> Rect {
 
 // The area of the joints in a rectangle.
 pub fn Grid.grout_in(self, rect: Rect) -> Int {
+  claim if not rect.is_empty() { result == @grout_cells(rect) }
+
+  proof if not rect.is_empty() { tiled_cells_multiply(self, rect) }
+  proof cells.totals_add(
+    (x, y) => Int(rect.holds(x, y) and @is_tiled(x, y)),
+    (x, y) => Int(rect.holds(x, y) and not @is_tiled(x, y)),
+    (x, y) => Int(rect.holds(x, y)),
+  )
   rect.area()
     - @columns.tiled_length(rect.left, rect.right) * @rows.tiled_length(rect.bottom, rect.top)
+}
+
+pub spec fn Grid.grout_cells(self, rect: Rect) -> Int {
+  cells.total((x, y) => Int(rect.holds(x, y) and not @is_tiled(x, y)))
 }

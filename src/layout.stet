@@ -1,11 +1,14 @@
 // Lays the tiles at the best position of the grid, and accounts for the whole room.
+import ./cells
 import ./floor { Floor }
 import ./grid { Grid, one_repeat }
 import ./plan { Plan }
 import ./rect { Rect }
-import ./region { all_layers, is_region, layers }
+import ./region { all_layers, cell_count, is_region, layers, none_is_empty }
 import ./search
 import ./width
+
+part proofs/layout
 
 // One connected piece of a cut tile. Rows count from 1 at the bottom, and columns from 1 at the
 // left.
@@ -99,6 +102,20 @@ pub fn Layout.best_for(plan: Plan) -> Layout {
     }
   }
 
+  // Each area is the number of cells that have that use, and together they're the room's.
+  claim if succeeds {
+    result.areas.whole_tiles == cell_count(result.whole)
+      and result.areas.cut_pieces == cells.total((x, y) => pieces_on(result.pieces, x, y))
+      and result.areas.grout
+        == cells.total((x, y) => Int(plan.is_tileable(x, y) and not result.grid.is_tiled(x, y)))
+      and result.areas.gaps == cells.total((x, y) => Int(plan.is_gap(x, y)))
+      and result.areas.obstacles == cells.total((x, y) => Int(plan.is_obstacle(x, y)))
+  }
+
+  claim if succeeds {
+    result.areas.total() == cells.total((x, y) => Int(plan.room.has(x, y)))
+  }
+
   // No position has a wider narrowest piece than the one that's laid.
   claim if succeeds {
     measured = width.spans(Floor.of(plan).tileable, min(plan.tile_width, plan.tile_height))
@@ -125,6 +142,12 @@ pub fn Layout.best_for(plan: Plan) -> Layout {
     }
   }
 
+  proof cells.totals_match(
+    (x, y) => grout_on(floor.tileable, layout.grid, x, y),
+    (x, y) => Int(plan.is_tileable(x, y) and not layout.grid.is_tiled(x, y)),
+  )
+  proof uses_add_up(plan, layout)
+
   // Each side of these is worked out without the other, so a bug stops here and not on site.
   narrowest = layout.pieces.map(piece => piece.width).min() else whole_width
   if narrowest != width.narrowest_cut(spans, layout.grid) {
@@ -140,6 +163,10 @@ fn lay(floor: Floor, grid: Grid) -> Layout {
   proved require is_region(floor.tileable)
   claim result.grid == grid
   claim result.is_laid_on(floor.tileable)
+  claim result.areas.whole_tiles == cell_count(result.whole)
+  claim result.areas.cut_pieces == cells.total((x, y) => pieces_on(result.pieces, x, y))
+  claim result.areas.grout == cells.total((x, y) => grout_on(floor.tileable, grid, x, y))
+  claim result.areas.gaps == floor.gap_area and result.areas.obstacles == floor.obstacle_area
   claim result.whole_count == result.whole.size and result.first_whole == result.whole.first()
 
   box = region.bounds(floor.tileable)
@@ -190,6 +217,9 @@ fn lay(floor: Floor, grid: Grid) -> Layout {
     }
   }
 
+  proof whole_tiles_count_cells(whole, grid)
+  proof pieces_count_cells(pieces)
+  proof grout_counts_cells(floor.tileable, grid)
   areas = Areas {
     whole_tiles: whole_count * grid.columns.tile * grid.rows.tile,
     cut_pieces: pieces.sum(piece => region.area(piece.parts)),
@@ -251,4 +281,8 @@ fn fit(tile: Rect, nearby: [Rect], floor: ProofOnly<List<Rect>>) -> Fit {
 
   parts = region.within(nearby, tile)
   if region.covers(parts, tile) { :whole } else { :cut(region.separate(parts)) }
+}
+
+spec fn grout_on(floor: [Rect], grid: Grid, x: Int, y: Int) -> Int {
+  if grid.is_tiled(x, y) { 0 } else { layers(floor, x, y) }
 }

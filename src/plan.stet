@@ -20,8 +20,7 @@ pub data Plan {
 
 // Each cell of the room has just one of these three uses.
 pub spec fn Plan.is_obstacle(self, x: Int, y: Int) -> Bool {
-  @room.has(x, y)
-    and any post in @obstacles { post.left <= x < post.right and post.bottom <= y < post.top }
+  @room.has(x, y) and any post in @obstacles { post.holds(x, y) }
 }
 
 pub spec fn Plan.is_gap(self, x: Int, y: Int) -> Bool {

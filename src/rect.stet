@@ -22,10 +22,10 @@ pub fn Rect.height(self) -> Int { @top - @bottom }
 pub fn Rect.is_empty(self) -> Bool { @right <= @left or @top <= @bottom }
 
 pub fn Rect.area(self) -> Int {
-  claim result == cells.total((x, y) => Int(@left <= x < @right and @bottom <= y < @top))
+  claim result == cells.total((x, y) => Int(@holds(x, y)))
 
   proof cells.total_of_steps(
-    (x, y) => Int(@left <= x < @right and @bottom <= y < @top),
+    (x, y) => Int(@holds(x, y)),
     x => max(@left, min(x, @right)),
     y => max(@bottom, min(y, @top)),
   )
@@ -34,6 +34,9 @@ pub fn Rect.area(self) -> Int {
 
 // Whether it holds the cell, one unit square, whose lower left corner is at x, y.
 pub fn Rect.has(self, x: Int, y: Int) -> Bool { @left <= x < @right and @bottom <= y < @top }
+
+// The same for claims, whose numbers have no limit.
+pub spec fn Rect.holds(self, x: Int, y: Int) -> Bool { @left <= x < @right and @bottom <= y < @top }
 
 // The part that's in both rectangles, which may be empty.
 pub fn Rect.intersection(self, other: Rect) -> Rect {

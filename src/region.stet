@@ -2,6 +2,8 @@
 import ./cells
 import ./rect { Coordinate, Rect }
 
+part proofs/region
+
 // How many of the rectangles hold the cell at x, y. In a region, that's 0 or 1.
 pub spec fn layers(rects: [Rect], x: Int, y: Int) -> Int {
   rects.count(rect => rect.left <= x < rect.right and rect.bottom <= y < rect.top)
@@ -51,22 +53,6 @@ pub fn area(region: [Rect]) -> Int {
 
   proof areas_count_cells(region)
   region.sum(rect => rect.area())
-}
-
-proof fn areas_count_cells(rects: [Rect]) {
-  claim rects.sum(rect => rect.area()) == cell_count(rects)
-
-  if rects.last() is some(last) {
-    others = rects[..rects.size - 1]
-    areas_count_cells(others)
-    cells.totals_add(
-      (x, y) => layers(others, x, y),
-      (x, y) => Int(last.left <= x < last.right and last.bottom <= y < last.top),
-      (x, y) => layers(rects, x, y),
-    )
-  } else {
-    cells.total_of_nothing((x, y) => layers(rects, x, y))
-  }
 }
 
 pub fn has(region: [Rect], x: Int, y: Int) -> Bool { region.any(rect => rect.has(x, y)) }
@@ -283,13 +269,6 @@ pub fn strips(region: [Rect]) -> List<Rect> {
   }
 
   found
-}
-
-proof fn band_is_uniform(rects: [Rect], bottom: Int, top: Int) {
-  require is_band(rects, bottom, top)
-  claim every x: Int, y: Int {
-    if bottom <= y < top { layers(rects, x, y) == layers(rects, x, bottom) }
-  }
 }
 
 // The same, with strips that each reach from one edge to the next above it.

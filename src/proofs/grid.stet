@@ -1,0 +1,57 @@
+// Lemmas about the grid.
+part of grid
+
+// From the start of one tile to the start of the next, there's just that tile and one joint.
+pub proof fn one_repeat(axis: Axis, index: Int) {
+  require Int.min_value() <= index <= Int.max_value()
+  claim axis.edge(index + 1) == axis.edge(index) + axis.tile + axis.joint
+  claim axis.is_tile(axis.edge(index), axis.edge(index) + axis.tile)
+  claim every at in axis.edge(index)..axis.edge(index + 1) {
+    axis.is_tiled(at) == (at < axis.edge(index) + axis.tile)
+  }
+
+  prove every other: Int {
+    if other < index {
+      axis.edge(other) + axis.tile + axis.joint <= axis.edge(index)
+    }
+  }
+
+  prove every other: Int {
+    if other > index { axis.edge(other) >= axis.edge(index + 1) }
+  }
+}
+
+proof fn each_tiled_cell_adds_one(axis: Axis, at: Coordinate) {
+  claim axis.tile_before(at + 1) == axis.tile_before(at) + Int(axis.is_tiled(at))
+
+  index = axis.index_at(at)
+  one_repeat(axis, index)
+  prove axis.index_at(at + 1) == if at + 1 < axis.edge(index + 1) { index } else { index + 1 }
+  unfold axis.tile_before(at)
+  unfold axis.tile_before(at + 1)
+}
+
+proof fn tiled_cells_multiply(grid: Grid, rect: Rect) {
+  require not rect.is_empty()
+  claim cells.total((x, y) => Int(rect.holds(x, y) and grid.is_tiled(x, y)))
+    == (grid.columns.tile_before(rect.right) - grid.columns.tile_before(rect.left))
+      * (grid.rows.tile_before(rect.top) - grid.rows.tile_before(rect.bottom))
+
+  prove every x in rect.left..rect.right {
+    grid.columns.tile_before(x + 1) == grid.columns.tile_before(x) + Int(grid.columns.is_tiled(x))
+  } by {
+    each_tiled_cell_adds_one(grid.columns, x)
+  }
+
+  prove every y in rect.bottom..rect.top {
+    grid.rows.tile_before(y + 1) == grid.rows.tile_before(y) + Int(grid.rows.is_tiled(y))
+  } by {
+    each_tiled_cell_adds_one(grid.rows, y)
+  }
+
+  cells.total_of_steps(
+    (x, y) => Int(rect.holds(x, y) and grid.is_tiled(x, y)),
+    x => grid.columns.tile_before(max(rect.left, min(x, rect.right))),
+    y => grid.rows.tile_before(max(rect.bottom, min(y, rect.top))),
+  )
+}

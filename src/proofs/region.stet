@@ -1,0 +1,25 @@
+// Lemmas about regions.
+part of region
+
+pub proof fn areas_count_cells(rects: [Rect]) {
+  claim rects.sum(rect => rect.area()) == cell_count(rects)
+
+  if rects.last() is some(last) {
+    others = rects[..rects.size - 1]
+    areas_count_cells(others)
+    cells.totals_add(
+      (x, y) => layers(others, x, y),
+      (x, y) => Int(last.holds(x, y)),
+      (x, y) => layers(rects, x, y),
+    )
+  } else {
+    cells.total_of_nothing((x, y) => layers(rects, x, y))
+  }
+}
+
+proof fn band_is_uniform(rects: [Rect], bottom: Int, top: Int) {
+  require is_band(rects, bottom, top)
+  claim every x: Int, y: Int {
+    if bottom <= y < top { layers(rects, x, y) == layers(rects, x, bottom) }
+  }
+}
