@@ -77,3 +77,35 @@ pub proof fn total_of_steps(f: fn(Int, Int) -> Int, across: fn(Int) -> Int, up: 
     total_below(f, y) == (across(reach) - across(-reach)) * (up(y) - up(-reach))
   }
 }
+
+// If one is never above the other, their totals differ by as much as they do at any cell.
+pub proof fn totals_differ(a: fn(Int, Int) -> Int, b: fn(Int, Int) -> Int) {
+  require every x: Int, y: Int { a(x, y) <= b(x, y) }
+  claim every x in -reach..reach {
+    every y in -reach..reach { b(x, y) - a(x, y) <= total(b) - total(a) }
+  }
+
+  totals_add(a, (x, y) => b(x, y) - a(x, y), b)
+  total_bounds_each((x, y) => b(x, y) - a(x, y))
+}
+
+proof fn total_bounds_each(f: fn(Int, Int) -> Int) {
+  require every x: Int, y: Int { f(x, y) >= 0 }
+  claim every x in -reach..reach {
+    every y in -reach..reach { f(x, y) <= total(f) }
+  }
+
+  prove every y in -reach..reach {
+    every x in -reach..reach { f(x, y) <= total_of_row(f, y, reach) }
+  } by {
+    prove every end in -reach..reach + 1 {
+      total_of_row(f, y, end) >= 0 and (x >= end or f(x, y) <= total_of_row(f, y, end))
+    }
+  }
+
+  prove every y in -reach..reach { total_of_row(f, y, reach) >= f(0, y) }
+  prove every top in -reach..reach + 1 {
+    total_below(f, top) >= 0
+      and every y in -reach..top { total_of_row(f, y, reach) <= total_below(f, top) }
+  }
+}

@@ -6,7 +6,7 @@ import ./plan { Plan }
 import ./rect { Rect }
 import ./region { all_layers, cell_count, is_region, layers, none_is_empty }
 import ./search
-import ./width
+import ./width { is_thinnest }
 
 part proofs/layout
 
@@ -16,10 +16,13 @@ pub type Piece {
   pub row: Int,
   pub column: Int,
   pub readonly parts: List<Rect>,
-  pub width: Int,
+  pub readonly width: Int,
   pub tile: ProofOnly<Rect>,  // The tile that it's cut from.
 }
   claim not @parts.is_empty() and is_region(@parts)
+
+  // It's as wide as its thinnest arm or neck.
+  claim is_thinnest(@width, @parts)
 
 pub data Areas { whole_tiles: Int, cut_pieces: Int, grout: Int, gaps: Int, obstacles: Int }
 

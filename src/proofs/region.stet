@@ -23,3 +23,10 @@ proof fn band_is_uniform(rects: [Rect], bottom: Int, top: Int) {
     if bottom <= y < top { layers(rects, x, y) == layers(rects, x, bottom) }
   }
 }
+
+pub proof fn one_holds_each_cell(region: [Rect], i: Int, j: Int, x: Coordinate, y: Coordinate) {
+  require is_region(region), 0 <= i < region.size, 0 <= j < region.size
+  claim if region[i].holds(x, y) and region[j].holds(x, y) { i == j }
+
+  prove layers(region, x, y) <= 1
+}
