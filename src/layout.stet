@@ -4,7 +4,9 @@ import ./floor { Floor }
 import ./grid { Grid, one_repeat }
 import ./plan { Plan }
 import ./rect { Rect }
-import ./region { all_layers, cell_count, is_region, layers, none_is_empty }
+import ./region {
+  all_layers, cell_count, is_connected, is_part_of, is_region, layers, none_is_empty,
+}
 import ./search
 import ./width { is_thinnest }
 
@@ -19,10 +21,14 @@ pub type Piece {
   pub readonly width: Int,
   pub tile: ProofOnly<Rect>,  // The tile that it's cut from.
 }
-  claim not @parts.is_empty() and is_region(@parts)
+  claim is_one_piece(@parts)
 
   // It's as wide as its thinnest arm or neck.
   claim is_thinnest(@width, @parts)
+
+spec fn is_one_piece(parts: [Rect]) -> Bool {
+  parts.size > 0 and is_region(parts) and is_connected(parts)
+}
 
 pub data Areas { whole_tiles: Int, cut_pieces: Int, grout: Int, gaps: Int, obstacles: Int }
 
@@ -63,12 +69,11 @@ spec fn are_cut(pieces: [Piece], grid: Grid, floor: [Rect]) -> Bool {
   }
 }
 
-// The tile doesn't fit whole, and the parts are within it and on the floor.
+// The tile doesn't fit whole, and the parts are a piece of it that can't be made any larger.
 spec fn is_cut_from(parts: [Rect], tile: Rect, floor: [Rect]) -> Bool {
   opaque
-  (any x: Int, y: Int { tile.has(x, y) and layers(floor, x, y) == 0 }) and every x: Int, y: Int {
-    if layers(parts, x, y) > 0 { tile.has(x, y) and layers(floor, x, y) > 0 }
-  }
+  (any x: Int, y: Int { tile.holds(x, y) and layers(floor, x, y) == 0 })
+    and is_part_of(parts, tile, floor)
 }
 
 // The gaps, the obstacles and the joints take up the whole room.
@@ -235,7 +240,7 @@ fn lay(floor: Floor, grid: Grid) -> Layout {
 }
 
 fn numbered(shapes: [List<Rect>], tile: Rect, row: Int, column: Int) -> List<Piece> {
-  proved require every shape in shapes { not shape.is_empty() and is_region(shape) }
+  proved require every shape in shapes { is_one_piece(shape) }
   claim every piece in result {
     piece.tile == tile and any shape in shapes { piece.parts == shape }
   }
@@ -277,13 +282,20 @@ fn fit(tile: Rect, nearby: [Rect], floor: ProofOnly<List<Rect>>) -> Fit {
   }
 
   claim if result is :cut(shapes) {
-    every shape in shapes {
-      is_cut_from(shape, tile, floor) and not shape.is_empty() and is_region(shape)
-    }
+    every shape in shapes { is_cut_from(shape, tile, floor) and is_one_piece(shape) }
   }
 
   parts = region.within(nearby, tile)
-  if region.covers(parts, tile) { :whole } else { :cut(region.separate(parts)) }
+  if region.covers(parts, tile) { return :whole }
+
+  shapes = region.separate(parts)
+  prove every shape in shapes { is_part_of(shape, tile, floor) } by {
+    prove every x: Int, y: Int { layers(shape, x, y) <= all_layers(shapes, x, y) }
+    unfold region.is_closed_in(shape, parts)
+    unfold is_part_of(shape, tile, floor)
+  }
+
+  :cut(shapes)
 }
 
 spec fn grout_on(floor: [Rect], grid: Grid, x: Int, y: Int) -> Int {

@@ -324,49 +324,120 @@ spec fn are_apart(runs: [(Coordinate, Coordinate)]) -> Bool {
 
 // Whether two rectangles share a length of edge. Touching at a corner isn't enough.
 fn are_joined(a: Rect, b: Rect) -> Bool {
+  claim if not a.is_empty() and not b.is_empty() and not a.overlaps(b) {
+    result == any x: Int, y: Int, u: Int, v: Int {
+      a.holds(x, y) and b.holds(u, v) and are_neighbors(x, y, u, v)
+    }
+  }
+
+  spec (a_x, a_y) = (max(a.left, min(b.left, a.right - 1)), max(a.bottom, min(b.bottom, a.top - 1)))
+  spec (b_x, b_y) = (max(b.left, min(a_x, b.right - 1)), max(b.bottom, min(a_y, b.top - 1)))
   common = a.intersection(b)
-  common.width() >= 0 and common.height() >= 0 and common.width() + common.height() > 0
+  is_joined = common.width() >= 0 and common.height() >= 0 and common.width() + common.height() > 0
+  prove if is_joined and not a.is_empty() and not b.is_empty() and not a.overlaps(b) {
+    a.holds(a_x, a_y) and b.holds(b_x, b_y) and are_neighbors(a_x, a_y, b_x, b_y)
+  }
+
+  is_joined
+}
+
+// No cell of the region lies beside the part without being in it.
+pub spec fn is_closed_in(part: [Rect], region: [Rect]) -> Bool {
+  opaque
+  every x: Int, y: Int, u: Int, v: Int {
+    if are_neighbors(x, y, u, v) and layers(part, x, y) > 0 and layers(region, u, v) > 0 {
+      layers(part, u, v) > 0
+    }
+  }
+}
+
+// The part is in the region and within the window, and it has every such cell that's beside it.
+pub spec fn is_part_of(part: [Rect], window: Rect, region: [Rect]) -> Bool {
+  opaque
+  (every x: Int, y: Int {
+    if layers(part, x, y) > 0 { window.holds(x, y) and layers(region, x, y) > 0 }
+  })
+    and every x: Int, y: Int, u: Int, v: Int {
+      if are_neighbors(x, y, u, v)
+          and layers(part, x, y) > 0
+          and window.holds(u, v)
+          and layers(region, u, v) > 0 {
+        layers(part, u, v) > 0
+      }
+    }
+}
+
+// Whether the cell at x, y shares a side with the one at u, v.
+pub spec fn are_neighbors(x: Int, y: Int, u: Int, v: Int) -> Bool {
+  (y == v and (u == x - 1 or u == x + 1)) or (x == u and (v == y - 1 or v == y + 1))
+}
+
+// However you take some of its rectangles from the rest, you part two that are joined.
+pub spec fn is_connected(part: [Rect]) -> Bool {
+  opaque
+  every taken: List<Rect> {
+    if parts_none(taken, part) {
+      every a in part {
+        every b in part { taken.has(a) == taken.has(b) }
+      }
+    }
+  }
+}
+
+spec fn parts_none(taken: [Rect], part: [Rect]) -> Bool {
+  every a in part {
+    every b in part {
+      if are_joined(a, b) { taken.has(a) == taken.has(b) }
+    }
+  }
 }
 
 // The connected parts of a region, ordered by their lowest edge, and then from the left.
 pub fn separate(region: [Rect]) -> List<List<Rect>> {
+  proved require is_region(region)
   claim every x: Int, y: Int { all_layers(result, x, y) == layers(region, x, y) }
-  claim if is_region(region) {
-    every part in result { not part.is_empty() and is_region(part) }
-  }
+  claim every part in result { not part.is_empty() and is_region(part) }
+  claim every part in result { is_connected(part) and is_closed_in(part, region) }
 
   var groups = List<List<Rect>>()
   for done, rect in region {
-    invariant if none_is_empty(region) {
-      every group in groups { group.size > 0 and none_is_empty(group) }
+    invariant every group in groups {
+      group.size > 0 and none_is_empty(group) and is_connected(group)
     }
 
+    invariant every group in groups { is_closed_in(group, region[..done]) }
     invariant every x: Int, y: Int { all_layers(groups, x, y) == layers(region[..done], x, y) }
 
     var joined: List<Rect> = [rect], others = List<List<Rect>>()
+    prove is_connected(joined)
     for at, group in groups {
-      invariant if none_is_empty(region) {
-        joined.size > 0
-          and none_is_empty(joined)
-          and every other in others { other.size > 0 and none_is_empty(other) }
+      invariant joined.has(rect) and none_is_empty(joined) and is_connected(joined)
+      invariant every other in others {
+        other.size > 0 and none_is_empty(other) and is_connected(other)
       }
 
+      invariant every other in others { is_closed_in(other, region[..done + 1]) }
       invariant every x: Int, y: Int {
         layers(joined, x, y) + all_layers(others, x, y)
           == Int(rect.has(x, y)) + all_layers(groups[..at], x, y)
       }
 
       if group.any(member => are_joined(member, rect)) {
+        proof joining_connects(joined, group, rect)
         joined.append(group)
       } else {
+        proof stays_closed(group, region, done)
         others.push(group)
       }
     }
 
+    prove every x: Int, y: Int { layers(region[..done + 1], x, y) <= layers(region, x, y) }
+    proof rest_is_closed(joined, others, region[..done + 1])
     others.push(joined)
     groups = others
   }
 
+  prove region[..region.size] == region
   groups.sort_by(
     group => group.map(rect => (rect.bottom, rect.left)).min() else panic("no group is empty")
   )
