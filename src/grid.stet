@@ -32,6 +32,9 @@ pub spec fn Grid.is_tile(self, rect: Rect) -> Bool {
   @columns.is_tile(rect.left, rect.right) and @rows.is_tile(rect.bottom, rect.top)
 }
 
+// A whole tile is as wide as its shorter side.
+pub spec fn Grid.whole_width(self) -> Int { min(@columns.tile, @rows.tile) }
+
 pub fn Axis.pitch(self) -> Int { @tile + @joint }
 
 pub fn Axis.start(self, index: Int) -> Int {
@@ -71,6 +74,11 @@ pub fn Axis.shortest_cut(self, from: Coordinate, to: Coordinate) -> Int? {
     0 < length <= @tile and any index: Int { @length_kept(index, from, to) == length }
   }
 
+  claim if result is some(length) {
+    length == @length_kept(@index_at(from + @joint), from, to)
+      or length == @length_kept(@index_at(to - 1), from, to)
+  }
+
   claim every index: Int {
     if @length_kept(index, from, to) > 0 {
       result is some(length) and length <= @length_kept(index, from, to)
@@ -90,6 +98,21 @@ pub fn Axis.shortest_cut(self, from: Coordinate, to: Coordinate) -> Int? {
 
 // Whether one tile reaches all the way from `from` to `to`.
 pub fn Axis.is_unbroken(self, from: Coordinate, to: Coordinate) -> Bool {
+  claim every start: Int, end: Int {
+    if @is_tile(start, end) and start <= from < end and from < to { result == (to <= end) }
+  }
+
+  prove every start: Int, end: Int {
+    if @is_tile(start, end) and start <= from < end and from < to {
+      (@shortest_cut(from, to) == to - from) == (to <= end)
+    }
+  } by {
+    no_tile_is_cut_shorter(self, start, end, from, to)
+    if @shortest_cut(from, to) is not none {
+      tiles_are_apart(self, @shortest_at(from, to), start, end)
+    }
+  }
+
   @shortest_cut(from, to) == to - from
 }
 

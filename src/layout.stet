@@ -52,6 +52,20 @@ spec fn pieces_on(pieces: [Piece], x: Int, y: Int) -> Int {
   pieces.sum(piece => layers(piece.parts, x, y))
 }
 
+// The width of its narrowest piece, whole or cut.
+pub spec fn Layout.narrowest(self) -> Int {
+  opaque
+
+  claim result <= @grid.whole_width() and every piece in @pieces { result <= piece.width }
+  claim result == @grid.whole_width() or any piece in @pieces { result == piece.width }
+
+  if @pieces.min_by(piece => piece.width) is some(piece) {
+    min(piece.width, @grid.whole_width())
+  } else {
+    @grid.whole_width()
+  }
+}
+
 // Whether these are the tiles that its grid makes of the floor.
 pub spec fn Layout.is_laid_on(self, floor: [Rect]) -> Bool {
   are_whole(@whole, @grid) and are_cut(@pieces, @grid, floor) and every x: Int, y: Int {
@@ -76,15 +90,23 @@ spec fn is_cut_from(parts: [Rect], tile: Rect, floor: [Rect]) -> Bool {
     and is_part_of(parts, tile, floor)
 }
 
+// A grid of the plan's tiles and joints, slid by less than one repeat.
+pub spec fn is_position(plan: Plan, grid: Grid) -> Bool {
+  (columns, rows) = (grid.columns, grid.rows)
+  columns.tile == plan.tile_width
+    and rows.tile == plan.tile_height
+    and columns.joint == plan.joint
+    and rows.joint == plan.joint
+    and 0 <= columns.offset < columns.tile + columns.joint
+    and 0 <= rows.offset < rows.tile + rows.joint
+}
+
 // The gaps, the obstacles and the joints take up the whole room.
 pub type NothingToTile {}
 
 pub fn Layout.best_for(plan: Plan) -> Layout {
   claim if succeeds { result.is_laid_on(Floor.of(plan).tileable) }
-  claim if succeeds {
-    result.grid == search.grid_at(plan, result.grid.columns.offset, result.grid.rows.offset)
-  }
-
+  claim if succeeds { is_position(plan, result.grid) }
   claim if succeeds {
     result.whole_count == result.whole.size and result.first_whole == result.whole.first()
   }
@@ -126,11 +148,9 @@ pub fn Layout.best_for(plan: Plan) -> Layout {
 
   // No position has a wider narrowest piece than the one that's laid.
   claim if succeeds {
-    measured = width.spans(Floor.of(plan).tileable, min(plan.tile_width, plan.tile_height))
-    every x in 0..plan.tile_width + plan.joint {
-      every y in 0..plan.tile_height + plan.joint {
-        width.narrowest_cut(measured, search.grid_at(plan, x, y))
-          <= width.narrowest_cut(measured, result.grid)
+    every other: Layout {
+      if other.is_laid_on(Floor.of(plan).tileable) and is_position(plan, other.grid) {
+        other.narrowest() <= result.narrowest()
       }
     }
   }
@@ -155,6 +175,17 @@ pub fn Layout.best_for(plan: Plan) -> Layout {
     (x, y) => Int(plan.is_tileable(x, y) and not layout.grid.is_tiled(x, y)),
   )
   proof uses_add_up(plan, layout)
+
+  prove every other: Layout {
+    if other.is_laid_on(floor.tileable) and is_position(plan, other.grid) {
+      other.narrowest() <= layout.narrowest()
+    }
+  } by {
+    if other.is_laid_on(floor.tileable) and is_position(plan, other.grid) {
+      measure_is_true(other, floor.tileable, spans)
+      measure_is_true(layout, floor.tileable, spans)
+    }
+  }
 
   // Each side of these is worked out without the other, so a bug stops here and not on site.
   narrowest = layout.pieces.map(piece => piece.width).min() else whole_width

@@ -27,6 +27,8 @@ pub fn grid_at(plan: Plan, x: Coordinate, y: Coordinate) -> Grid {
 // Of the positions that tie, it takes the preferred columns, and then the preferred rows.
 pub fn best_grid(plan: Plan, floor: [Span]) -> Grid {
   claim result == grid_at(plan, result.columns.offset, result.rows.offset)
+  claim 0 <= result.columns.offset < plan.tile_width + plan.joint
+  claim 0 <= result.rows.offset < plan.tile_height + plan.joint
   claim every x in 0..plan.tile_width + plan.joint {
     every y in 0..plan.tile_height + plan.joint {
       narrowest_cut(floor, grid_at(plan, x, y)) <= narrowest_cut(floor, result)
@@ -115,6 +117,7 @@ fn stretch_of(span: Span, direction: Direction) -> Stretch? {
 fn slides(floor: [Span], direction: Direction, tile: Side, joint: Length) -> List<Slide> {
   claim every slide in result { slide.axis.tile == tile and slide.axis.joint == joint }
   claim every slide in result { slide.ceiling == ceiling(floor, direction, slide.axis) }
+  claim every slide in result { 0 <= slide.axis.offset < tile + joint }
   claim every offset in 0..tile + joint {
     any slide in result { slide.axis.offset == offset }
   }

@@ -6,9 +6,9 @@
 import ./cells
 import ./grid { Grid }
 import ./rect { Point, Rect }
-import ./region { is_region, layers, reaches_across, reaches_up }
+import ./region { is_part_of, is_region, layers, reaches_across, reaches_up }
 
-part proofs/width
+part proofs/width, proofs/cuts
 
 // A way through a shape, from edge to edge.
 pub type Span =

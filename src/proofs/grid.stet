@@ -55,3 +55,66 @@ proof fn tiled_cells_multiply(grid: Grid, rect: Rect) {
     y => grid.rows.tile_before(max(rect.bottom, min(y, rect.top))),
   )
 }
+
+// A tile is where its cells say that it is.
+pub proof fn tiles_are_apart(axis: Axis, at: Coordinate, start: Int, end: Int) {
+  claim if axis.is_tile(start, end) and start <= at < end {
+    start == axis.edge(axis.index_at(at)) and end == start + axis.tile
+  }
+
+  index = axis.index_at(at)
+  prove every other: Int {
+    if other < index { axis.edge(other) + axis.tile <= axis.edge(index) }
+  }
+
+  prove every other: Int {
+    if other > index { axis.edge(other) >= axis.edge(index + 1) }
+  }
+
+  unfold axis.is_tile(start, end)
+}
+
+pub proof fn no_tile_is_cut_shorter(
+  axis: Axis,
+  start: Int,
+  end: Int,
+  from: Coordinate,
+  to: Coordinate,
+) {
+  spec kept = min(end, to) - max(start, from)
+  claim if axis.is_tile(start, end) and kept > 0 {
+    axis.shortest_cut(from, to) is some(length) and length <= kept
+  }
+
+  if axis.is_tile(start, end) and kept > 0 {
+    at = max(start, from)
+    tiles_are_apart(axis, at, start, end)
+    prove axis.length_kept(axis.index_at(at), from, to) == kept
+  }
+}
+
+// The first cell of the shortest cut between `from` and `to`.
+pub spec fn Axis.shortest_at(self, from: Coordinate, to: Coordinate) -> Int {
+  opaque
+
+  require @shortest_cut(from, to) is not none
+  claim from <= result < to and @is_tiled(result)
+  claim every start: Int, end: Int {
+    if @is_tile(start, end) and start <= result < end {
+      result == max(start, from) and @shortest_cut(from, to) == min(end, to) - result
+    }
+  }
+
+  (first, last) = (@index_at(from + @joint), @index_at(to - 1))
+  index = if @shortest_cut(from, to) == @length_kept(first, from, to) { first } else { last }
+  at = max(@edge(index), from)
+  proof one_repeat(self, index)
+  proof tiles_are_apart(self, at, @edge(index), @edge(index) + @tile)
+  prove every start: Int, end: Int {
+    if @is_tile(start, end) and start <= at < end { start == @edge(index) and end == start + @tile }
+  } by {
+    tiles_are_apart(self, at, start, end)
+  }
+
+  at
+}

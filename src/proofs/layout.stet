@@ -82,3 +82,53 @@ proof fn uses_add_up(plan: Plan, layout: Layout) {
     (x, y) => Int(plan.room.has(x, y)),
   )
 }
+
+// At any position of the grid, the search's measure is the width of the narrowest real piece.
+pub proof fn measure_is_true(layout: Layout, floor: [Rect], spans: [width.Span]) {
+  require is_region(floor), layout.is_laid_on(floor)
+  require width.are_spans_of(spans, floor, layout.grid.whole_width())
+  claim layout.narrowest() == width.narrowest_cut(spans, layout.grid)
+
+  measure = width.narrowest_cut(spans, layout.grid)
+  prove every piece in layout.pieces { measure <= piece.width } by {
+    unfold is_cut_from(piece.parts, piece.tile, floor)
+    unfold is_thinnest(piece.width, piece.parts)
+    prove every way: width.Span {
+      if way.is_through(piece.parts) { measure <= way.length() }
+    } by {
+      if way.is_through(piece.parts) {
+        width.measure_is_not_too_high(way, piece.parts, piece.tile, floor, spans, layout.grid)
+      }
+    }
+  }
+
+  if spans.first_where(span => span.cut_width(layout.grid) == measure) is some(span) {
+    some_tile_is_as_narrow(layout, floor, span)
+  }
+}
+
+proof fn some_tile_is_as_narrow(layout: Layout, floor: [Rect], span: width.Span) {
+  require layout.is_laid_on(floor), span.is_through(floor), span.cut_width(layout.grid) is not none
+  claim span.cut_width(layout.grid) is some(cut) and layout.narrowest() <= cut
+
+  (x, y) = span.narrowest_at(floor, layout.grid)
+  prove layout.tiles_on(x, y) > 0
+  if layout.pieces.first_where(piece => layers(piece.parts, x, y) > 0) is some(piece) {
+    unfold is_cut_from(piece.parts, piece.tile, floor)
+    unfold is_thinnest(piece.width, piece.parts)
+    width.measure_is_not_too_low(span, piece.parts, piece.tile, floor, layout.grid)
+  } else if layout.whole.first_where(tile => tile.holds(x, y)) is some(tile) {
+    prove every u: Int, v: Int { layers([tile], u, v) == Int(tile.holds(u, v)) }
+    prove every u: Int, v: Int {
+      if tile.holds(u, v) {
+        layers(layout.whole, u, v) > 0 and pieces_on(layout.pieces, u, v) >= 0
+      }
+    }
+
+    unfold is_part_of([tile], tile, floor)
+    width.measure_is_not_too_low(span, [tile], tile, floor, layout.grid)
+    width.ways_through_a_rectangle(tile)
+  } else {
+    prove pieces_on(layout.pieces, x, y) == 0
+  }
+}

@@ -104,3 +104,56 @@ proof fn rest_is_closed(rest: [Rect], parts: [List<Rect>], region: [Rect]) {
 
   unfold is_closed_in(rest, region)
 }
+
+// A rectangle of the region that's within the window is all in the part, or else none of it is.
+pub proof fn has_all_or_none(part: [Rect], window: Rect, region: [Rect], rect: Rect) {
+  require is_part_of(part, window, region)
+  require every x: Int, y: Int {
+    if rect.holds(x, y) { window.holds(x, y) and layers(region, x, y) > 0 }
+  }
+
+  claim every x: Int, y: Int {
+    if rect.holds(x, y) {
+      (layers(part, x, y) > 0) == (layers(part, rect.left, rect.bottom) > 0)
+    }
+  }
+
+  if not rect.is_empty() {
+    prove every y in rect.bottom..rect.top {
+      (layers(part, rect.left, y) > 0) == (layers(part, rect.left, rect.bottom) > 0)
+    } by {
+      neighbors_go_together(part, window, region, rect.left, y - 1, rect.left, y)
+    }
+
+    prove every y in rect.bottom..rect.top {
+      every x in rect.left..rect.right {
+        (layers(part, x, y) > 0) == (layers(part, rect.left, y) > 0)
+      }
+    } by {
+      neighbors_go_together(part, window, region, x - 1, y, x, y)
+    }
+  }
+}
+
+pub proof fn neighbors_go_together(
+  part: [Rect],
+  window: Rect,
+  region: [Rect],
+  x: Int,
+  y: Int,
+  u: Int,
+  v: Int,
+) {
+  require is_part_of(part, window, region), are_neighbors(x, y, u, v)
+  claim if layers(part, x, y) > 0 {
+    (layers(part, u, v) > 0) == (window.holds(u, v) and layers(region, u, v) > 0)
+  }
+
+  claim if layers(part, u, v) > 0 {
+    (layers(part, x, y) > 0) == (window.holds(x, y) and layers(region, x, y) > 0)
+  }
+
+  prove are_neighbors(u, v, x, y)
+
+  unfold is_part_of(part, window, region)
+}

@@ -1,0 +1,210 @@
+// Why a way through a piece of tile is a way through the floor as the grid cuts it, and the other
+// way around. That's what lets the search measure the floor and not the pieces.
+part of width
+
+// No way through a piece is shorter than the search's measure.
+pub proof fn measure_is_not_too_high(
+  way: Span,
+  piece: [Rect],
+  tile: Rect,
+  floor: [Rect],
+  found: [Span],
+  tiles: Grid,
+) {
+  require tiles.is_tile(tile), is_part_of(piece, tile, floor), way.is_through(piece)
+  require are_spans_of(found, floor, tiles.whole_width())
+  claim narrowest_cut(found, tiles) <= way.length()
+
+  unfold way.is_through(piece)
+  prove every x: Int, y: Int {
+    if layers(piece, x, y) > 0 { tile.holds(x, y) and layers(floor, x, y) > 0 }
+  }
+
+  if way is :across(run) {
+    y = run.bottom
+    prove region.is_run(piece, run.left, run.right, y)
+    prove layers(piece, run.left, y) > 0 and layers(piece, run.right - 1, y) > 0
+    region.neighbors_go_together(piece, tile, floor, run.right - 1, y, run.right, y)
+    region.neighbors_go_together(piece, tile, floor, run.left, y, run.left - 1, y)
+    if found.first_where(span => span is :across(strip) and strip.holds(run.left, y)) is some(span)
+        and span is :across(strip) {
+      unfold span.is_through(floor)
+      prove region.is_run(floor, strip.left, strip.right, y)
+      prove max(tile.left, strip.left) == run.left and min(tile.right, strip.right) == run.right
+      grid.no_tile_is_cut_shorter(tiles.rows, tile.bottom, tile.top, strip.bottom, strip.top)
+      grid.no_tile_is_cut_shorter(tiles.columns, tile.left, tile.right, strip.left, strip.right)
+      prove span.cut_width(tiles) is some(width) and width <= way.length()
+    }
+  }
+
+  if way is :up(run) {
+    x = run.left
+    prove region.is_upright_run(piece, x, run.bottom, run.top)
+    prove layers(piece, x, run.bottom) > 0 and layers(piece, x, run.top - 1) > 0
+    region.neighbors_go_together(piece, tile, floor, x, run.top - 1, x, run.top)
+    region.neighbors_go_together(piece, tile, floor, x, run.bottom, x, run.bottom - 1)
+    if found.first_where(span => span is :up(strip) and strip.holds(x, run.bottom)) is some(span)
+        and span is :up(strip) {
+      unfold span.is_through(floor)
+      prove region.is_upright_run(floor, x, strip.bottom, strip.top)
+      prove max(tile.bottom, strip.bottom) == run.bottom and min(tile.top, strip.top) == run.top
+      grid.no_tile_is_cut_shorter(tiles.rows, tile.bottom, tile.top, strip.bottom, strip.top)
+      grid.no_tile_is_cut_shorter(tiles.columns, tile.left, tile.right, strip.left, strip.right)
+      prove span.cut_width(tiles) is some(width) and width <= way.length()
+    }
+  }
+
+  if way is :neck(box, width) {
+    neck_of_piece_is_in_floor(box, piece, tile, floor)
+    unfold way.is_through(floor)
+    prove way.cut_width(tiles) == width
+  }
+}
+
+proof fn neck_of_piece_is_in_floor(box: Rect, piece: [Rect], tile: Rect, floor: [Rect]) {
+  require is_part_of(piece, tile, floor), is_neck(box, piece)
+  claim is_neck(box, floor)
+    and tile.holds(box.left, box.bottom)
+    and tile.holds(box.right - 1, box.top - 1)
+
+  (left, bottom, right, top) = (box.left, box.bottom, box.right - 1, box.top - 1)
+  prove every x: Int, y: Int {
+    if layers(piece, x, y) > 0 { tile.holds(x, y) and layers(floor, x, y) > 0 }
+  }
+
+  if is_full_but(box, piece, left, right) {
+    prove layers(piece, left, top) > 0 and layers(piece, right, bottom) > 0
+    region.neighbors_go_together(piece, tile, floor, left + 1, bottom, left, bottom)
+    region.neighbors_go_together(piece, tile, floor, right - 1, top, right, top)
+    prove is_full_but(box, floor, left, right)
+  } else {
+    prove layers(piece, left, bottom) > 0 and layers(piece, right, top) > 0
+    region.neighbors_go_together(piece, tile, floor, right - 1, bottom, right, bottom)
+    region.neighbors_go_together(piece, tile, floor, left + 1, top, left, top)
+    prove is_full_but(box, floor, right, left)
+  }
+}
+
+// A cell of the floor, in the tile where this span is cut narrowest.
+pub spec fn Span.narrowest_at(self, floor: [Rect], tiles: Grid) -> (Int, Int) {
+  require @is_through(floor), @cut_width(tiles) is not none
+  claim layers(floor, result.0, result.1) > 0 and tiles.is_tiled(result.0, result.1)
+
+  proof unfold @is_through(floor)
+
+  match self {
+    :across(strip) | :up(strip) => (
+      tiles.columns.shortest_at(strip.left, strip.right),
+      tiles.rows.shortest_at(strip.bottom, strip.top),
+    )
+    :neck(box, _) =>
+      (box.left, if layers(floor, box.left, box.bottom) > 0 { box.bottom } else { box.top - 1 })
+  }
+}
+
+// The piece there has a way through it that's just as long as the search's measure of the span.
+pub proof fn measure_is_not_too_low(
+  span: Span,
+  piece: [Rect],
+  tile: Rect,
+  floor: [Rect],
+  tiles: Grid,
+) {
+  require span.is_through(floor), span.cut_width(tiles) is not none
+  require tiles.is_tile(tile), is_part_of(piece, tile, floor)
+  require layers(piece, span.narrowest_at(floor, tiles).0, span.narrowest_at(floor, tiles).1) > 0
+  claim any way: Span {
+    way.is_through(piece) and span.cut_width(tiles) == way.length()
+  }
+
+  (x, y) = span.narrowest_at(floor, tiles)
+  unfold span.is_through(floor)
+  prove every u: Int, v: Int {
+    if layers(piece, u, v) > 0 { tile.holds(u, v) and layers(floor, u, v) > 0 }
+  }
+
+  prove tile.holds(x, y)
+  if span is :across(strip) {
+    run = Rect { left: x, bottom: y, right: min(tile.right, strip.right), top: y + 1 }
+    prove region.is_run(floor, strip.left, strip.right, y)
+    region.has_all_or_none(piece, tile, floor, run)
+    prove region.is_run(piece, run.left, run.right, y)
+    unfold Span.across(run).is_through(piece)
+    prove Span.across(run).is_through(piece) and span.cut_width(tiles) == Span.across(run).length()
+  }
+
+  if span is :up(strip) {
+    run = Rect { left: x, bottom: y, right: x + 1, top: min(tile.top, strip.top) }
+    prove region.is_upright_run(floor, x, strip.bottom, strip.top)
+    region.has_all_or_none(piece, tile, floor, run)
+    prove region.is_upright_run(piece, x, run.bottom, run.top)
+    unfold Span.up(run).is_through(piece)
+    prove Span.up(run).is_through(piece) and span.cut_width(tiles) == Span.up(run).length()
+  }
+
+  if span is :neck(box, _) {
+    neck_of_floor_is_in_piece(box, piece, tile, floor)
+    unfold span.is_through(piece)
+    prove span.is_through(piece) and span.cut_width(tiles) == span.length()
+  }
+}
+
+// The floor in a neck is two rectangles that meet, so a piece that has some of it has it all.
+proof fn neck_of_floor_is_in_piece(box: Rect, piece: [Rect], tile: Rect, floor: [Rect]) {
+  require is_part_of(piece, tile, floor), is_neck(box, floor)
+  require tile.holds(box.left, box.bottom), tile.holds(box.right - 1, box.top - 1)
+  require layers(piece, box.left, box.bottom) > 0 or layers(piece, box.left, box.top - 1) > 0
+  claim is_neck(box, piece)
+
+  (left, bottom, right, top) = (box.left, box.bottom, box.right - 1, box.top - 1)
+  prove every x: Int, y: Int {
+    if layers(piece, x, y) > 0 { layers(floor, x, y) > 0 }
+  }
+
+  if is_full_but(box, floor, left, right) {
+    region.has_all_or_none(piece, tile, floor, Rect { ..box, bottom: bottom + 1, right })
+    region.has_all_or_none(piece, tile, floor, Rect { ..box, left: left + 1, top })
+    region.neighbors_go_together(piece, tile, floor, left + 1, bottom + 1, left + 1, bottom)
+    region.neighbors_go_together(piece, tile, floor, left, bottom + 1, left + 1, bottom + 1)
+    prove is_full_but(box, piece, left, right)
+  } else {
+    region.has_all_or_none(piece, tile, floor, Rect { ..box, right, top })
+    region.has_all_or_none(piece, tile, floor, Rect { ..box, left: left + 1, bottom: bottom + 1 })
+    region.neighbors_go_together(piece, tile, floor, left + 1, bottom, left + 1, bottom + 1)
+    region.neighbors_go_together(piece, tile, floor, left, bottom + 1, left + 1, bottom + 1)
+    prove is_full_but(box, piece, right, left)
+  }
+}
+
+pub proof fn ways_through_a_rectangle(rect: Rect) {
+  claim every way: Span {
+    if way.is_through([rect]) {
+      way.length() >= min(rect.right - rect.left, rect.top - rect.bottom)
+    }
+  }
+
+  prove every x: Int, y: Int { layers([rect], x, y) == Int(rect.holds(x, y)) }
+  prove every way: Span {
+    if way.is_through([rect]) {
+      way.length() >= min(rect.right - rect.left, rect.top - rect.bottom)
+    }
+  } by {
+    unfold way.is_through([rect])
+    if way.is_through([rect]) {
+      if way is :across(run) {
+        prove region.is_run([rect], run.left, run.right, run.bottom)
+        prove rect.holds(run.left, run.bottom) and layers([rect], run.right - 1, run.bottom) > 0
+      }
+
+      if way is :up(run) {
+        prove region.is_upright_run([rect], run.left, run.bottom, run.top)
+        prove rect.holds(run.left, run.bottom) and layers([rect], run.left, run.top - 1) > 0
+      }
+
+      if way is :neck(box, _) {
+        prove layers([rect], box.left, box.bottom) + layers([rect], box.right - 1, box.top - 1)
+          != layers([rect], box.left, box.top - 1) + layers([rect], box.right - 1, box.bottom)
+      }
+    }
+  }
+}
