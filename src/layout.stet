@@ -3,7 +3,7 @@ import ./cells
 import ./floor { Floor }
 import ./grid { Grid, one_repeat }
 import ./plan { Plan }
-import ./rect { Rect }
+import ./rect { Coordinate, Rect }
 import ./region {
   all_layers, cell_count, is_connected, is_part_of, is_region, layers, none_is_empty,
 }
@@ -104,7 +104,29 @@ pub spec fn is_position(plan: Plan, grid: Grid) -> Bool {
 // The gaps, the obstacles and the joints take up the whole room.
 pub type NothingToTile {}
 
+// Whether some tile of the grid would lie on some of the floor.
+pub spec fn meets_floor(grid: Grid, plan: Plan) -> Bool {
+  any x: Int, y: Int { plan.is_tileable(x, y) and grid.is_tiled(x, y) }
+}
+
+// Whether the floor has a square that's too wide and too tall to lie in the joints.
+pub spec fn has_room_for_tile(plan: Plan) -> Bool {
+  any left: Coordinate, bottom: Coordinate {
+    every x in left..left + plan.joint + 1 {
+      every y in bottom..bottom + plan.joint + 1 { plan.is_tileable(x, y) }
+    }
+  }
+}
+
 pub fn Layout.best_for(plan: Plan) -> Layout {
+  // A plan is only refused if some position would lay no tile, which a real floor never allows.
+  claim if fails {
+    any grid: Grid { is_position(plan, grid) and not meets_floor(grid, plan) }
+  }
+
+  claim if has_room_for_tile(plan) { succeeds }
+  claim if succeeds { meets_floor(result.grid, plan) }
+
   claim if succeeds { result.is_laid_on(Floor.of(plan).tileable) }
   claim if succeeds { is_position(plan, result.grid) }
   claim if succeeds {
@@ -156,11 +178,14 @@ pub fn Layout.best_for(plan: Plan) -> Layout {
   }
 
   floor = Floor.of(plan)
+  proof every_grid_meets_a_real_floor(plan)
+  prove is_position(plan, search.grid_at(plan, 0, 0))
   if floor.tileable.is_empty() { fail NothingToTile {} }
 
   whole_width: Int = min(plan.tile_width, plan.tile_height)
   spans = width.spans(floor.tileable, whole_width)
   layout = lay(floor, search.best_grid(plan, spans))
+  proof is_bare_if_it_misses_the_floor(plan, floor.tileable, layout)
   if layout.whole_count == 0 and layout.pieces.is_empty() { fail NothingToTile {} }
   prove if layout.first_whole is some(tile) {
     every x: Int, y: Int {

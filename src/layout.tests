@@ -49,6 +49,11 @@ fn plan_for(job: Job) -> Plan {
   }
 }
 
+test "a floor that's a little wider than a joint gets a tile" {
+  layout = Layout.best_for(Plan { ..plain_plan(4, 4), joint: 3 })
+  expect boxes(layout) == [box(0, 0, 4, 4)]
+}
+
 // Checks that the search would measure each position as the model does, and returns the best.
 fn best_start(job: Job, floor: [Cell]) -> Cell {
   plan = plan_for(job)

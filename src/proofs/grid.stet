@@ -118,3 +118,14 @@ pub spec fn Axis.shortest_at(self, from: Coordinate, to: Coordinate) -> Int {
 
   at
 }
+
+// The first cell from here on that's on a tile.
+pub spec fn Axis.next_tiled(self, from: Coordinate) -> Int {
+  opaque
+
+  claim from <= result <= from + @joint and @is_tiled(result)
+
+  index = @index_at(from + @joint)
+  proof one_repeat(self, index)
+  max(from, @edge(index))
+}

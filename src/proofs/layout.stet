@@ -132,3 +132,38 @@ proof fn some_tile_is_as_narrow(layout: Layout, floor: [Rect], span: width.Span)
     prove pieces_on(layout.pieces, x, y) == 0
   }
 }
+
+proof fn every_grid_meets_a_real_floor(plan: Plan) {
+  claim if has_room_for_tile(plan) {
+    every tiles: Grid {
+      if is_position(plan, tiles) { meets_floor(tiles, plan) }
+    }
+  }
+
+  prove every left: Coordinate, bottom: Coordinate, tiles: Grid {
+    if is_position(plan, tiles) and every x in left..left + plan.joint + 1 {
+      every y in bottom..bottom + plan.joint + 1 { plan.is_tileable(x, y) }
+    } {
+      meets_floor(tiles, plan)
+    }
+  } by {
+    (x, y) = (tiles.columns.next_tiled(left), tiles.rows.next_tiled(bottom))
+    prove tiles.is_tiled(x, y)
+  }
+}
+
+proof fn is_bare_if_it_misses_the_floor(plan: Plan, floor: [Rect], layout: Layout) {
+  require layout.is_laid_on(floor)
+  require every x: Int, y: Int { layers(floor, x, y) == Int(plan.is_tileable(x, y)) }
+  claim meets_floor(layout.grid, plan) == (layout.whole.size > 0 or layout.pieces.size > 0)
+
+  if layout.whole.first() is some(tile) {
+    prove tile.holds(tile.left, tile.bottom)
+    prove layers(layout.whole, tile.left, tile.bottom) > 0
+      and pieces_on(layout.pieces, tile.left, tile.bottom) >= 0
+  } else if layout.pieces.first() is some(piece) {
+    (x, y) = (piece.parts[0].left, piece.parts[0].bottom)
+    prove layers(piece.parts, x, y) > 0
+    prove pieces_on(layout.pieces, x, y) > 0
+  }
+}
