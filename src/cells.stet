@@ -57,6 +57,19 @@ pub proof fn totals_match(a: fn(Int, Int) -> Int, b: fn(Int, Int) -> Int) {
   totals_add(a, (_, _) => 0, b)
 }
 
+// So any area fits in an Int, with plenty to spare.
+pub const most = 4 * reach * reach
+
+pub proof fn count_is_bounded(f: fn(Int, Int) -> Int) {
+  require every x: Int, y: Int { 0 <= f(x, y) <= 1 }
+  claim 0 <= total(f) <= most
+
+  total_of_steps((_, _) => 1, x => x, y => y)
+  totals_differ(f, (_, _) => 1)
+  total_bounds_each(f)
+  prove 0 <= f(0, 0) <= total(f)
+}
+
 // A number for each cell that's the step in one function of x, times the step in one of y.
 pub proof fn total_of_steps(f: fn(Int, Int) -> Int, across: fn(Int) -> Int, up: fn(Int) -> Int) {
   require every x in -reach..reach {

@@ -1,13 +1,15 @@
 // Divides a room into obstacles, movement gaps, and what's left for tiles and grout.
 import ./cells
-import ./plan { Plan, is_clear_of }
+import ./plan { Length, Plan, is_clear_of, is_on_site, max_length }
 import ./rect { Rect }
-import ./region { cell_count, is_region, layers, none_is_empty }
+import ./room
+import ./region { cell_count, is_region, layers }
 
 pub data Floor { tileable: List<Rect>, gap_area: Int, obstacle_area: Int }
 
 pub fn Floor.of(plan: Plan) -> Floor {
-  claim is_region(result.tileable)
+  claim never panics
+  claim is_region(result.tileable) and every rect in result.tileable { is_on_site(rect) }
 
   // What's left is all of the room that's clear of the gaps and obstacles, and nothing else.
   claim every x: Int, y: Int { layers(result.tileable, x, y) == Int(plan.is_tileable(x, y)) }
@@ -32,19 +34,35 @@ pub fn Floor.of(plan: Plan) -> Floor {
     (x, y) => layers(tileable, x, y),
     (x, y) => layers(open, x, y),
   )
+  prove every x: Int, y: Int {
+    if plan.room.has(x, y) {
+      -max_length <= x < 2 * max_length and -max_length <= y < 2 * max_length
+    }
+  } by {
+    room.is_between_walls(plan.room, x, y)
+  }
+
+  prove every rect in tileable {
+    layers(tileable, rect.left, rect.bottom) > 0
+      and layers(tileable, rect.right - 1, rect.top - 1) > 0
+  }
+
   Floor { tileable, gap_area: around_obstacles + along_walls, obstacle_area }
 }
 
 // Removes the things, and a gap around each, and returns the area that it removed.
-fn keep_clear(edit floor: List<Rect>, things: [Rect], gap: Int) -> Int {
+fn keep_clear(edit floor: List<Rect>, things: [Rect], gap: Length) -> Int {
+  proved require is_region(floor) and every thing in things { is_on_site(thing) }
+  claim never panics
   claim result == cell_count(old floor) - cell_count(floor)
-  claim if none_is_empty(old floor) { none_is_empty(floor) }
+  claim is_region(floor)
   claim every x: Int, y: Int {
     layers(floor, x, y) == if is_clear_of(things, gap, x, y) { layers(old floor, x, y) } else { 0 }
   }
 
   var removed = 0
   for thing in things {
+    invariant is_region(floor)
     invariant removed == cell_count(old floor) - cell_count(floor)
 
     spec before = floor

@@ -1,6 +1,6 @@
 // An endless grid of tiles and joints.
 import ./cells
-import ./plan { Length, Side }
+import ./plan { Length, Side, max_length }
 import ./rect { Coordinate, Rect }
 
 part proofs/grid
@@ -9,6 +9,9 @@ part proofs/grid
 pub data Axis { tile: Side, joint: Length, offset: Coordinate }
 
 pub data Grid { columns: Axis, rows: Axis }
+
+// No tile that's within the range of a Coordinate is further than this from tile 0.
+pub const max_index = 300_000_000
 
 // Where a tile starts.
 pub spec fn Axis.edge(self, index: Int) -> Int { @offset + index * (@tile + @joint) }
@@ -44,7 +47,8 @@ pub fn Axis.start(self, index: Int) -> Int {
 }
 
 // The first tile that reaches past `from`.
-pub fn Axis.first_after(self, from: Int) -> Int {
+pub fn Axis.first_after(self, from: Coordinate) -> Int {
+  claim result.abs() <= max_index
   claim @edge(result - 1) + @tile <= from < @edge(result) + @tile
   claim every at in from..@edge(result) { not @is_tiled(at) }
 
@@ -54,7 +58,8 @@ pub fn Axis.first_after(self, from: Int) -> Int {
 }
 
 // The last tile that starts before `to`.
-pub fn Axis.last_before(self, to: Int) -> Int {
+pub fn Axis.last_before(self, to: Coordinate) -> Int {
+  claim result.abs() <= max_index
   claim @edge(result) < to <= @edge(result + 1)
 
   (to - @offset - 1).floor_div(@pitch())
@@ -117,14 +122,15 @@ pub fn Axis.is_unbroken(self, from: Coordinate, to: Coordinate) -> Bool {
 }
 
 // The total length of tile between `from` and `to`.
-fn Axis.tiled_length(self, from: Int, to: Int) -> Int {
+fn Axis.tiled_length(self, from: Coordinate, to: Coordinate) -> Int {
   claim result == @tile_before(to) - @tile_before(from)
 
   @tiled_up_to(to) - @tiled_up_to(from)
 }
 
-fn Axis.tiled_up_to(self, end: Int) -> Int {
-  claim result == @tile_before(end)
+fn Axis.tiled_up_to(self, end: Coordinate) -> Int {
+  claim never panics
+  claim result == @tile_before(end) and result.abs() <= 1_000_000_000
 
   distance = end - @offset
   distance.floor_div(@pitch()) * @tile + min(distance.floor_mod(@pitch()), @tile)
@@ -145,6 +151,9 @@ spec fn Axis.index_at(self, at: Int) -> Int {
 }
 
 pub fn Grid.tile(self, column: Int, row: Int) -> Rect {
+  proved require @columns.edge(column).abs() <= 5 * max_length
+    and @rows.edge(row).abs() <= 5 * max_length
+  claim never panics
   claim result.left == @columns.edge(column) and result.right == result.left + @columns.tile
   claim result.bottom == @rows.edge(row) and result.top == result.bottom + @rows.tile
 
@@ -155,9 +164,12 @@ pub fn Grid.tile(self, column: Int, row: Int) -> Rect {
 
 // The area of the joints in a rectangle.
 pub fn Grid.grout_in(self, rect: Rect) -> Int {
-  claim if not rect.is_empty() { result == @grout_cells(rect) }
+  proved require not rect.is_empty()
+  claim never panics
+  claim result == @grout_cells(rect)
 
-  proof if not rect.is_empty() { tiled_cells_multiply(self, rect) }
+  proof tiled_cells_multiply(self, rect)
+  proof cells.count_is_bounded((x, y) => Int(rect.holds(x, y) and @is_tiled(x, y)))
   proof cells.totals_add(
     (x, y) => Int(rect.holds(x, y) and @is_tiled(x, y)),
     (x, y) => Int(rect.holds(x, y) and not @is_tiled(x, y)),
@@ -168,5 +180,9 @@ pub fn Grid.grout_in(self, rect: Rect) -> Int {
 }
 
 pub spec fn Grid.grout_cells(self, rect: Rect) -> Int {
+  claim result >= 0
+
+  proof cells.count_is_bounded((x, y) => Int(rect.holds(x, y) and not @is_tiled(x, y)))
+
   cells.total((x, y) => Int(rect.holds(x, y) and not @is_tiled(x, y)))
 }

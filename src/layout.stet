@@ -1,8 +1,8 @@
 // Lays the tiles at the best position of the grid, and accounts for the whole room.
 import ./cells
 import ./floor { Floor }
-import ./grid { Grid, one_repeat }
-import ./plan { Plan }
+import ./grid { Grid, max_index, one_repeat, tiles_are_in_order }
+import ./plan { Plan, is_on_site, max_length }
 import ./rect { Coordinate, Rect }
 import ./region {
   all_layers, cell_count, is_connected, is_part_of, is_region, layers, none_is_empty,
@@ -25,6 +25,9 @@ pub type Piece {
 
   // It's as wide as its thinnest arm or neck.
   claim is_thinnest(@width, @parts)
+  claim every box: Rect {
+    if region.is_within(@parts, box) { @width <= min(box.width(), box.height()) }
+  }
 
 spec fn is_one_piece(parts: [Rect]) -> Bool {
   parts.size > 0 and is_region(parts) and is_connected(parts)
@@ -118,7 +121,12 @@ pub spec fn has_room_for_tile(plan: Plan) -> Bool {
   }
 }
 
-pub fn Layout.best_for(plan: Plan) -> Layout {
+// It uses no ports, so neither the time nor chance can settle a tie.
+pub fn Layout.best_for(plan: Plan) -> Layout uses nothing {
+  // Nothing overflows. Only the check against the outline's own area isn't proved to pass.
+  claim never panics except [areas_disagree]
+  claim terminates
+
   // A plan is only refused if some position would lay no tile, which a real floor never allows.
   claim if fails {
     any grid: Grid { is_position(plan, grid) and not meets_floor(grid, plan) }
@@ -212,33 +220,54 @@ pub fn Layout.best_for(plan: Plan) -> Layout {
     }
   }
 
+  proof measure_is_true(layout, floor.tileable, spans)
+  prove every piece in layout.pieces { piece.width <= whole_width } by {
+    piece_is_no_wider_than_its_tile(piece, layout.grid, floor.tileable)
+  }
+
+  proof cells.count_is_bounded((x, y) => Int(plan.is_gap(x, y)))
+  proof cells.count_is_bounded((x, y) => Int(plan.is_obstacle(x, y)))
+
   // Each side of these is worked out without the other, so a bug stops here and not on site.
   narrowest = layout.pieces.map(piece => piece.width).min() else whole_width
   if narrowest != width.narrowest_cut(spans, layout.grid) {
     panic("the narrowest piece isn't what the search expected")
   }
 
-  if layout.areas.total() != plan.room.area { panic("the areas don't add up to the room") }
+  if layout.areas.total() != plan.room.area { areas_disagree() }
 
   layout
 }
 
+fn areas_disagree() -> never { panic("the areas don't add up to the room") }
+
 fn lay(floor: Floor, grid: Grid) -> Layout {
-  proved require is_region(floor.tileable)
+  proved require floor.tileable.size > 0 and is_region(floor.tileable)
+  proved require every rect in floor.tileable { is_on_site(rect) }
+  claim never panics
   claim result.grid == grid
   claim result.is_laid_on(floor.tileable)
   claim result.areas.whole_tiles == cell_count(result.whole)
   claim result.areas.cut_pieces == cells.total((x, y) => pieces_on(result.pieces, x, y))
   claim result.areas.grout == cells.total((x, y) => grout_on(floor.tileable, grid, x, y))
+  claim 0 <= result.areas.whole_tiles <= cells.most
+    and 0 <= result.areas.cut_pieces <= cells.most
+    and 0 <= result.areas.grout <= cells.most
   claim result.areas.gaps == floor.gap_area and result.areas.obstacles == floor.obstacle_area
   claim result.whole_count == result.whole.size and result.first_whole == result.whole.first()
 
   box = region.bounds(floor.tileable)
-  first_row = grid.rows.first_after(box.bottom)
-  first_column = grid.columns.first_after(box.left)
+  prove region.is_around(
+    Rect { left: -max_length, bottom: -max_length, right: 2 * max_length, top: 2 * max_length },
+    box,
+  )
+  (first_row, last_row) = (grid.rows.first_after(box.bottom), grid.rows.last_before(box.top))
+  (first_column, last_column) =
+    (grid.columns.first_after(box.left), grid.columns.last_before(box.right))
   var whole_count = 0, first_whole: Rect? = none, pieces = List<Piece>()
   spec var whole = List<Rect>()
-  for row in first_row..grid.rows.last_before(box.top) + 1 {
+  for row in first_row..last_row + 1 {
+    invariant 0 <= whole_count <= (row - first_row) * 3 * max_index
     invariant whole_count == whole.size and first_whole == whole.first()
     invariant are_whole(whole, grid) and are_cut(pieces, grid, floor.tileable)
 
@@ -253,10 +282,12 @@ fn lay(floor: Floor, grid: Grid) -> Layout {
     }
 
     proof one_repeat(grid.rows, row)
+    proof tiles_are_in_order(grid.rows, first_row, row, last_row)
     course = grid.tile(first_column, row)
     row_floor =
       region.within(floor.tileable, Rect { ..box, bottom: course.bottom, top: course.top })
-    for column in first_column..grid.columns.last_before(box.right) + 1 {
+    for column in first_column..last_column + 1 {
+      invariant 0 <= whole_count <= (row - first_row) * 3 * max_index + column - first_column
       invariant whole_count == whole.size and first_whole == whole.first()
       invariant are_whole(whole, grid) and are_cut(pieces, grid, floor.tileable)
 
@@ -268,6 +299,7 @@ fn lay(floor: Floor, grid: Grid) -> Layout {
       }
 
       proof one_repeat(grid.columns, column)
+      proof tiles_are_in_order(grid.columns, first_column, column, last_column)
       tile = grid.tile(column, row)
       match fit(tile, row_floor, proof_only(floor.tileable)) {
         :whole => {
@@ -281,18 +313,55 @@ fn lay(floor: Floor, grid: Grid) -> Layout {
     }
   }
 
+  prove every x: Int, y: Int { layers(whole, x, y) >= 0 and pieces_on(pieces, x, y) >= 0 }
+  proof cells.count_is_bounded((x, y) => layers(whole, x, y))
   proof whole_tiles_count_cells(whole, grid)
-  proof pieces_count_cells(pieces)
-  proof grout_counts_cells(floor.tileable, grid)
   areas = Areas {
     whole_tiles: whole_count * grid.columns.tile * grid.rows.tile,
-    cut_pieces: pieces.sum(piece => region.area(piece.parts)),
-    grout: floor.tileable.sum(rect => grid.grout_in(rect)),
+    cut_pieces: cut_area(pieces),
+    grout: grout_area(floor.tileable, grid),
     gaps: floor.gap_area,
     obstacles: floor.obstacle_area,
   }
 
   Layout { grid, whole_count, first_whole, whole: proof_only(whole), pieces, areas }
+}
+
+fn cut_area(pieces: [Piece]) -> Int {
+  proved require every x: Int, y: Int { 0 <= pieces_on(pieces, x, y) <= 1 }
+  claim never panics
+  claim result == cells.total((x, y) => pieces_on(pieces, x, y)) and 0 <= result <= cells.most
+
+  proof pieces_count_cells(pieces)
+  proof cells.count_is_bounded((x, y) => pieces_on(pieces, x, y))
+  prove every piece in pieces { cell_count(piece.parts) >= 0 }
+  prove every at in 0..pieces.size + 1 {
+    0 <= pieces[..at].sum(piece => cell_count(piece.parts)) <= cells.most
+  }
+
+  pieces.sum(piece => region.area(piece.parts))
+}
+
+fn grout_area(floor: [Rect], grid: Grid) -> Int {
+  proved require is_region(floor)
+  claim never panics
+  claim result == cells.total((x, y) => grout_on(floor, grid, x, y)) and 0 <= result <= cells.most
+
+  proof grout_counts_cells(floor, grid)
+  proof cells.count_is_bounded((x, y) => grout_on(floor, grid, x, y))
+  prove every at in 0..floor.size + 1 {
+    0 <= floor[..at].sum(rect => grid.grout_cells(rect)) <= cells.most
+  }
+
+  var area = 0
+  for at, rect in floor {
+    invariant area == floor[..at].sum(done => grid.grout_cells(done))
+
+    prove floor[..at + 1].sum(done => grid.grout_cells(done)) <= cells.most
+    area += grid.grout_in(rect)
+  }
+
+  area
 }
 
 fn numbered(shapes: [List<Rect>], tile: Rect, row: Int, column: Int) -> List<Piece> {

@@ -16,6 +16,12 @@ pub data Plan {
   joint: Length,
   wall_gap: Length,
   obstacle_gap: Length,
+} where room.walls.all(wall => is_on_site(wall)) and obstacles.all(post => is_on_site(post))
+
+// An obstacle may start at the limit, and be as large as the limit.
+pub fn is_on_site(rect: Rect) -> Bool {
+  -max_length <= rect.left <= rect.right <= 2 * max_length
+    and -max_length <= rect.bottom <= rect.top <= 2 * max_length
 }
 
 // Each cell of the room has just one of these three uses.

@@ -59,3 +59,12 @@ test "an obstacle must be at least partly in the room" {
   expect mistake_in(settings + outline + "obstacle 900 0 50 50")
     == "8: this obstacle is outside the room"
 }
+
+test "the largest numbers that a file may have make a plan" {
+  room = outline.replace(" 0", " -1000000").replace("900", "1000000").replace("600", "1000000")
+  posts = "obstacle 999999.9 999999.9 1000000 1000000\nobstacle -1000000 -1000000 0.1 0.1\n"
+  expect read(settings + room + posts).obstacles == [
+    box(9_999_999, 9_999_999, 19_999_999, 19_999_999),
+    box(-10_000_000, -10_000_000, -9_999_999, -9_999_999),
+  ]
+}

@@ -46,9 +46,17 @@ pub spec fn is_upright_run(shape: [Rect], x: Int, bottom: Int, top: Int) -> Bool
     and every y in bottom..top { layers(shape, x, y) > 0 }
 }
 
-pub spec fn cell_count(rects: [Rect]) -> Int { cells.total((x, y) => layers(rects, x, y)) }
+pub spec fn cell_count(rects: [Rect]) -> Int {
+  claim if is_region(rects) { 0 <= result <= cells.most }
+
+  proof if is_region(rects) { cells.count_is_bounded((x, y) => layers(rects, x, y)) }
+
+  cells.total((x, y) => layers(rects, x, y))
+}
 
 pub fn area(region: [Rect]) -> Int {
+  proved require is_region(region)
+  claim never panics
   claim result == cell_count(region)
 
   proof areas_count_cells(region)
@@ -61,12 +69,20 @@ pub fn has(region: [Rect], x: Int, y: Int) -> Bool { region.any(rect => rect.has
 pub fn bounds(region: [Rect]) -> Rect {
   require not region.is_empty()
   claim every rect in region { is_around(result, rect) }
+  claim every outer: Rect {
+    if every rect in region { is_around(outer, rect) } { is_around(outer, result) }
+  }
+
   claim every x: Int, y: Int {
     if layers(region, x, y) > 0 { result.has(x, y) }
   }
 
   var box = region[0]
   for rect in region {
+    invariant every outer: Rect {
+      if every inner in region { is_around(outer, inner) } { is_around(outer, box) }
+    }
+
     box = Rect {
       left: min(box.left, rect.left),
       bottom: min(box.bottom, rect.bottom),
@@ -78,7 +94,13 @@ pub fn bounds(region: [Rect]) -> Rect {
   box
 }
 
-spec fn is_around(box: Rect, rect: Rect) -> Bool {
+pub spec fn is_within(rects: [Rect], box: Rect) -> Bool {
+  every x: Int, y: Int {
+    if layers(rects, x, y) > 0 { box.holds(x, y) }
+  }
+}
+
+pub spec fn is_around(box: Rect, rect: Rect) -> Bool {
   box.left <= rect.left
     and rect.right <= box.right
     and box.bottom <= rect.bottom

@@ -17,6 +17,18 @@ pub spec fn Room.has(self, x: Int, y: Int) -> Bool {
   @walls.count(wall => wall.bottom <= y < wall.top and wall.left <= x) % 2 == 1
 }
 
+pub proof fn is_between_walls(room: Room, x: Int, y: Int) {
+  claim if room.has(x, y) {
+    (any wall in room.walls { wall.bottom <= y < wall.top and wall.left <= x })
+      and any wall in room.walls { x < wall.left }
+  }
+
+  if room.has(x, y) and every wall in room.walls { wall.left <= x } {
+    prove room.walls.count(wall => wall.bottom <= y < wall.top and wall.left <= x)
+      == crossings(room.walls, y)
+  }
+}
+
 // No two vertical walls lie along each other.
 spec fn are_apart(walls: [Rect]) -> Bool {
   every later, b in walls {

@@ -140,13 +140,28 @@ pub fn narrowest_cut(floor: [Span], grid: Grid) -> Int {
 
 // The width of a piece's thinnest arm or neck.
 pub fn of_piece(piece: [Rect]) -> Int {
-  proved require is_region(piece)
+  proved require is_region(piece) and piece.size > 0
+  claim never panics
   claim is_thinnest(result, piece)
+  claim every outer: Rect {
+    if region.is_within(piece, outer) { result <= min(outer.width(), outer.height()) }
+  }
 
   box = region.bounds(piece)
   found = spans(piece, min(box.width(), box.height()))
+  prove layers(piece, piece[0].left, piece[0].bottom) > 0
   thinnest = found.min_by(span => span.width()) else panic("a piece has a span")
   proof shortest_span_is_thinnest(found, piece, box, thinnest)
+  prove every rect in piece {
+    layers(piece, rect.left, rect.bottom) > 0 and layers(piece, rect.right - 1, rect.top - 1) > 0
+  }
+
+  prove every outer: Rect {
+    if region.is_within(piece, outer) {
+      every rect in piece { region.is_around(outer, rect) }
+    }
+  }
+
   thinnest.width()
 }
 

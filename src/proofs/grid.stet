@@ -129,3 +129,8 @@ pub spec fn Axis.next_tiled(self, from: Coordinate) -> Int {
   proof one_repeat(self, index)
   max(from, @edge(index))
 }
+
+pub proof fn tiles_are_in_order(axis: Axis, first: Int, index: Int, last: Int) {
+  require first <= index <= last
+  claim axis.edge(first) <= axis.edge(index) <= axis.edge(last)
+}

@@ -167,3 +167,12 @@ proof fn is_bare_if_it_misses_the_floor(plan: Plan, floor: [Rect], layout: Layou
     prove pieces_on(layout.pieces, x, y) > 0
   }
 }
+
+proof fn piece_is_no_wider_than_its_tile(piece: Piece, tiles: Grid, floor: [Rect]) {
+  require tiles.is_tile(piece.tile), is_cut_from(piece.parts, piece.tile, floor)
+  claim piece.width <= tiles.whole_width()
+
+  unfold is_cut_from(piece.parts, piece.tile, floor)
+  unfold is_part_of(piece.parts, piece.tile, floor)
+  prove region.is_within(piece.parts, piece.tile)
+}
