@@ -68,3 +68,9 @@ test "the largest numbers that a file may have make a plan" {
     box(-10_000_000, -10_000_000, -9_999_999, -9_999_999),
   ]
 }
+
+test "an outline that goes around so often that its area would overflow is refused" {
+  lap = outline.replace(" 0", " -1000000").replace("900", "1000000").replace("600", "1000000")
+  expect mistake_in(settings + lap.repeat(24_000))
+    == "7: the wall from here runs into the wall from line 4"
+}

@@ -56,7 +56,8 @@ pub fn Room.from_corners(listed: [Point]) -> Room {
   corners = if is_closed { listed[..listed.size - 1] } else { listed }
   if corners.size < 4 { fail Flaw.too_few_corners }
 
-  var walls = List<Rect>(), signed_area = 0
+  // The area fits in an Int, but the sum so far may not, if the outline goes around many times.
+  var walls = List<Rect>(), signed_area: i128 = 0
   for at, from in corners {
     invariant every y: Int {
       crossings(walls, y) % 2
@@ -75,7 +76,7 @@ pub fn Room.from_corners(listed: [Point]) -> Room {
   }
 
   refuse_collisions(walls)
-  Room { walls, area: signed_area.abs() }
+  Room { walls, area: Int(signed_area).abs() }
 }
 
 spec fn without_repeat(listed: [Point]) -> [Point] {
