@@ -42,19 +42,9 @@ pub proof fn totals_add(a: fn(Int, Int) -> Int, b: fn(Int, Int) -> Int, both: fn
   }
 }
 
-pub proof fn total_of_nothing(f: fn(Int, Int) -> Int) {
-  require every x: Int, y: Int { f(x, y) == 0 }
-  claim total(f) == 0
-
-  totals_add(f, f, f)
-}
-
 pub proof fn totals_match(a: fn(Int, Int) -> Int, b: fn(Int, Int) -> Int) {
   require every x: Int, y: Int { a(x, y) == b(x, y) }
   claim total(a) == total(b)
-
-  total_of_nothing((_, _) => 0)
-  totals_add(a, (_, _) => 0, b)
 }
 
 // So any area fits in an Int, with plenty to spare.
@@ -67,7 +57,6 @@ pub proof fn count_is_bounded(f: fn(Int, Int) -> Int) {
   total_of_steps((_, _) => 1, x => x, y => y)
   totals_differ(f, (_, _) => 1)
   total_bounds_each(f)
-  prove 0 <= f(0, 0) <= total(f)
 }
 
 // A number for each cell that's the step in one function of x, times the step in one of y.
@@ -110,10 +99,6 @@ proof fn total_bounds_each(f: fn(Int, Int) -> Int) {
 
   prove every y in -reach..reach {
     every x in -reach..reach { f(x, y) <= total_of_row(f, y, reach) }
-  } by {
-    prove every end in -reach..reach + 1 {
-      total_of_row(f, y, end) >= 0 and (x >= end or f(x, y) <= total_of_row(f, y, end))
-    }
   }
 
   prove every y in -reach..reach { total_of_row(f, y, reach) >= f(0, y) }

@@ -2,7 +2,6 @@
 import ./cells
 import ./plan { Length, Plan, is_clear_of, is_on_site, max_length }
 import ./rect { Rect }
-import ./room
 import ./region { cell_count, is_region, layers }
 
 pub data Floor { tileable: List<Rect>, gap_area: Int, obstacle_area: Int }
@@ -38,8 +37,6 @@ pub fn Floor.of(plan: Plan) -> Floor {
     if plan.room.has(x, y) {
       -max_length <= x < 2 * max_length and -max_length <= y < 2 * max_length
     }
-  } by {
-    room.is_between_walls(plan.room, x, y)
   }
 
   prove every rect in tileable {
@@ -62,7 +59,6 @@ fn keep_clear(edit floor: List<Rect>, things: [Rect], gap: Length) -> Int {
 
   var removed = 0
   for thing in things {
-    invariant is_region(floor)
     invariant removed == cell_count(old floor) - cell_count(floor)
 
     spec before = floor

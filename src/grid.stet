@@ -53,7 +53,6 @@ pub fn Axis.first_after(self, from: Coordinate) -> Int {
   claim every at in from..@edge(result) { not @is_tiled(at) }
 
   index = (from - @offset + @joint).floor_div(@pitch())
-  proof if @joint > 0 { one_repeat(self, index - 1) }
   index
 }
 
@@ -113,9 +112,6 @@ pub fn Axis.is_unbroken(self, from: Coordinate, to: Coordinate) -> Bool {
     }
   } by {
     no_tile_is_cut_shorter(self, start, end, from, to)
-    if @shortest_cut(from, to) is not none {
-      tiles_are_apart(self, @shortest_at(from, to), start, end)
-    }
   }
 
   @shortest_cut(from, to) == to - from

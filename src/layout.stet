@@ -151,7 +151,7 @@ pub fn Layout.best_for(plan: Plan) -> Layout uses nothing {
   // Nor does the first whole tile, which the setter starts from.
   claim if succeeds and result.first_whole is some(tile) {
     result.grid.is_tile(tile) and every x: Int, y: Int {
-      if tile.has(x, y) { plan.is_tileable(x, y) }
+      if tile.holds(x, y) { plan.is_tileable(x, y) }
     }
   }
 
@@ -349,15 +349,11 @@ fn grout_area(floor: [Rect], grid: Grid) -> Int {
 
   proof grout_counts_cells(floor, grid)
   proof cells.count_is_bounded((x, y) => grout_on(floor, grid, x, y))
-  prove every at in 0..floor.size + 1 {
-    0 <= floor[..at].sum(rect => grid.grout_cells(rect)) <= cells.most
-  }
 
   var area = 0
   for at, rect in floor {
     invariant area == floor[..at].sum(done => grid.grout_cells(done))
 
-    prove floor[..at + 1].sum(done => grid.grout_cells(done)) <= cells.most
     area += grid.grout_in(rect)
   }
 
@@ -373,9 +369,7 @@ fn numbered(shapes: [List<Rect>], tile: Rect, row: Int, column: Int) -> List<Pie
   claim every x: Int, y: Int { pieces_on(result, x, y) == all_layers(shapes, x, y) }
 
   var pieces = List<Piece>()
-  for at, parts in shapes {
-    invariant every x: Int, y: Int { pieces_on(pieces, x, y) == all_layers(shapes[..at], x, y) }
-
+  for parts in shapes {
     pieces.push(Piece { row, column, parts, width: width.of_piece(parts), tile: proof_only(tile) })
   }
 
@@ -417,7 +411,6 @@ fn fit(tile: Rect, nearby: [Rect], floor: ProofOnly<List<Rect>>) -> Fit {
   prove every shape in shapes { is_part_of(shape, tile, floor) } by {
     prove every x: Int, y: Int { layers(shape, x, y) <= all_layers(shapes, x, y) }
     unfold region.is_closed_in(shape, parts)
-    unfold is_part_of(shape, tile, floor)
   }
 
   :cut(shapes)

@@ -79,10 +79,6 @@ pub fn bounds(region: [Rect]) -> Rect {
 
   var box = region[0]
   for rect in region {
-    invariant every outer: Rect {
-      if every inner in region { is_around(outer, inner) } { is_around(outer, box) }
-    }
-
     box = Rect {
       left: min(box.left, rect.left),
       bottom: min(box.bottom, rect.bottom),
@@ -209,11 +205,7 @@ pub fn bands(rects: [Rect]) -> List<(Coordinate, Coordinate)> {
   }
 
   var heights = rects.map(rect => rect.bottom) + rects.map(rect => rect.top)
-  prove every at, rect in rects {
-    heights[at] == rect.bottom and heights[rects.size + at] == rect.top
-  }
 
-  prove every rect in rects { heights.has(rect.bottom) and heights.has(rect.top) }
   heights.sort()
   heights.dedup()
   prove every rect in rects { heights.has(rect.bottom) and heights.has(rect.top) }
@@ -259,7 +251,6 @@ pub fn strips(region: [Rect]) -> List<Rect> {
       0 <= at < found.size and found[at].left == ends.0 and found[at].right == ends.1
     }
 
-    invariant every strip in found { strip.bottom < strip.top and reaches_across(strip, region) }
     invariant every x: Int, y: Int {
       layers(found, x, y)
         == if holding(all_bands[..done], y) > 0 { layers(region, x, y) } else { 0 }
@@ -280,7 +271,6 @@ pub fn strips(region: [Rect]) -> List<Rect> {
       }
 
       prove is_run(region, left, right, bottom)
-      prove every y in bottom..top { is_run(region, left, right, y) }
       if latest.get((left, right)) is some(at) and found[at].top == bottom {
         found[at].top = top
       } else {
@@ -320,9 +310,7 @@ fn runs_at(from_left: [Rect], y: Coordinate) -> List<(Coordinate, Coordinate)> {
     invariant if runs.last() is some(run) { done > 0 and run.0 <= from_left[done - 1].left }
 
     if not (rect.bottom <= y < rect.top) { continue }
-    prove layers(from_left[..done + 1], rect.left, y) <= layers(from_left, rect.left, y)
     prove holding(runs, rect.left) == 0
-    prove if runs.last() is some(run) { run.1 <= rect.left }
     if runs.last() is some((left, right)) and right == rect.left {
       runs[runs.size - 1] = (left, rect.right)
     } else {
@@ -330,7 +318,6 @@ fn runs_at(from_left: [Rect], y: Coordinate) -> List<(Coordinate, Coordinate)> {
     }
   }
 
-  prove every run in runs { holding(runs, run.0 - 1) == 0 and holding(runs, run.1) == 0 }
   prove every run in runs {
     every x in run.0..run.1 { holding(runs, x) > 0 }
   }

@@ -17,18 +17,6 @@ pub spec fn Room.has(self, x: Int, y: Int) -> Bool {
   @walls.count(wall => wall.bottom <= y < wall.top and wall.left <= x) % 2 == 1
 }
 
-pub proof fn is_between_walls(room: Room, x: Int, y: Int) {
-  claim if room.has(x, y) {
-    (any wall in room.walls { wall.bottom <= y < wall.top and wall.left <= x })
-      and any wall in room.walls { x < wall.left }
-  }
-
-  if room.has(x, y) and every wall in room.walls { wall.left <= x } {
-    prove room.walls.count(wall => wall.bottom <= y < wall.top and wall.left <= x)
-      == crossings(room.walls, y)
-  }
-}
-
 // No two vertical walls lie along each other.
 spec fn are_apart(walls: [Rect]) -> Bool {
   every later, b in walls {
@@ -68,7 +56,6 @@ pub fn Room.from_corners(listed: [Point]) -> Room {
       and every done, wall in walls { wall == wall_from(corners, done) and is_straight(wall) }
 
     to = corners[(at + 1) % corners.size]
-    prove Rect.between(from, to) == wall_from(corners, at)
     if from == to { fail Flaw.repeated_corner(at) }
     if from.x != to.x and from.y != to.y { fail Flaw.slanted(at) }
     walls.push(Rect.between(from, to))
@@ -151,16 +138,11 @@ pub fn Room.inside(self) -> List<Rect> {
   bands = region.bands(@walls)
   var slices = List<Rect>()
   for done, (bottom, top) in bands {
-    invariant none_is_empty(slices)
     invariant every x: Int, y: Int {
       layers(slices, x, y) == if @has(x, y) { holding(bands[..done], y) } else { 0 }
     }
 
     slices.append(@slices_between(bottom, top))
-  }
-
-  prove every x: Int, y: Int {
-    if @has(x, y) { holding(bands, y) == 1 }
   }
 
   region.strips(slices)

@@ -156,12 +156,6 @@ pub fn of_piece(piece: [Rect]) -> Int {
     layers(piece, rect.left, rect.bottom) > 0 and layers(piece, rect.right - 1, rect.top - 1) > 0
   }
 
-  prove every outer: Rect {
-    if region.is_within(piece, outer) {
-      every rect in piece { region.is_around(outer, rect) }
-    }
-  }
-
   thinnest.width()
 }
 
@@ -266,7 +260,6 @@ fn necks(shape: [Rect], wide_enough: Int) -> List<Span> {
     }
 
     for at, high in all_tips {
-      invariant every span in found { span.is_through(shape) }
       invariant every earlier in all_tips[..done] {
         has_necks_from(found, earlier, all_tips, shape, wide_enough)
       }
@@ -335,7 +328,6 @@ inline fn neck_between(low: Tip, high: Tip, shape: [Rect], wide_enough: Int) -> 
   } by {
     if span is :neck(box, other) and joins(span, low, high, shape) {
       prove box.right - box.left - 2 == apart_x and box.top - box.bottom - 2 == apart_y
-      prove is_diagonal(other, box) and is_diagonal(width, box)
       one_diagonal(other, width, box)
     }
   }

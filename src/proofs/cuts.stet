@@ -16,9 +16,6 @@ pub proof fn measure_is_not_too_high(
   claim narrowest_cut(found, tiles) <= way.length()
 
   unfold way.is_through(piece)
-  prove every x: Int, y: Int {
-    if layers(piece, x, y) > 0 { tile.holds(x, y) and layers(floor, x, y) > 0 }
-  }
 
   if way is :across(run) {
     y = run.bottom
@@ -28,9 +25,12 @@ pub proof fn measure_is_not_too_high(
     region.neighbors_go_together(piece, tile, floor, run.left, y, run.left - 1, y)
     if found.first_where(span => span is :across(strip) and strip.holds(run.left, y)) is some(span)
         and span is :across(strip) {
-      unfold span.is_through(floor)
       prove region.is_run(floor, strip.left, strip.right, y)
+
+      // The run is just the part of that strip that's in the tile.
       prove max(tile.left, strip.left) == run.left and min(tile.right, strip.right) == run.right
+
+      // So the tile meets the strip both ways, and the search saw a cut that's no longer.
       grid.no_tile_is_cut_shorter(tiles.rows, tile.bottom, tile.top, strip.bottom, strip.top)
       grid.no_tile_is_cut_shorter(tiles.columns, tile.left, tile.right, strip.left, strip.right)
       prove span.cut_width(tiles) is some(width) and width <= way.length()
@@ -47,7 +47,11 @@ pub proof fn measure_is_not_too_high(
         and span is :up(strip) {
       unfold span.is_through(floor)
       prove region.is_upright_run(floor, x, strip.bottom, strip.top)
+
+      // The same, from bottom to top.
       prove max(tile.bottom, strip.bottom) == run.bottom and min(tile.top, strip.top) == run.top
+
+      // So the tile meets the strip both ways, and the search saw a cut that's no longer.
       grid.no_tile_is_cut_shorter(tiles.rows, tile.bottom, tile.top, strip.bottom, strip.top)
       grid.no_tile_is_cut_shorter(tiles.columns, tile.left, tile.right, strip.left, strip.right)
       prove span.cut_width(tiles) is some(width) and width <= way.length()
@@ -56,7 +60,6 @@ pub proof fn measure_is_not_too_high(
 
   if way is :neck(box, width) {
     neck_of_piece_is_in_floor(box, piece, tile, floor)
-    unfold way.is_through(floor)
     prove way.cut_width(tiles) == width
   }
 }
@@ -73,15 +76,11 @@ proof fn neck_of_piece_is_in_floor(box: Rect, piece: [Rect], tile: Rect, floor: 
   }
 
   if is_full_but(box, piece, left, right) {
-    prove layers(piece, left, top) > 0 and layers(piece, right, bottom) > 0
     region.neighbors_go_together(piece, tile, floor, left + 1, bottom, left, bottom)
     region.neighbors_go_together(piece, tile, floor, right - 1, top, right, top)
-    prove is_full_but(box, floor, left, right)
   } else {
-    prove layers(piece, left, bottom) > 0 and layers(piece, right, top) > 0
     region.neighbors_go_together(piece, tile, floor, right - 1, bottom, right, bottom)
     region.neighbors_go_together(piece, tile, floor, left + 1, top, left, top)
-    prove is_full_but(box, floor, right, left)
   }
 }
 
@@ -157,22 +156,17 @@ proof fn neck_of_floor_is_in_piece(box: Rect, piece: [Rect], tile: Rect, floor: 
   claim is_neck(box, piece)
 
   (left, bottom, right, top) = (box.left, box.bottom, box.right - 1, box.top - 1)
-  prove every x: Int, y: Int {
-    if layers(piece, x, y) > 0 { layers(floor, x, y) > 0 }
-  }
 
   if is_full_but(box, floor, left, right) {
     region.has_all_or_none(piece, tile, floor, Rect { ..box, bottom: bottom + 1, right })
     region.has_all_or_none(piece, tile, floor, Rect { ..box, left: left + 1, top })
     region.neighbors_go_together(piece, tile, floor, left + 1, bottom + 1, left + 1, bottom)
     region.neighbors_go_together(piece, tile, floor, left, bottom + 1, left + 1, bottom + 1)
-    prove is_full_but(box, piece, left, right)
   } else {
     region.has_all_or_none(piece, tile, floor, Rect { ..box, right, top })
     region.has_all_or_none(piece, tile, floor, Rect { ..box, left: left + 1, bottom: bottom + 1 })
     region.neighbors_go_together(piece, tile, floor, left + 1, bottom, left + 1, bottom + 1)
     region.neighbors_go_together(piece, tile, floor, left, bottom + 1, left + 1, bottom + 1)
-    prove is_full_but(box, piece, right, left)
   }
 }
 
@@ -183,24 +177,12 @@ pub proof fn ways_through_a_rectangle(rect: Rect) {
     }
   }
 
-  prove every x: Int, y: Int { layers([rect], x, y) == Int(rect.holds(x, y)) }
   prove every way: Span {
     if way.is_through([rect]) {
       way.length() >= min(rect.right - rect.left, rect.top - rect.bottom)
     }
   } by {
-    unfold way.is_through([rect])
     if way.is_through([rect]) {
-      if way is :across(run) {
-        prove region.is_run([rect], run.left, run.right, run.bottom)
-        prove rect.holds(run.left, run.bottom) and layers([rect], run.right - 1, run.bottom) > 0
-      }
-
-      if way is :up(run) {
-        prove region.is_upright_run([rect], run.left, run.bottom, run.top)
-        prove rect.holds(run.left, run.bottom) and layers([rect], run.left, run.top - 1) > 0
-      }
-
       if way is :neck(box, _) {
         prove layers([rect], box.left, box.bottom) + layers([rect], box.right - 1, box.top - 1)
           != layers([rect], box.left, box.top - 1) + layers([rect], box.right - 1, box.bottom)

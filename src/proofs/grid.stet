@@ -9,26 +9,10 @@ pub proof fn one_repeat(axis: Axis, index: Int) {
   claim every at in axis.edge(index)..axis.edge(index + 1) {
     axis.is_tiled(at) == (at < axis.edge(index) + axis.tile)
   }
-
-  prove every other: Int {
-    if other < index {
-      axis.edge(other) + axis.tile + axis.joint <= axis.edge(index)
-    }
-  }
-
-  prove every other: Int {
-    if other > index { axis.edge(other) >= axis.edge(index + 1) }
-  }
 }
 
 proof fn each_tiled_cell_adds_one(axis: Axis, at: Coordinate) {
   claim axis.tile_before(at + 1) == axis.tile_before(at) + Int(axis.is_tiled(at))
-
-  index = axis.index_at(at)
-  one_repeat(axis, index)
-  prove axis.index_at(at + 1) == if at + 1 < axis.edge(index + 1) { index } else { index + 1 }
-  unfold axis.tile_before(at)
-  unfold axis.tile_before(at + 1)
 }
 
 proof fn tiled_cells_multiply(grid: Grid, rect: Rect) {
@@ -43,6 +27,7 @@ proof fn tiled_cells_multiply(grid: Grid, rect: Rect) {
     each_tiled_cell_adds_one(grid.columns, x)
   }
 
+  // And likewise from bottom to top.
   prove every y in rect.bottom..rect.top {
     grid.rows.tile_before(y + 1) == grid.rows.tile_before(y) + Int(grid.rows.is_tiled(y))
   } by {
@@ -61,17 +46,6 @@ pub proof fn tiles_are_apart(axis: Axis, at: Coordinate, start: Int, end: Int) {
   claim if axis.is_tile(start, end) and start <= at < end {
     start == axis.edge(axis.index_at(at)) and end == start + axis.tile
   }
-
-  index = axis.index_at(at)
-  prove every other: Int {
-    if other < index { axis.edge(other) + axis.tile <= axis.edge(index) }
-  }
-
-  prove every other: Int {
-    if other > index { axis.edge(other) >= axis.edge(index + 1) }
-  }
-
-  unfold axis.is_tile(start, end)
 }
 
 pub proof fn no_tile_is_cut_shorter(
@@ -88,7 +62,6 @@ pub proof fn no_tile_is_cut_shorter(
 
   if axis.is_tile(start, end) and kept > 0 {
     at = max(start, from)
-    tiles_are_apart(axis, at, start, end)
     prove axis.length_kept(axis.index_at(at), from, to) == kept
   }
 }

@@ -7,12 +7,6 @@ proof fn whole_tiles_count_cells(whole: [Rect], grid: Grid) {
 
   region.areas_count_cells(whole)
   prove every tile in whole { tile.area() == grid.columns.tile * grid.rows.tile }
-  sum_bounds(
-    whole,
-    tile => tile.area(),
-    grid.columns.tile * grid.rows.tile,
-    grid.columns.tile * grid.rows.tile,
-  )
 }
 
 proof fn pieces_count_cells(pieces: [Piece]) {
@@ -27,8 +21,6 @@ proof fn pieces_count_cells(pieces: [Piece]) {
       (x, y) => layers(last.parts, x, y),
       (x, y) => pieces_on(pieces, x, y),
     )
-  } else {
-    cells.total_of_nothing((x, y) => pieces_on(pieces, x, y))
   }
 }
 
@@ -44,8 +36,6 @@ proof fn grout_counts_cells(floor: [Rect], grid: Grid) {
       (x, y) => Int(last.holds(x, y) and not grid.is_tiled(x, y)),
       (x, y) => grout_on(floor, grid, x, y),
     )
-  } else {
-    cells.total_of_nothing((x, y) => grout_on(floor, grid, x, y))
   }
 }
 
@@ -91,8 +81,6 @@ pub proof fn measure_is_true(layout: Layout, floor: [Rect], spans: [width.Span])
 
   measure = width.narrowest_cut(spans, layout.grid)
   prove every piece in layout.pieces { measure <= piece.width } by {
-    unfold is_cut_from(piece.parts, piece.tile, floor)
-    unfold is_thinnest(piece.width, piece.parts)
     prove every way: width.Span {
       if way.is_through(piece.parts) { measure <= way.length() }
     } by {
@@ -114,18 +102,14 @@ proof fn some_tile_is_as_narrow(layout: Layout, floor: [Rect], span: width.Span)
   (x, y) = span.narrowest_at(floor, layout.grid)
   prove layout.tiles_on(x, y) > 0
   if layout.pieces.first_where(piece => layers(piece.parts, x, y) > 0) is some(piece) {
-    unfold is_cut_from(piece.parts, piece.tile, floor)
-    unfold is_thinnest(piece.width, piece.parts)
     width.measure_is_not_too_low(span, piece.parts, piece.tile, floor, layout.grid)
   } else if layout.whole.first_where(tile => tile.holds(x, y)) is some(tile) {
-    prove every u: Int, v: Int { layers([tile], u, v) == Int(tile.holds(u, v)) }
     prove every u: Int, v: Int {
       if tile.holds(u, v) {
         layers(layout.whole, u, v) > 0 and pieces_on(layout.pieces, u, v) >= 0
       }
     }
 
-    unfold is_part_of([tile], tile, floor)
     width.measure_is_not_too_low(span, [tile], tile, floor, layout.grid)
     width.ways_through_a_rectangle(tile)
   } else {
@@ -158,12 +142,10 @@ proof fn is_bare_if_it_misses_the_floor(plan: Plan, floor: [Rect], layout: Layou
   claim meets_floor(layout.grid, plan) == (layout.whole.size > 0 or layout.pieces.size > 0)
 
   if layout.whole.first() is some(tile) {
-    prove tile.holds(tile.left, tile.bottom)
     prove layers(layout.whole, tile.left, tile.bottom) > 0
       and pieces_on(layout.pieces, tile.left, tile.bottom) >= 0
   } else if layout.pieces.first() is some(piece) {
     (x, y) = (piece.parts[0].left, piece.parts[0].bottom)
-    prove layers(piece.parts, x, y) > 0
     prove pieces_on(layout.pieces, x, y) > 0
   }
 }
@@ -171,8 +153,4 @@ proof fn is_bare_if_it_misses_the_floor(plan: Plan, floor: [Rect], layout: Layou
 proof fn piece_is_no_wider_than_its_tile(piece: Piece, tiles: Grid, floor: [Rect]) {
   require tiles.is_tile(piece.tile), is_cut_from(piece.parts, piece.tile, floor)
   claim piece.width <= tiles.whole_width()
-
-  unfold is_cut_from(piece.parts, piece.tile, floor)
-  unfold is_part_of(piece.parts, piece.tile, floor)
-  prove region.is_within(piece.parts, piece.tile)
 }

@@ -12,8 +12,6 @@ pub proof fn areas_count_cells(rects: [Rect]) {
       (x, y) => Int(last.holds(x, y)),
       (x, y) => layers(rects, x, y),
     )
-  } else {
-    cells.total_of_nothing((x, y) => layers(rects, x, y))
   }
 }
 
@@ -34,25 +32,6 @@ pub proof fn one_holds_each_cell(region: [Rect], i: Int, j: Int, x: Coordinate, 
 proof fn joining_connects(a: [Rect], b: [Rect], link: Rect) {
   require is_connected(a), is_connected(b), a.has(link), b.any(member => are_joined(member, link))
   claim is_connected(a + b)
-
-  both = a + b
-  prove every at, rect in a { both[at] == rect }
-  prove every at, rect in b { both[a.size + at] == rect }
-  unfold is_connected(a)
-  unfold is_connected(b)
-  prove every taken: List<Rect> {
-    if parts_none(taken, both) {
-      every rect in both { taken.has(rect) == taken.has(link) }
-    }
-  } by {
-    if parts_none(taken, both) {
-      prove parts_none(taken, a) and parts_none(taken, b)
-      prove every rect in a { taken.has(rect) == taken.has(link) }
-      prove every rect in b { taken.has(rect) == taken.has(link) }
-    }
-  }
-
-  unfold is_connected(both)
 }
 
 // The region grows by a rectangle that isn't joined to the part.
@@ -63,20 +42,13 @@ proof fn stays_closed(part: [Rect], region: [Rect], at: Int) {
     not part.any(member => are_joined(member, region[at]))
   claim is_closed_in(part, region[..at + 1])
 
-  unfold is_closed_in(part, region[..at])
   prove every x: Int, y: Int {
     layers(region[..at + 1], x, y) == layers(region[..at], x, y) + Int(region[at].holds(x, y))
   }
 
   prove every x: Int, y: Int, u: Int, v: Int {
     if are_neighbors(x, y, u, v) and region[at].holds(u, v) { layers(part, x, y) == 0 }
-  } by {
-    prove if are_neighbors(x, y, u, v) and region[at].holds(u, v) {
-      every member in part { not member.holds(x, y) }
-    }
   }
-
-  unfold is_closed_in(part, region[..at + 1])
 }
 
 // A cell beside the rest can't be in a closed part, which would then have a cell of the rest too.
@@ -94,15 +66,11 @@ proof fn rest_is_closed(rest: [Rect], parts: [List<Rect>], region: [Rect]) {
     }
   } by {
     if parts.first_where(part => layers(part, u, v) > 0) is some(part) {
-      unfold is_closed_in(part, region)
-      prove if are_neighbors(u, v, x, y) and layers(region, x, y) > 0 { layers(part, x, y) > 0 }
       prove layers(part, x, y) <= all_layers(parts, x, y)
     } else {
       prove all_layers(parts, u, v) == 0
     }
   }
-
-  unfold is_closed_in(rest, region)
 }
 
 // A rectangle of the region that's within the window is all in the part, or else none of it is.
@@ -121,8 +89,6 @@ pub proof fn has_all_or_none(part: [Rect], window: Rect, region: [Rect], rect: R
   if not rect.is_empty() {
     prove every y in rect.bottom..rect.top {
       (layers(part, rect.left, y) > 0) == (layers(part, rect.left, rect.bottom) > 0)
-    } by {
-      neighbors_go_together(part, window, region, rect.left, y - 1, rect.left, y)
     }
 
     prove every y in rect.bottom..rect.top {
@@ -152,8 +118,4 @@ pub proof fn neighbors_go_together(
   claim if layers(part, u, v) > 0 {
     (layers(part, x, y) > 0) == (window.holds(x, y) and layers(region, x, y) > 0)
   }
-
-  prove are_neighbors(u, v, x, y)
-
-  unfold is_part_of(part, window, region)
 }

@@ -31,7 +31,6 @@ proof fn neck_has_two_tips(span: Span, shape: [Rect]) {
   }
 
   if span is :neck(box, _) and span.is_through(shape) {
-    prove is_neck(box, shape)
     rises = is_full_but(box, shape, box.left, box.right - 1)
     (low_x, high_x, toward_x) = if rises {
       (box.left, box.right - 1, 1)
@@ -71,9 +70,7 @@ proof fn area_tells_if_full(shape: [Rect], inside: [Rect], box: Rect, low: Point
       == layers(inside, x, y) + Int(low_cell.holds(x, y)) + Int(high_cell.holds(x, y))
   }
 
-  region.areas_count_cells(inside)
   region.areas_count_cells(filled)
-  prove region.cell_count(filled) == region.cell_count(inside) + 2
   cells.totals_differ((x, y) => layers(filled, x, y), (x, y) => Int(box.holds(x, y)))
   if is_full_but(box, shape, low.x, high.x) {
     cells.totals_match((x, y) => layers(filled, x, y), (x, y) => Int(box.holds(x, y)))
@@ -86,27 +83,14 @@ proof fn is_matched(way: Span, found: [Span], shape: [Rect], wide_enough: Int) {
   claim way is :neck(_, _) or any span in found { span.length() == way.length() }
 
   unfold way.is_through(shape)
-  if way is :across(run) {
-    prove region.is_run(shape, run.left, run.right, run.bottom)
-    prove layers(shape, run.left, run.bottom) > 0
-    if found.first_where(span => span is :across(strip) and strip.holds(run.left, run.bottom))
-          is some(span)
-        and span is :across(strip) {
-      unfold span.is_through(shape)
-      prove region.is_run(shape, strip.left, strip.right, run.bottom)
-      prove span.length() == way.length()
-    }
-  }
+  if way is :across(run) { prove layers(shape, run.left, run.bottom) > 0 }
 
   if way is :up(run) {
     prove region.is_upright_run(shape, run.left, run.bottom, run.top)
-    prove layers(shape, run.left, run.bottom) > 0
     if found.first_where(span => span is :up(strip) and strip.holds(run.left, run.bottom))
           is some(span)
         and span is :up(strip) {
       unfold span.is_through(shape)
-      prove region.is_upright_run(shape, run.left, strip.bottom, strip.top)
-      prove span.length() == way.length()
     }
   }
 }
@@ -129,15 +113,12 @@ proof fn shortest_span_is_thinnest(found: [Span], shape: [Rect], box: Rect, shor
   prove layers(shape, x, y) > 0
   if found.first_where(span => span is :across(strip) and strip.holds(x, y)) is some(span)
       and span is :across(strip) {
-    unfold span.is_through(shape)
-    prove region.is_run(shape, strip.left, strip.right, y)
     prove layers(shape, strip.left, y) > 0 and layers(shape, strip.right - 1, y) > 0
   }
 
   if found.first_where(span => span is :up(strip) and strip.holds(x, y)) is some(span)
       and span is :up(strip) {
     unfold span.is_through(shape)
-    prove region.is_upright_run(shape, x, strip.bottom, strip.top)
     prove layers(shape, x, strip.bottom) > 0 and layers(shape, x, strip.top - 1) > 0
   }
 
@@ -147,6 +128,4 @@ proof fn shortest_span_is_thinnest(found: [Span], shape: [Rect], box: Rect, shor
   } by {
     is_matched(way, found, shape, wide_enough)
   }
-
-  unfold is_thinnest(shortest.length(), shape)
 }
