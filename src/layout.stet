@@ -127,7 +127,7 @@ pub fn Layout.best_for(plan: Plan) -> Layout uses nothing {
   claim never panics except [areas_disagree]
   claim terminates
 
-  // A plan is only refused if some position would lay no tile, which a real floor never allows.
+  // A plan is only refused if some position would lay no tile, so a real floor never is.
   claim if fails {
     any grid: Grid { is_position(plan, grid) and not meets_floor(grid, plan) }
   }
@@ -135,6 +135,7 @@ pub fn Layout.best_for(plan: Plan) -> Layout uses nothing {
   claim if has_room_for_tile(plan) { succeeds }
   claim if succeeds { meets_floor(result.grid, plan) }
 
+  // The tiles and pieces are just those that one position of the grid makes of the floor.
   claim if succeeds { result.is_laid_on(Floor.of(plan).tileable) }
   claim if succeeds { is_position(plan, result.grid) }
   claim if succeeds {
@@ -195,38 +196,11 @@ pub fn Layout.best_for(plan: Plan) -> Layout uses nothing {
   layout = lay(floor, search.best_grid(plan, spans))
   proof is_bare_if_it_misses_the_floor(plan, floor.tileable, layout)
   if layout.whole_count == 0 and layout.pieces.is_empty() { fail NothingToTile {} }
-  prove if layout.first_whole is some(tile) {
-    every x: Int, y: Int {
-      if tile.has(x, y) {
-        layers(layout.whole, x, y) > 0 and pieces_on(layout.pieces, x, y) >= 0
-      }
-    }
-  }
 
-  proof cells.totals_match(
-    (x, y) => grout_on(floor.tileable, layout.grid, x, y),
-    (x, y) => Int(plan.is_tileable(x, y) and not layout.grid.is_tiled(x, y)),
-  )
-  proof uses_add_up(plan, layout)
-
-  prove every other: Layout {
-    if other.is_laid_on(floor.tileable) and is_position(plan, other.grid) {
-      other.narrowest() <= layout.narrowest()
-    }
-  } by {
-    if other.is_laid_on(floor.tileable) and is_position(plan, other.grid) {
-      measure_is_true(other, floor.tileable, spans)
-      measure_is_true(layout, floor.tileable, spans)
-    }
-  }
-
-  proof measure_is_true(layout, floor.tileable, spans)
-  prove every piece in layout.pieces { piece.width <= whole_width } by {
-    piece_is_no_wider_than_its_tile(piece, layout.grid, floor.tileable)
-  }
-
-  proof cells.count_is_bounded((x, y) => Int(plan.is_gap(x, y)))
-  proof cells.count_is_bounded((x, y) => Int(plan.is_obstacle(x, y)))
+  proof whole_tiles_are_on_the_floor(layout, floor.tileable)
+  proof no_layout_is_wider(plan, floor.tileable, spans, layout)
+  proof narrowest_is_as_measured(layout, floor.tileable, spans)
+  proof uses_add_up(plan, floor.tileable, layout)
 
   // Each side of these is worked out without the other, so a bug stops here and not on site.
   narrowest = layout.pieces.map(piece => piece.width).min() else whole_width

@@ -39,11 +39,13 @@ proof fn grout_counts_cells(floor: [Rect], grid: Grid) {
   }
 }
 
-proof fn uses_add_up(plan: Plan, layout: Layout) {
-  require every x: Int, y: Int {
-    layout.tiles_on(x, y) == Int(plan.is_tileable(x, y) and layout.grid.is_tiled(x, y))
-  }
-
+proof fn uses_add_up(plan: Plan, floor: [Rect], layout: Layout) {
+  require layout.is_laid_on(floor)
+  require every x: Int, y: Int { layers(floor, x, y) == Int(plan.is_tileable(x, y)) }
+  claim cells.total((x, y) => grout_on(floor, layout.grid, x, y))
+    == cells.total((x, y) => Int(plan.is_tileable(x, y) and not layout.grid.is_tiled(x, y)))
+  claim 0 <= cells.total((x, y) => Int(plan.is_gap(x, y))) <= cells.most
+  claim 0 <= cells.total((x, y) => Int(plan.is_obstacle(x, y))) <= cells.most
   claim cells.total((x, y) => Int(plan.room.has(x, y)))
     == cell_count(layout.whole)
       + cells.total((x, y) => pieces_on(layout.pieces, x, y))
@@ -51,6 +53,12 @@ proof fn uses_add_up(plan: Plan, layout: Layout) {
       + cells.total((x, y) => Int(plan.is_gap(x, y)))
       + cells.total((x, y) => Int(plan.is_obstacle(x, y)))
 
+  cells.totals_match(
+    (x, y) => grout_on(floor, layout.grid, x, y),
+    (x, y) => Int(plan.is_tileable(x, y) and not layout.grid.is_tiled(x, y)),
+  )
+  cells.count_is_bounded((x, y) => Int(plan.is_gap(x, y)))
+  cells.count_is_bounded((x, y) => Int(plan.is_obstacle(x, y)))
   cells.totals_add(
     (x, y) => layers(layout.whole, x, y),
     (x, y) => pieces_on(layout.pieces, x, y),
@@ -153,4 +161,51 @@ proof fn is_bare_if_it_misses_the_floor(plan: Plan, floor: [Rect], layout: Layou
 proof fn piece_is_no_wider_than_its_tile(piece: Piece, tiles: Grid, floor: [Rect]) {
   require tiles.is_tile(piece.tile), is_cut_from(piece.parts, piece.tile, floor)
   claim piece.width <= tiles.whole_width()
+}
+
+proof fn whole_tiles_are_on_the_floor(layout: Layout, floor: [Rect]) {
+  require layout.is_laid_on(floor)
+  claim every tile in layout.whole {
+    every x: Int, y: Int {
+      if tile.holds(x, y) { layers(floor, x, y) > 0 }
+    }
+  }
+
+  prove every x: Int, y: Int { pieces_on(layout.pieces, x, y) >= 0 }
+}
+
+// What the search proves by its measure is true of the real pieces.
+proof fn no_layout_is_wider(plan: Plan, floor: [Rect], spans: [width.Span], layout: Layout) {
+  require is_region(floor), layout.is_laid_on(floor), is_position(plan, layout.grid)
+  require width.are_spans_of(spans, floor, layout.grid.whole_width())
+  require every x in 0..plan.tile_width + plan.joint {
+    every y in 0..plan.tile_height + plan.joint {
+      width.narrowest_cut(spans, search.grid_at(plan, x, y))
+        <= width.narrowest_cut(spans, layout.grid)
+    }
+  }
+
+  claim every other: Layout {
+    if other.is_laid_on(floor) and is_position(plan, other.grid) {
+      other.narrowest() <= layout.narrowest()
+    }
+  } by {
+    if other.is_laid_on(floor) and is_position(plan, other.grid) {
+      measure_is_true(other, floor, spans)
+      measure_is_true(layout, floor, spans)
+      prove other.grid == search.grid_at(plan, other.grid.columns.offset, other.grid.rows.offset)
+    }
+  }
+}
+
+// So the check of the narrowest piece at run time always passes.
+proof fn narrowest_is_as_measured(layout: Layout, floor: [Rect], spans: [width.Span]) {
+  require is_region(floor), layout.is_laid_on(floor)
+  require width.are_spans_of(spans, floor, layout.grid.whole_width())
+  claim layout.narrowest() == width.narrowest_cut(spans, layout.grid)
+  claim every piece in layout.pieces { piece.width <= layout.grid.whole_width() } by {
+    piece_is_no_wider_than_its_tile(piece, layout.grid, floor)
+  }
+
+  measure_is_true(layout, floor, spans)
 }
