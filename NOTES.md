@@ -8,6 +8,9 @@
   hanging by a few millimeters, though both arms are wide. It would snap there, so the neck counts.
 - **May the floor end inside a joint?** It may. A strip that's no wider than a joint, and lies where
   a joint falls, is counted as grout and gets no tile.
+- **Should a position that lays no tile lose a tie?** It doesn't: it counts as being as good as whole
+  tiles, and the plan is refused if it wins. So a floor that's no wider than a joint, and that whole
+  tiles fit exactly, is laid or refused depending on where its origin is.
 
 ## Rules that must always hold
 1. No other position of the grid has a wider narrowest piece than the one I'm given.

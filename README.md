@@ -48,23 +48,45 @@ long as it can, then the next, and so on. If that ties too, the smaller X wins. 
 rows in the same way. So one sliver that can't be avoided doesn't excuse others along the walls.
 
 An ordinary room takes well under a second. Slabs of 3 m, among obstacles that nearly touch at their
-corners, can take 10 seconds.
+corners, can take 10 to 20 seconds.
 
 ## How sure it is
 
-**Proved, for every input:**
-- By the search's measure of the narrowest piece, no position within one repeat of the grid beats
-  the one that's laid. That this measure matches the real pieces at every position is only tested.
-- Between any two edges, the shortest length of tile that the search finds is the true shortest.
-- No cut piece enters an obstacle or a gap. The floor that's left to tile is just the room's inside,
-  less those. Finding the walls and the inside from the corners is only tested.
-- When a tile is fitted, it's left whole only if there's floor under all of it. Otherwise its pieces
-  cover just the floor that's under it. That every tile is visited and counted is only tested.
+The proofs start from the numbers that were read from the plan, and stop at the layout that's handed
+to the printer. They treat the floor as cells of 0.1 mm by 0.1 mm. Most are claims on
+`Layout.best_for` in src/layout.stet, and their lemmas are in src/proofs.
+
+**Proved, for every plan:**
+- No position of the grid, in steps of 0.1 mm over one repeat each way, would leave a wider
+  narrowest piece than the one that's laid. That's by the pieces that would really be cut.
+- A piece's width is the shortest way through it: straight across, straight up, or through a
+  diagonal neck.
+- No tile enters a gap or an obstacle, or lies outside the room. That covers the whole tiles, the
+  first whole tile and the cut pieces.
+- Every other cell of the room has exactly one tile on it, unless it lies in a joint and has none.
+- Each whole tile is counted once. A tile is only cut if it doesn't fit whole, and each of its pieces
+  is one connected part of the floor that's under it, with none left out.
+- Each of the five areas is the number of cells that have that use, and together they're the number
+  of cells inside the walls.
+- An outline is accepted just when it has at least four walls, each horizontal or vertical, that
+  meet only their neighbors and don't double back.
+- A plan that was read is only refused if some position would lay no tile at all. So it's never
+  refused if the floor that's left to tile has a square that's wider than a joint.
+- Laying out a plan ends, and doesn't overflow or crash, unless it fails the check below or runs out
+  of memory. How long it takes isn't proved.
 
 **Checked on every run,** before anything is printed:
-- Tiles, grout, gaps and obstacles add up exactly to the area of the room.
-- The narrowest piece that was really cut is as wide as the search expected.
+- The five areas add up to the area that's worked out from the corners alone. That this check always
+  passes is only tested.
+- The narrowest piece is as wide as the search expected. This check is proved always to pass.
 
-**Only tested:** the width of a notched piece, the rule for ties, the outlines, reading the plan and
-printing the layout. The first three, and the areas, are compared on random small rooms with a
-separate model, which cuts the tiles one cell at a time at every position.
+**Only tested:**
+- Reading the plan, and refusing its other mistakes.
+- Which position wins a tie. The compiler does check that neither time nor chance has a part in it.
+- The order of the pieces, their row and column numbers, and that the first whole tile is the
+  leftmost in the lowest row that has one.
+- All that's printed, including each piece's place, size and outline.
+
+Random small rooms are compared with a separate model, which cuts the tiles one cell at a time at
+every position. They have alcoves in any wall, negative corners, diagonal necks and pipes. Some are
+written to a file and run through the command, and every word that it prints is checked.
