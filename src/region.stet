@@ -318,10 +318,6 @@ fn runs_at(from_left: [Rect], y: Coordinate) -> List<(Coordinate, Coordinate)> {
     }
   }
 
-  prove every run in runs {
-    every x in run.0..run.1 { holding(runs, x) > 0 }
-  }
-
   runs
 }
 

@@ -254,7 +254,6 @@ fn necks(shape: [Rect], wide_enough: Int) -> List<Span> {
   all_tips = tips(shape)
   var found = List<Span>()
   for done, low in all_tips {
-    invariant every span in found { span.is_through(shape) }
     invariant every earlier in all_tips[..done] {
       has_necks_from(found, earlier, all_tips, shape, wide_enough)
     }

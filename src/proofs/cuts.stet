@@ -37,6 +37,7 @@ pub proof fn measure_is_not_too_high(
     }
   }
 
+  // These steps mirror those above.
   if way is :up(run) {
     x = run.left
     prove region.is_upright_run(piece, x, run.bottom, run.top)

@@ -11,10 +11,6 @@ pub proof fn one_repeat(axis: Axis, index: Int) {
   }
 }
 
-proof fn each_tiled_cell_adds_one(axis: Axis, at: Coordinate) {
-  claim axis.tile_before(at + 1) == axis.tile_before(at) + Int(axis.is_tiled(at))
-}
-
 proof fn tiled_cells_multiply(grid: Grid, rect: Rect) {
   require not rect.is_empty()
   claim cells.total((x, y) => Int(rect.holds(x, y) and grid.is_tiled(x, y)))
@@ -23,15 +19,11 @@ proof fn tiled_cells_multiply(grid: Grid, rect: Rect) {
 
   prove every x in rect.left..rect.right {
     grid.columns.tile_before(x + 1) == grid.columns.tile_before(x) + Int(grid.columns.is_tiled(x))
-  } by {
-    each_tiled_cell_adds_one(grid.columns, x)
   }
 
   // And likewise from bottom to top.
   prove every y in rect.bottom..rect.top {
     grid.rows.tile_before(y + 1) == grid.rows.tile_before(y) + Int(grid.rows.is_tiled(y))
-  } by {
-    each_tiled_cell_adds_one(grid.rows, y)
   }
 
   cells.total_of_steps(

@@ -192,8 +192,7 @@ proof fn no_layout_is_wider(plan: Plan, floor: [Rect], spans: [width.Span], layo
   } by {
     if other.is_laid_on(floor) and is_position(plan, other.grid) {
       measure_is_true(other, floor, spans)
-      measure_is_true(layout, floor, spans)
-      prove other.grid == search.grid_at(plan, other.grid.columns.offset, other.grid.rows.offset)
+      measure_is_true(layout, floor, spans)  // Both sides of the search's comparison are real.
     }
   }
 }

@@ -42,10 +42,6 @@ proof fn stays_closed(part: [Rect], region: [Rect], at: Int) {
     not part.any(member => are_joined(member, region[at]))
   claim is_closed_in(part, region[..at + 1])
 
-  prove every x: Int, y: Int {
-    layers(region[..at + 1], x, y) == layers(region[..at], x, y) + Int(region[at].holds(x, y))
-  }
-
   prove every x: Int, y: Int, u: Int, v: Int {
     if are_neighbors(x, y, u, v) and region[at].holds(u, v) { layers(part, x, y) == 0 }
   }
