@@ -2,7 +2,7 @@ import ./jobs
 import ./model { Cell, Job }
 import ./outline
 import ./room { Room }
-import ./shapes { box, plain_plan, winding }
+import ./shapes { box, plain_plan, plan_of, winding }
 
 fn boxes(layout: Layout) -> List<Rect> { layout.pieces.map(piece => region.bounds(piece.parts)) }
 
@@ -35,6 +35,29 @@ test "a floor that would get no tile is refused" {
   }) fails NothingToTile {}
 
   expect Layout.best_for(Plan { ..plain_plan(2, 40), joint: 3 }) fails NothingToTile {}
+}
+
+// The chimney is in the middle of its wall, so the best layout ties with its mirror image.
+test "a room with a chimney gets the same pieces from any origin" {
+  x = each(0, 2000)
+  layout = Layout.best_for(Plan {
+    ..plan_of([(x, 0), (x + 13_000, 0), (x + 13_000, 12_190), (x, 12_190)]),
+    obstacles: [box(x + 5000, 0, x + 8000, 3000)],
+    tile_width: 6000,
+    tile_height: 6000,
+    joint: 30,
+    wall_gap: 80,
+    obstacle_gap: 80,
+  })
+
+  expect boxes(layout).map(piece => piece.width()) == [1970, 6000, 4810, 1970, 6000, 4810]
+}
+
+test "a room of one tile that could lie in a joint is laid from any origin" {
+  at = each(0..5)
+  room = plan_of([(at, at), (at + 2, at), (at + 2, at + 2), (at, at + 2)])
+  layout = Layout.best_for(Plan { ..room, tile_width: 2, tile_height: 2, joint: 3 })
+  expect layout.first_whole == box(at, at, at + 2, at + 2)
 }
 
 fn plan_for(job: Job) -> Plan {
