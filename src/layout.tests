@@ -1,6 +1,8 @@
+import random
 import ./jobs
 import ./model { Cell, Job }
 import ./outline
+import ./rect { Point }
 import ./room { Room }
 import ./shapes { box, plain_plan, plan_of, winding }
 
@@ -135,4 +137,35 @@ test "a room with a neck is laid as the model lays it" (seed: u64) {
 test "a room with alcoves on any side of it and of 0, 0 is laid as the model lays it" (seed: u64) {
   set_time_limit(120s)
   check_against_model(jobs.with_alcoves(seed))
+}
+
+fn moved(rect: Rect, x: Int, y: Int) -> Rect {
+  box(rect.left + x, rect.bottom + y, rect.right + x, rect.top + y)
+}
+
+// What a setter would lay, with every place measured from x, y. It's none if the job is refused.
+fn seen_from(job: Job, x: Int, y: Int) -> (Rect?, Areas, List<(Int, Int, List<Rect>)>)? {
+  layout = Layout.best_for(plan_for(job)) catch NothingToTile(_) { return none }
+  pieces = layout.pieces.map(piece => {
+    (piece.row, piece.column, region.strips(piece.parts).map(strip => moved(strip, -x, -y)))
+  })
+
+  (layout.first_whole.map(tile => moved(tile, -x, -y)), layout.areas, pieces)
+}
+
+// This doesn't use the model, which would share a mistake in the rule for ties.
+test "a room gets the same layout however it's written down" (seed: u64) {
+  var rng = random.new(seed)
+  job = Job { ..jobs.with_alcoves(seed), joint: rng.between(0, 9) }
+  (x, y) = (rng.between(-1000, 1000), rng.between(-1000, 1000))
+  first = rng.below(job.corners.size)
+  var corners = (job.corners[first..] + job.corners[..first]).map(corner => Point {
+    x: corner.x + x,
+    y: corner.y + y,
+  })
+
+  if rng.chance(0.5) { corners.reverse() }
+  var obstacles = job.obstacles.map(post => moved(post, x, y))
+  rng.shuffle(edit obstacles)
+  expect seen_from(Job { ..job, corners, obstacles }, x, y) == seen_from(job, 0, 0)
 }
