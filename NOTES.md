@@ -9,12 +9,15 @@
 - **May the floor end inside a joint?** It may. A strip that's no wider than a joint, and lies where
   a joint falls, is counted as grout and gets no tile.
 - **Should a position that lays no tile lose a tie?** It doesn't: it counts as being as good as whole
-  tiles, and the plan is refused if it wins. So a floor that's no wider than a joint, and that whole
-  tiles fit exactly, is laid or refused depending on where its origin is.
+  tiles, and the plan is refused if it wins. That can only cost a layout if a joint is at least as
+  wide as the tile's shorter side. With `tile 5 2`, `joint 3` and `gap 0`, a room of 3 by 2 mm is
+  refused, though one piece would cover it. The alternative is to search on for a position that lays
+  a tile, and to refuse only if that leaves a narrower piece.
 
 ## Rules that must always hold
 1. No other position of the grid has a wider narrowest piece than the one I'm given.
-2. The same room always gives me the same layout, even when positions tie.
+2. The same room always gives me the same layout, even when positions tie, and wherever I measure
+   it from.
 3. A notched tile counts as only as wide as its thinnest arm.
 4. No tile enters a movement gap or an obstacle, or lies outside the room.
 5. Tiles, grout, gaps and obstacles add up to the whole room, with nothing counted twice.

@@ -44,8 +44,9 @@ and Y runs up, from any origin. Anything after a `#` is a comment.
 
 **Ties.** Among positions with the same narrowest piece, it prefers the best columns. It takes the
 shortest cut in each different left-to-right stretch of floor, and makes the shortest of those as
-long as it can, then the next, and so on. If that ties too, the smaller X wins. Then it chooses the
-rows in the same way. So one sliver that can't be avoided doesn't excuse others along the walls.
+long as it can, then the next, and so on. If that ties too, it slides a tile to the right from the
+floor's left edge, and takes the first of those positions. Then it chooses the rows in the same way,
+from the bottom. So one sliver that can't be avoided doesn't excuse others along the walls.
 
 An ordinary room takes well under a second. Slabs of 3 m, among obstacles that nearly touch at their
 corners, can take 10 to 20 seconds.
@@ -82,7 +83,8 @@ to the printer. They treat the floor as cells of 0.1 mm by 0.1 mm. Most are clai
 
 **Only tested:**
 - Reading the plan, and refusing its other mistakes.
-- Which position wins a tie. The compiler does check that neither time nor chance has a part in it.
+- Which position wins a tie, and that the origin and the order of the corners and obstacles have no
+  part in it. The compiler does check that neither time nor chance has one.
 - The order of the pieces, their row and column numbers, and that the first whole tile is the
   leftmost in the lowest row that has one.
 - All that's printed, including each piece's place, size and outline.

@@ -129,9 +129,21 @@ pub fn Job.best_start(self, floor: [Cell], narrowest_by_start: Map<Cell, Int>) -
   turned = floor.map(((x, y)) => (y, x))
   across = List.filled_by(@tile.0 + @joint, x => cuts_across(floor, x, @tile.0, @joint))
   up = List.filled_by(@tile.1 + @joint, y => cuts_across(turned, y, @tile.1, @joint))
-  ranks = narrowest_by_start.map(((x, y), narrowest) => (narrowest, across[x], -x, up[y], -y))
+  ranks = narrowest_by_start.map(((x, y), narrowest) => {
+    from_left = first_start(floor, x, @tile.0 + @joint)
+    from_bottom = first_start(turned, y, @tile.1 + @joint)
+    (narrowest, across[x], -from_left, up[y], -from_bottom, (x, y))
+  })
+
   best = ranks.max() else panic("there's a position")
-  (-best.2, -best.4)
+  best.5
+}
+
+// The X of the first tile that doesn't start to the left of the floor.
+fn first_start(floor: [Cell], offset: Int, pitch: Int) -> Int {
+  var x = floor.map(cell => cell.0).min() else 0
+  while (x - offset) % pitch != 0 { x += 1 }
+  x
 }
 
 // README.md's rule for ties: the shortest cut in each distinct horizontal run of floor, from the

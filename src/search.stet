@@ -129,7 +129,13 @@ fn slides(floor: [Span], direction: Direction, tile: Side, joint: Length) -> Lis
   }
 
   stretches = Set.of(floor.filter_map(span => stretch_of(span, direction))).keys()
-  found.sort_by(slide => preference(slide.axis, stretches))
+
+  // The last of a tie is settled from the floor's own edge, so the plan's origin has no part in it.
+  edge = stretches.map(stretch => stretch.from).min() else return found
+  found.sort_by(slide => {
+    (preference(slide.axis, stretches), (slide.axis.offset - edge).floor_mod(tile + joint))
+  })
+
   found
 }
 
