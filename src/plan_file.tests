@@ -44,6 +44,12 @@ test "a number must be exact and in range" {
   expect mistake_in("corner -1000001 0").starts_with("1: X must be millimeters from -1000000 to")
 }
 
+test "a post at 1.200, or at a mistyped 1230, isn't put a few millimeters from the wall" {
+  word = each("1.200", "12e0")
+  expect mistake_in(settings + outline + "obstacle {word} 100 50 50")
+    == "8: X must be millimeters from -1000000 to 1000000, with at most one decimal, not `{word}`"
+}
+
 test "a flaw in the outline is reported at its corner" {
   expect mistake_in(settings) == "0: a room needs at least four lines `corner X Y`"
   expect mistake_in(settings + outline + "corner 0 600")
