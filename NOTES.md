@@ -31,6 +31,8 @@
 - A gap has square corners where it goes around an obstacle or an outside corner.
 - Floor that's in both an obstacle and a gap counts as obstacle. Any part of an obstacle that's
   beyond the walls isn't counted.
+- A length may have a 0 as its second decimal place, as in 1.50. A third place is refused even if
+  it's 0, since 1.200 may mean 1200, and so is an exponent.
 - `tile`, `joint` and `gap` must each be given once. They have no defaults.
 - An outline is refused if its walls slant, cross, touch or double back. Its last corner may repeat
   the first.

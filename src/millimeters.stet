@@ -2,8 +2,14 @@
 
 type Millimeters = Decimal(1)
 
-// Returns none unless it's a number with at most one decimal place.
-pub fn read(text: Str) -> Int? { Millimeters.read(text)?.units }
+// Returns none unless it's a plain number with at most one decimal place, which a 0 may follow.
+pub fn read(text: Str) -> Int? {
+  // Decimal.read would take these too, but 1.200 may mean 1200, and 12e0 is a slip of the finger.
+  places = text.cut('.').1?.size else 0
+  if places > 2 or text.has('e') or text.has('E') { return none }
+
+  Millimeters.read(text)?.units
+}
 
 pub fn text(tenths: Int) -> Text { Millimeters.units(tenths).text().without_trailing_zeros() }
 
