@@ -21,4 +21,16 @@ expect_narrowest() {
   grep -q "^Narrowest piece  *$2 mm" out || { echo "$1: expected $2 mm in: $(head -n 4 out)"; exit 1; }
 }
 
-stepped_room 500 2 2 | expect_narrowest 'a diagonal wall' 4
+# Steps may hide in the joints between the columns, between the rows, or both.
+check() {
+  stepped_room "$1" "$2" "$3" > plan
+  for flip in '1 1' '-1 1' '1 -1' '-1 -1'; do
+    awk -v x="${flip% *}" -v y="${flip#* }" '$1 == "corner" { $2 *= x; $3 *= y } 1' plan |
+      expect_narrowest "$1 steps of $2 by $3, flipped by $flip" "$4"
+  done
+}
+
+check 450 1 25 2
+check 450 25 1 2
+check 300 3 3 6
+check 500 2 2 4
