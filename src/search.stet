@@ -56,6 +56,7 @@ fn first_best(floor: [Span], joint: Length, columns: [Slide], rows: [Slide]) -> 
 
   highest_row = rows.map(row => row.ceiling).max() else panic("there's a place for the rows")
   avoidable = floor.filter(span => is_avoidable(span, joint))
+  var column_suspect = 0, row_suspects = List.filled(rows.size, 0)
   var best = Grid { columns: columns[0].axis, rows: rows[0].axis }
   var to_beat = narrowest_cut(floor, best)
   for done, column in columns {
@@ -73,7 +74,7 @@ fn first_best(floor: [Span], joint: Length, columns: [Slide], rows: [Slide]) -> 
       if min(column.ceiling, row.ceiling) <= to_beat { continue }
 
       grid = Grid { columns: column.axis, rows: row.axis }
-      if avoidable.any(span => span.cut_width(grid) is some(width) and width <= to_beat) {
+      if is_any_cut_to(avoidable, grid, to_beat, edit column_suspect, edit row_suspects[at]) {
         prove narrowest_cut(floor, grid) <= to_beat
         continue
       }
@@ -87,6 +88,33 @@ fn first_best(floor: [Span], joint: Length, columns: [Slide], rows: [Slide]) -> 
   }
 
   best
+}
+
+// A stepped wall has hundreds of spans, but one that spoils a position nearly always spoils others
+// with the same columns or the same rows. So it first tries the two that last did, by their
+// indexes.
+fn is_any_cut_to(
+  spans: [Span],
+  grid: Grid,
+  width: Int,
+  edit column_suspect: Int,
+  edit row_suspect: Int,
+) -> Bool {
+  claim result == spans.any(span => is_cut_to(span, grid, width))
+
+  for suspect in [column_suspect, row_suspect] {
+    if spans.get(suspect) is some(span) and is_cut_to(span, grid, width) { return true }
+  }
+
+  found = spans.find_where(span => is_cut_to(span, grid, width)) else return false
+  column_suspect = found
+  row_suspect = found
+  true
+}
+
+// Whether the grid leaves some of the span that's no longer than this.
+fn is_cut_to(span: Span, grid: Grid, width: Int) -> Bool {
+  span.cut_width(grid) is some(cut) and cut <= width
 }
 
 spec fn is_no_better(floor: [Span], column: Slide, rows: [Slide], width: Int) -> Bool {
