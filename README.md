@@ -80,6 +80,7 @@ to the printer. They treat the floor as cells of 0.1 mm by 0.1 mm. Most are clai
 - The five areas add up to the area that's worked out from the corners alone. That this check always
   passes is only tested.
 - The narrowest piece is as wide as the search expected. This check is proved always to pass.
+- Each edge of an outline starts where the one before it ends. That they always do is only tested.
 
 **Only tested:**
 - Reading the plan, and refusing its other mistakes.

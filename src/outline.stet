@@ -36,9 +36,10 @@ pub fn loops(piece: [Rect]) -> List<List<Point>> {
 
 // Where two notches touch at a corner, two edges lead on. The left one stays with the same tile.
 fn take_next(edit unused: List<Edge>, edge: Edge) -> Edge {
-  at = unused.find_max_by(next => (next.from == edge.to, edge.turn_to(next)))
-    else panic("an outline is closed")
-  unused.swap_remove(at)
+  best = unused.find_max_by(next => (next.from == edge.to, edge.turn_to(next)))
+  if best is some(at) and unused[at].from == edge.to { return unused.swap_remove(at) }
+
+  panic("an outline is closed")
 }
 
 // The ends of the strips that run across are the vertical edges, and likewise the other way.
