@@ -13,6 +13,10 @@
   wide as the tile's shorter side. With `tile 5 2`, `joint 3` and `gap 0`, a room of 3 by 2 mm is
   refused, though one piece would cover it. The alternative is to search on for a position that lays
   a tile, and to refuse only if that leaves a narrower piece.
+- **Should ties go to the fewest slivers, or the fewest cuts?** Neither is counted. The columns are
+  settled first, so beside a 5 mm piece that can't be avoided, the rows may leave 7 mm pieces along a
+  whole wall to break a neck, where other columns would have broken it and left 92 mm. And rows that
+  fit the room exactly may all be cut, to add 3 mm to a piece that isn't the narrowest.
 
 ## Rules that must always hold
 1. No other position of the grid has a wider narrowest piece than the one I'm given.
@@ -29,6 +33,9 @@
 - Parts of a tile that only touch at a corner are separate pieces, and each has its own width.
 - A neck's width is rounded down to 0.1 mm.
 - A gap has square corners where it goes around an obstacle or an outside corner.
+- An obstacle's gap goes all the way around it, even through a thin wall to the floor beyond. That
+  only shows if `obstacle-gap` is more than `gap`.
+- Two notches that touch at a corner, in a piece that's joined elsewhere, make no neck.
 - Floor that's in both an obstacle and a gap counts as obstacle. Any part of an obstacle that's
   beyond the walls isn't counted.
 - A length may have a 0 as its second decimal place, as in 1.50. A third place is refused even if

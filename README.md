@@ -7,7 +7,7 @@ the shape and place of every cut piece. It searches every position, in steps of 
     tmp/main examples/cloakroom.txt   # or give it the plan on standard input
 
 It exits with 1 for a mistake in the plan, 2 for a wrong option or a file that can't be read, and 3
-if its output can't be written.
+if its output can't be written. If a pipe's reader goes away, it stops quietly with 141.
 
 ## The plan
 
@@ -46,10 +46,13 @@ and Y runs up, from any origin. Anything after a `#` is a comment.
 shortest cut in each different left-to-right stretch of floor, and makes the shortest of those as
 long as it can, then the next, and so on. If that ties too, it slides a tile to the right from the
 floor's left edge, and takes the first of those positions. Then it chooses the rows in the same way,
-from the bottom. So one sliver that can't be avoided doesn't excuse others along the walls.
+from the bottom. So one sliver that can't be avoided seldom excuses others along the walls. It can
+if the rows have to put a joint through a neck that the best columns leave whole.
 
-An ordinary room takes well under a second. Slabs of 3 m, among obstacles that nearly touch at their
-corners, can take 10 to 20 seconds.
+An ordinary room takes well under a second. A wall that's drawn in steps no larger than a joint, or
+obstacles that nearly touch at their corners, make the time grow with the tile's area: about a second
+for 600 mm, and up to about 20 for slabs of 3 m. Each 40 million tiles add a second, and 1,600
+posts take about 7.
 
 ## How sure it is
 
@@ -72,7 +75,8 @@ to the printer. They treat the floor as cells of 0.1 mm by 0.1 mm. Most are clai
 - An outline is accepted just when it has at least four walls, each horizontal or vertical, that
   meet only their neighbors and don't double back.
 - A plan that was read is only refused if some position would lay no tile at all. So it's never
-  refused if the floor that's left to tile has a square that's wider than a joint.
+  refused if the floor that's left to tile has a square that's wider than a joint. A narrower floor
+  may be refused even though another position would tile it.
 - Laying out a plan ends, and doesn't overflow or crash, unless it fails the check below or runs out
   of memory. How long it takes isn't proved.
 
