@@ -1,25 +1,13 @@
 # Notes
 
 ## Open questions
-- **Is the movement gap left around obstacles too?** The spec only says "along walls". A floor
-  that's tight against a post can't expand either, so obstacles get the same gap, unless the file
-  sets `obstacle-gap`.
-- **Does a diagonal neck count as an arm?** Two notches at opposite corners of a tile can leave it
-  hanging by a few millimeters, though both arms are wide. It would snap there, so the neck counts.
-- **May the floor end inside a joint?** It may. A strip that's no wider than a joint, and lies where
-  a joint falls, is counted as grout and gets no tile.
-- **Should a position that lays no tile lose a tie?** It doesn't: it counts as being as good as whole
-  tiles, and the plan is refused if it wins. That can only cost a layout if a joint is at least as
-  wide as the tile's shorter side. With `tile 5 2`, `joint 3` and `gap 0`, a room of 3 by 2 mm is
-  refused, though one piece would cover it. The alternative is to search on for a position that lays
-  a tile, and to refuse only if that leaves a narrower piece.
-- **Should ties go to the fewest slivers, or the fewest cuts?** Neither is counted. The columns are
-  settled first, so beside a 5 mm piece that can't be avoided, the rows may leave 7 mm pieces along a
-  whole wall to break a neck, where other columns would have broken it and left 92 mm. And rows that
-  fit the room exactly may all be cut, to add 3 mm to a piece that isn't the narrowest.
+None.
 
 ## Rules that must always hold
-1. No other position of the grid has a wider narrowest piece than the one I'm given.
+These are as true of a staggered floor as of a straight one.
+
+1. No other position of the grid, or of my pattern, has a wider narrowest piece than the one I'm
+   given.
 2. The same room always gives me the same layout, even when positions tie, and wherever I measure
    it from.
 3. A notched tile counts as only as wide as its thinnest arm.
@@ -27,8 +15,19 @@
 5. Tiles, grout, gaps and obstacles add up to the whole room, with nothing counted twice.
 6. Every cut piece is listed, with its true shape and place.
 7. A mistake in my file is refused, and never turned into a layout.
+8. Every row lies just where my pattern puts it, with no drift from one repeat to the next.
 
 ## Other rules
+- The movement gap is left around obstacles too, unless the file sets `obstacle-gap`.
+- A diagonal neck, between two notches at opposite corners of a tile, counts as an arm.
+- The floor may end inside a joint. A strip that's no wider than a joint, and lies where a joint
+  falls, is counted as grout and gets no tile.
+- A position that lays no tile is as good as whole tiles in a tie, and the plan is refused if it
+  wins. With `tile 5 2`, `joint 3` and `gap 0`, a room of 3 by 2 mm is refused, though one piece
+  would cover it.
+- Ties don't go to the fewest slivers or the fewest cuts, and neither is counted. So beside a 5 mm
+  piece that can't be avoided, there may be 7 mm pieces along a whole wall to break a neck. And rows
+  that fit the room exactly may all be cut, to add 3 mm to a piece that isn't the narrowest.
 - A whole tile counts as being as wide as its shorter side, so no cut piece is wider than that.
 - Parts of a tile that only touch at a corner are separate pieces, and each has its own width.
 - A neck's width is rounded down to 0.1 mm.
@@ -44,4 +43,9 @@
 - An outline is refused if its walls slant, cross, touch or double back. Its last corner may repeat
   the first.
 - An obstacle that's wholly outside the room is refused, as a likely typing mistake.
-- A plan is refused if the best position would lay no tile at all.
+- Any `stagger` line brings the staggered rule for ties and the `Row starts` line, even `stagger 0`.
+- A pattern is taken as it's written. Shifts may be equal, and `stagger 1/2 0 1/2` has four rows.
+- A shift that's a length is limited by the pitch alone, even if that's over 1,000,000.
+- A fraction needn't be in its lowest terms, may have leading zeros, and may round down to 0.
+- In a staggered tie, stretches of floor are the same if they have the same two ends, at whatever
+  heights. Such a stretch counts once, by its shortest cut in any row that crosses any of them.
