@@ -1,14 +1,19 @@
-// An endless grid of tiles and joints.
+// An endless grid of tiles and joints, whose rows may be staggered.
 import ./cells
-import ./plan { Length, Side, max_length }
+import ./plan { Length, Shift, Shifts, Side, max_length, max_shifts }
 import ./rect { Coordinate, Rect }
 
 part proofs/grid
 
-// The grid in one direction. Tile 0 starts at the offset, and a joint follows each tile.
-pub data Axis { tile: Side, joint: Length, offset: Coordinate }
+// This has room for one repeat of the tallest pattern.
+pub type Offset = Int where 0 <= it <= (max_shifts + 1) * 2 * max_length
 
-pub data Grid { columns: Axis, rows: Axis }
+// The grid in one direction. Tile 0 starts at the offset, and a joint follows each tile.
+pub data Axis { tile: Side, joint: Length, offset: Offset }
+
+// Row 0 is the first of the pattern, and `columns` are that row's.
+pub data Grid { columns: Axis, rows: Axis, shifts: Shifts = [] }
+  where columns.offset <= 2 * max_length
 
 // No tile that's within the range of a Coordinate is further than this from tile 0.
 pub const max_index = 300_000_000
@@ -27,12 +32,21 @@ pub spec fn Axis.is_tile(self, from: Int, to: Int) -> Bool {
   any index: Int { from == @edge(index) and to == from + @tile }
 }
 
+// The columns of any row, for claims.
+pub spec fn Grid.course(self, row: Int) -> Axis {
+  place = row.floor_mod(@shifts.size + 1)
+  Axis { ..@columns, offset: @columns.offset + if place == 0 { 0 } else { @shifts[place - 1] } }
+}
+
+// The columns of the row that's at this height.
+pub spec fn Grid.course_at(self, y: Int) -> Axis { @course(@rows.index_at(y)) }
+
 pub spec fn Grid.is_tiled(self, x: Int, y: Int) -> Bool {
-  @columns.is_tiled(x) and @rows.is_tiled(y)
+  @course_at(y).is_tiled(x) and @rows.is_tiled(y)
 }
 
 pub spec fn Grid.is_tile(self, rect: Rect) -> Bool {
-  @columns.is_tile(rect.left, rect.right) and @rows.is_tile(rect.bottom, rect.top)
+  @course_at(rect.bottom).is_tile(rect.left, rect.right) and @rows.is_tile(rect.bottom, rect.top)
 }
 
 // A whole tile is as wide as its shorter side.
@@ -70,6 +84,14 @@ pub spec fn Axis.length_kept(self, index: Int, from: Int, to: Int) -> Int {
   min(start + @tile, to) - max(start, from)
 }
 
+// The same, for a tile that's near enough for the program to work with.
+pub fn Axis.length_between(self, index: Int, from: Coordinate, to: Coordinate) -> Int {
+  proved require index.abs() <= max_index
+  claim result == @length_kept(index, from, to)
+
+  min(@start(index) + @tile, to) - max(@start(index), from)
+}
+
 // The shortest length of tile between `from` and `to`, or none if there's only a joint there.
 pub fn Axis.shortest_cut(self, from: Coordinate, to: Coordinate) -> Int? {
   claim never panics
@@ -94,10 +116,7 @@ pub fn Axis.shortest_cut(self, from: Coordinate, to: Coordinate) -> Int? {
   if to <= from or last < first { return none }
 
   // The tiles between these two are whole.
-  head = min(@start(first) + @tile, to) - max(@start(first), from)
-  tail = min(@start(last) + @tile, to) - max(@start(last), from)
-  prove head == @length_kept(first, from, to) and tail == @length_kept(last, from, to)
-  min(head, tail)
+  min(@length_between(first, from, to), @length_between(last, from, to))
 }
 
 // Whether one tile reaches all the way from `from` to `to`.
@@ -146,14 +165,36 @@ spec fn Axis.index_at(self, at: Int) -> Int {
   (at - @offset).floor_div(@tile + @joint)
 }
 
+pub fn Grid.is_staggered(self) -> Bool { not @shifts.is_empty() }
+
+// How many rows its pattern has.
+pub fn Grid.pattern_size(self) -> Int { @shifts.size + 1 }
+
+// Which row of the pattern this is, counting from 0.
+pub fn Grid.place_in_pattern(self, row: Int) -> Int {
+  claim result == row.floor_mod(@shifts.size + 1)
+
+  // The search asks this millions of times, so straight rows are spared the division.
+  if @is_staggered() { row.floor_mod(@pattern_size()) } else { 0 }
+}
+
+pub fn Grid.columns_in(self, row: Int) -> Axis {
+  claim never panics
+  claim result == @course(row)
+
+  place = @place_in_pattern(row)
+  shift: Shift = if place == 0 { 0 } else { @shifts[place - 1] }
+  Axis { ..@columns, offset: @columns.offset + shift }
+}
+
 pub fn Grid.tile(self, column: Int, row: Int) -> Rect {
-  proved require @columns.edge(column).abs() <= 5 * max_length
+  proved require @course(row).edge(column).abs() <= 5 * max_length
     and @rows.edge(row).abs() <= 5 * max_length
   claim never panics
-  claim result.left == @columns.edge(column) and result.right == result.left + @columns.tile
+  claim result.left == @course(row).edge(column) and result.right == result.left + @columns.tile
   claim result.bottom == @rows.edge(row) and result.top == result.bottom + @rows.tile
 
-  left = @columns.start(column)
+  left = @columns_in(row).start(column)
   bottom = @rows.start(row)
   Rect { left, bottom, right: left + @columns.tile, top: bottom + @rows.tile }
 }
@@ -164,15 +205,19 @@ pub fn Grid.grout_in(self, rect: Rect) -> Int {
   claim never panics
   claim result == @grout_cells(rect)
 
-  proof tiled_cells_multiply(self, rect)
   proof cells.count_is_bounded((x, y) => Int(rect.holds(x, y) and @is_tiled(x, y)))
   proof cells.totals_add(
     (x, y) => Int(rect.holds(x, y) and @is_tiled(x, y)),
     (x, y) => Int(rect.holds(x, y) and not @is_tiled(x, y)),
     (x, y) => Int(rect.holds(x, y)),
   )
-  rect.area()
-    - @columns.tiled_length(rect.left, rect.right) * @rows.tiled_length(rect.bottom, rect.top)
+  var tiled = 0
+  for row in @rows.first_after(rect.bottom)..@rows.last_before(rect.top) + 1 {
+    tiled += @columns_in(row).tiled_length(rect.left, rect.right)
+      * @rows.length_between(row, rect.bottom, rect.top)
+  }
+
+  rect.area() - tiled
 }
 
 pub spec fn Grid.grout_cells(self, rect: Rect) -> Int {

@@ -26,3 +26,19 @@ test "the grout is all that no tile covers" {
   expect grid.grout_in(grid.tile(-1, 2)) == 0
   expect grid.grout_in(box(-4, -1, 15, 9)) == 19 * 10 - (2 + 10 + 1) * (4 + 2)
 }
+
+// Its rows are at -7 to -3, 0 to 4, 7 to 11 and so on.
+const staggered = Grid {
+  columns: axis,
+  rows: Axis { tile: 4, joint: 3, offset: 0 },
+  shifts: [4, 9],
+}
+
+test "each shift is from the pattern's first row, in every repeat above and below" {
+  repeat = each(-1_000_000, -1, 0, 1, 1_000_000)
+  expect [0, 1, 2].map(place => staggered.tile(0, 3 * repeat + place).left) == [1, 5, 10]
+}
+
+test "each staggered row has its own grout" {
+  expect staggered.grout_in(box(0, -4, 12, 9)) == 12 * 13 - (9 * 1 + 10 * 4 + 9 * 2)
+}

@@ -128,3 +128,21 @@ pub fn with_wall_pushed(corners: [Point], edit rng: Rng) -> List<Point> {
   changed.dedup()
   changed
 }
+
+// A room of any of those kinds, with a pattern of two to six rows.
+pub fn staggered(seed: u64) -> Job {
+  var rng = random.new(seed)
+  job = match rng.below(10) {
+    0 => with_pipes(rng.next())
+    1..=2 => with_neck(rng.next())
+    3..=5 => with_bays(rng.next())
+    else => with_alcoves(rng.next())
+  }
+
+  Job { ..job, shifts: random_shifts(job, edit rng) }
+}
+
+pub fn random_shifts(job: Job, edit rng: Rng) -> List<Int> {
+  count = if rng.chance(0.7) { rng.between(1, 2) } else { rng.between(3, 5) }
+  List.filled_by(count, _ => rng.below(job.tile.0 + job.joint))
+}

@@ -13,7 +13,7 @@ import ./width { is_thinnest }
 part proofs/layout
 
 // One connected piece of a cut tile. Rows count from 1 at the bottom, and columns from 1 at the
-// left.
+// left of their own row.
 pub type Piece {
   pub row: Int,
   pub column: Int,
@@ -236,8 +236,6 @@ fn lay(floor: Floor, grid: Grid) -> Layout {
     box,
   )
   (first_row, last_row) = (grid.rows.first_after(box.bottom), grid.rows.last_before(box.top))
-  (first_column, last_column) =
-    (grid.columns.first_after(box.left), grid.columns.last_before(box.right))
   var whole_count = 0, first_whole: Rect? = none, pieces = List<Piece>()
   spec var whole = List<Rect>()
   for row in first_row..last_row + 1 {
@@ -257,6 +255,8 @@ fn lay(floor: Floor, grid: Grid) -> Layout {
 
     proof one_repeat(grid.rows, row)
     proof tiles_are_in_order(grid.rows, first_row, row, last_row)
+    columns = grid.columns_in(row)
+    (first_column, last_column) = (columns.first_after(box.left), columns.last_before(box.right))
     course = grid.tile(first_column, row)
     row_floor =
       region.within(floor.tileable, Rect { ..box, bottom: course.bottom, top: course.top })
@@ -267,13 +267,13 @@ fn lay(floor: Floor, grid: Grid) -> Layout {
 
       // So are the tiles to the left of this one.
       invariant every x: Int, y: Int {
-        is_done = y < course.bottom or (y < course.top and x < grid.columns.edge(column))
+        is_done = y < course.bottom or (y < course.top and x < columns.edge(column))
         layers(whole, x, y) + pieces_on(pieces, x, y)
           == if is_done and grid.is_tiled(x, y) { layers(floor.tileable, x, y) } else { 0 }
       }
 
-      proof one_repeat(grid.columns, column)
-      proof tiles_are_in_order(grid.columns, first_column, column, last_column)
+      proof one_repeat(columns, column)
+      proof tiles_are_in_order(columns, first_column, column, last_column)
       tile = grid.tile(column, row)
       match fit(tile, row_floor, proof_only(floor.tileable)) {
         :whole => {

@@ -71,6 +71,7 @@ fn plan_for(job: Job) -> Plan {
     joint: job.joint,
     wall_gap: job.wall_gap,
     obstacle_gap: job.obstacle_gap,
+    shifts: job.shifts.map(shift => shift),
   }
 }
 
@@ -102,13 +103,16 @@ fn enclosed(job: Job, piece: Piece) -> List<Cell> {
 fn check_against_model(job: Job) {
   floor = job.cells(:tileable)
   start = best_start(job, floor)
-  laid = job.pieces(floor, start)
-  if laid.is_empty() {
+  if job.pieces(floor, start).is_empty() {
     expect Layout.best_for(plan_for(job)) fails NothingToTile {}
     return
   }
 
-  layout = Layout.best_for(plan_for(job))
+  check_laid_at(start, Layout.best_for(plan_for(job)), job, floor)
+}
+
+fn check_laid_at(start: Cell, layout: Layout, job: Job, floor: [Cell]) {
+  laid = job.pieces(floor, start)
   tile_area = job.tile.0 * job.tile.1
   cut = laid.filter(piece => piece.size < tile_area)
   expect (layout.grid.columns.offset, layout.grid.rows.offset) == start
@@ -137,6 +141,17 @@ test "a room with a neck is laid as the model lays it" (seed: u64) {
 test "a room with alcoves on any side of it and of 0, 0 is laid as the model lays it" (seed: u64) {
   set_time_limit(120s)
   check_against_model(jobs.with_alcoves(seed))
+}
+
+test "staggered rows are laid as the model lays them, at any position" (seed: u64) {
+  var rng = random.new(seed)
+  job = jobs.staggered(rng.next())
+  floor = job.cells(:tileable)
+  if floor.is_empty() { return }
+
+  plan = plan_for(job)
+  (x, y) = (rng.below(job.repeat().0), rng.below(job.repeat().1))
+  check_laid_at((x, y), lay(Floor.of(plan), search.grid_at(plan, x, y)), job, floor)
 }
 
 fn moved(rect: Rect, x: Int, y: Int) -> Rect {

@@ -11,6 +11,7 @@ pub data Job {
   joint: Int,
   wall_gap: Int,
   obstacle_gap: Int,
+  shifts: List<Int> = [],
 }
 
 pub type Use = outside | obstacle | gap | tileable
@@ -64,11 +65,12 @@ pub fn is_sound_outline(corners: [Point]) -> Bool {
   corners.size >= 4 and Set.of(visited).size == visited.size
 }
 
-// Every whole tile and cut piece when a tile's corner is at `start`, each as its sorted cells.
+// Every whole tile and cut piece when a tile of the pattern's first row has its corner at `start`,
+// each as its sorted cells.
 pub fn Job.pieces(self, floor: [Cell], start: Cell) -> List<List<Cell>> {
   var tiles = Map<Cell, Set<Cell>>()
   for (x, y) in floor {
-    column = tile_at(x - start.0, @tile.0, @joint) else continue
+    column = tile_at(x - @corner_in_row(start, y), @tile.0, @joint) else continue
     row = tile_at(y - start.1, @tile.1, @joint) else continue
     tiles.get_or_insert((column, row), Set()).add((x, y))
   }
@@ -79,6 +81,22 @@ pub fn Job.pieces(self, floor: [Cell], start: Cell) -> List<List<Cell>> {
   }
 
   pieces.sorted()
+}
+
+// The width and the height at which the pattern repeats.
+pub fn Job.repeat(self) -> (Int, Int) {
+  (@tile.0 + @joint, (@shifts.size + 1) * (@tile.1 + @joint))
+}
+
+// Which row of the pattern is at height y, counting from 0.
+fn Job.pattern_row(self, start: Cell, y: Int) -> Int {
+  (y - start.1).floor_mod(@repeat().1) / (@tile.1 + @joint)
+}
+
+// The X of one tile's left edge, in the row at height y.
+pub fn Job.corner_in_row(self, start: Cell, y: Int) -> Int {
+  place = @pattern_row(start, y)
+  if place == 0 { start.0 } else { start.0 + @shifts[place - 1] }
 }
 
 pub fn tile_at(distance: Int, tile: Int, joint: Int) -> Int? {

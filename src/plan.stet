@@ -8,6 +8,14 @@ pub const max_length = 10_000_000
 pub type Length = Int where 0 <= it <= max_length
 pub type Side = Int where 1 <= it <= max_length
 
+pub const max_shifts = 5
+
+// How far a row lies to the right of its pattern's first row. It's less than a tile and a joint.
+pub type Shift = Int where 0 <= it < 2 * max_length
+
+// One for each row of a pattern after its first, going up. Straight rows have none.
+pub type Shifts = List<Shift> where it.size <= max_shifts
+
 pub data Plan {
   room: Room,
   obstacles: List<Rect>,
@@ -16,6 +24,7 @@ pub data Plan {
   joint: Length,
   wall_gap: Length,
   obstacle_gap: Length,
+  shifts: Shifts = [],
 } where room.walls.all(wall => is_on_site(wall)) and obstacles.all(post => is_on_site(post))
 
 // An obstacle may start at the limit, and be as large as the limit.

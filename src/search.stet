@@ -3,7 +3,7 @@
 // The grid repeats, so sliding it by one tile and one joint in each direction covers every
 // position. That's 36 million positions for a tile of 600 mm, and nearly all of them are ruled out
 // by what their columns alone, or their rows alone, would cut.
-import ./grid { Axis, Grid }
+import ./grid { Axis, Grid, Offset }
 import ./plan { Length, Plan, Side }
 import ./rect { Coordinate }
 import ./width { Span, narrowest_cut }
@@ -17,10 +17,11 @@ data Stretch { from: Coordinate, to: Coordinate }
 // the ceiling.
 data Slide { axis: Axis, ceiling: Int }
 
-pub fn grid_at(plan: Plan, x: Coordinate, y: Coordinate) -> Grid {
+pub fn grid_at(plan: Plan, x: Offset, y: Offset) -> Grid {
   Grid {
     columns: Axis { tile: plan.tile_width, joint: plan.joint, offset: x },
     rows: Axis { tile: plan.tile_height, joint: plan.joint, offset: y },
+    shifts: plan.shifts,
   }
 }
 
