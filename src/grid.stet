@@ -92,22 +92,18 @@ pub fn Axis.length_between(self, index: Int, from: Coordinate, to: Coordinate) -
   min(@start(index) + @tile, to) - max(@start(index), from)
 }
 
-// The shortest length of tile between `from` and `to`, or none if there's only a joint there.
-pub fn Axis.shortest_cut(self, from: Coordinate, to: Coordinate) -> Int? {
+// The tile that has the shortest length between `from` and `to`, or none if there's only a joint
+// there.
+pub fn Axis.shortest_tile(self, from: Coordinate, to: Coordinate) -> Int? {
   claim never panics
   claim if to - from > @joint { result is not none }
-  claim if result is some(length) {
-    0 < length <= @tile and any index: Int { @length_kept(index, from, to) == length }
+  claim if result is some(index) {
+    index.abs() <= max_index and @length_kept(index, from, to) > 0
   }
 
-  claim if result is some(length) {
-    length == @length_kept(@index_at(from + @joint), from, to)
-      or length == @length_kept(@index_at(to - 1), from, to)
-  }
-
-  claim every index: Int {
-    if @length_kept(index, from, to) > 0 {
-      result is some(length) and length <= @length_kept(index, from, to)
+  claim every other: Int {
+    if @length_kept(other, from, to) > 0 {
+      result is some(index) and @length_kept(index, from, to) <= @length_kept(other, from, to)
     }
   }
 
@@ -116,24 +112,36 @@ pub fn Axis.shortest_cut(self, from: Coordinate, to: Coordinate) -> Int? {
   if to <= from or last < first { return none }
 
   // The tiles between these two are whole.
-  min(@length_between(first, from, to), @length_between(last, from, to))
+  if @length_between(first, from, to) <= @length_between(last, from, to) { first } else { last }
 }
 
-// Whether one tile reaches all the way from `from` to `to`.
-pub fn Axis.is_unbroken(self, from: Coordinate, to: Coordinate) -> Bool {
-  claim every start: Int, end: Int {
-    if @is_tile(start, end) and start <= from < end and from < to { result == (to <= end) }
+// The shortest length of tile between `from` and `to`, or none if there's only a joint there.
+pub fn Axis.shortest_cut(self, from: Coordinate, to: Coordinate) -> Int? {
+  claim never panics
+  claim if to - from > @joint { result is not none }
+  claim if result is some(length) {
+    0 < length <= @tile and any index: Int { @length_kept(index, from, to) == length }
   }
 
-  prove every start: Int, end: Int {
-    if @is_tile(start, end) and start <= from < end and from < to {
-      (@shortest_cut(from, to) == to - from) == (to <= end)
+  claim every index: Int {
+    if @length_kept(index, from, to) > 0 {
+      result is some(length) and length <= @length_kept(index, from, to)
     }
-  } by {
-    no_tile_is_cut_shorter(self, start, end, from, to)
   }
 
-  @shortest_cut(from, to) == to - from
+  @length_between(try @shortest_tile(from, to), from, to)
+}
+
+// The tile that reaches all the way from `from` to `to`, if one does.
+pub fn Axis.tile_over(self, from: Coordinate, to: Coordinate) -> Int? {
+  claim never panics
+  claim if result is some(index) { index.abs() <= max_index }
+  claim every index: Int {
+    (result == index) == (0 < to - from == @length_kept(index, from, to))
+  }
+
+  index = @first_after(from)
+  if from < to and @length_between(index, from, to) == to - from { index } else { none }
 }
 
 // The total length of tile between `from` and `to`.

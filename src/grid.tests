@@ -16,8 +16,8 @@ test "an end that falls in a joint cuts nothing" {
 }
 
 test "only a stretch of one tile is unbroken" {
-  expect axis.is_unbroken(1, 11) and axis.is_unbroken(-5, -3)
-  expect not axis.is_unbroken(0, 5) and not axis.is_unbroken(5, 15)
+  expect axis.tile_over(1, 11) == 0 and axis.tile_over(-5, -3) == -1
+  expect axis.tile_over(0, 5) is none and axis.tile_over(5, 15) is none
 }
 
 test "the grout is all that no tile covers" {

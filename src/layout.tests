@@ -80,8 +80,8 @@ test "a floor that's a little wider than a joint gets a tile" {
   expect boxes(layout) == [box(0, 0, 4, 4)]
 }
 
-// Checks that the search would measure each position as the model does, and returns the best.
-fn best_start(job: Job, floor: [Cell]) -> Cell {
+// Checks that the search would measure each position as the model does, and returns the widths.
+fn checked_widths(job: Job, floor: [Cell]) -> Map<Cell, Int> {
   plan = plan_for(job)
   spans = width.spans(Floor.of(plan).tileable, min(job.tile.0, job.tile.1))
   widths = job.narrowest_by_start(floor)
@@ -89,7 +89,7 @@ fn best_start(job: Job, floor: [Cell]) -> Cell {
     expect width.narrowest_cut(spans, search.grid_at(plan, x, y)) == narrowest
   }
 
-  job.best_start(floor, widths)
+  widths
 }
 
 // The cells that a piece's outline encloses.
@@ -102,7 +102,7 @@ fn enclosed(job: Job, piece: Piece) -> List<Cell> {
 
 fn check_against_model(job: Job) {
   floor = job.cells(:tileable)
-  start = best_start(job, floor)
+  start = job.best_start(floor, checked_widths(job, floor))
   if job.pieces(floor, start).is_empty() {
     expect Layout.best_for(plan_for(job)) fails NothingToTile {}
     return
@@ -152,6 +152,12 @@ test "staggered rows are laid as the model lays them, at any position" (seed: u6
   plan = plan_for(job)
   (x, y) = (rng.below(job.repeat().0), rng.below(job.repeat().1))
   check_laid_at((x, y), lay(Floor.of(plan), search.grid_at(plan, x, y)), job, floor)
+}
+
+test "each position of a pattern is measured as the model measures it" (seed: u64) {
+  set_time_limit(120s)
+  job = jobs.staggered(seed)
+  _ = checked_widths(job, job.cells(:tileable))
 }
 
 fn moved(rect: Rect, x: Int, y: Int) -> Rect {

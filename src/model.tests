@@ -137,7 +137,7 @@ pub fn width_of(piece: [Cell]) -> Int {
 
 // The width of the narrowest piece, for each position of the grid.
 pub fn Job.narrowest_by_start(self, floor: [Cell]) -> Map<Cell, Int> {
-  starts = cells_between((0, 0), (@tile.0 + @joint - 1, @tile.1 + @joint - 1))
+  starts = cells_between((0, 0), (@repeat().0 - 1, @repeat().1 - 1))
   Map.of(starts, start => {
     (start, @pieces(floor, start).map(piece => width_of(piece)).min() else min(@tile.0, @tile.1))
   })

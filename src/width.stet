@@ -4,7 +4,7 @@
 // is part of a way through the floor. That lets us measure the floor once, and then tell how narrow
 // the pieces would be at any position of the grid without cutting them.
 import ./cells
-import ./grid { Grid }
+import ./grid { Grid, max_index }
 import ./rect { Point, Rect }
 import ./region { is_part_of, is_region, layers, reaches_across, reaches_up }
 
@@ -99,24 +99,97 @@ pub fn Span.width(self) -> Int {
   }
 }
 
-// The narrowest that this span is in any tile, or none if the joints take it away.
-pub fn Span.cut_width(self, grid: Grid) -> Int? {
+// The rectangle that it runs through.
+pub fn Span.box(self) -> Rect {
   match self {
-    :across(strip) => {
-      _ = try grid.rows.shortest_cut(strip.bottom, strip.top)
-      grid.columns.shortest_cut(strip.left, strip.right)
-    }
-    :up(strip) => {
-      _ = try grid.columns.shortest_cut(strip.left, strip.right)
-      grid.rows.shortest_cut(strip.bottom, strip.top)
-    }
-    :neck(box, width) => {
-      is_in_one_tile =
-        grid.columns.is_unbroken(box.left, box.right) and grid.rows.is_unbroken(box.bottom, box.top)
-      if is_in_one_tile { width } else { none }
+    :across(box) | :up(box) | :neck(box, _) => box
+  }
+}
+
+// How long the span is in one tile of the grid, or none if that tile doesn't have it.
+pub spec fn Span.length_in(self, grid: Grid, column: Int, row: Int) -> Int? {
+  box = @box()
+  width = grid.course(row).length_kept(column, box.left, box.right)
+  height = grid.rows.length_kept(row, box.bottom, box.top)
+  if width <= 0 or height <= 0 { return none }
+
+  match self {
+    :across(_) => width
+    :up(_) => height
+    :neck(_, length) => if width == box.right - box.left and height == box.top - box.bottom {
+      length
+    } else {
+      none
     }
   }
 }
+
+// A tile that has some of a span, and how long the span is there.
+pub data Cut { column: Int, row: Int, length: Int }
+
+// Where this span is cut shortest, or none if the joints take it away. That may leave out a row
+// that it goes right up through, where it's no shorter than a whole tile.
+pub fn Span.shortest_cut(self, grid: Grid) -> Cut? {
+  claim never panics
+  claim if result is some(cut) {
+    @length_in(grid, cut.column, cut.row) == cut.length and cut.column.abs() <= max_index
+  }
+
+  claim every column: Int, row: Int {
+    if @length_in(grid, column, row) is some(length) and length < grid.whole_width() {
+      result is some(cut) and cut.length <= length
+    }
+  }
+
+  match self {
+    :across(strip) => cut_across(strip, grid)
+    :up(strip) => shorter(
+      cut_up(strip, grid, grid.rows.first_after(strip.bottom)),
+      cut_up(strip, grid, grid.rows.last_before(strip.top)),
+    )
+    :neck(box, length) => {
+      row = try grid.rows.tile_over(box.bottom, box.top)
+      Cut { column: try grid.columns_in(row).tile_over(box.left, box.right), row, length }
+    }
+  }
+}
+
+fn cut_across(strip: Rect, grid: Grid) -> Cut? {
+  if strip.is_empty() { return none }
+
+  // After one repeat of the pattern, the rows make the same cuts again.
+  first = grid.rows.first_after(strip.bottom)
+  end = min(grid.rows.last_before(strip.top) + 1, first + grid.pattern_size())
+  var shortest: Cut? = none
+  for row in first..end {
+    columns = grid.columns_in(row)
+    column = columns.shortest_tile(strip.left, strip.right) else continue
+    length = columns.length_between(column, strip.left, strip.right)
+    shortest = shorter(shortest, Cut { column, row, length })
+  }
+
+  shortest
+}
+
+fn cut_up(strip: Rect, grid: Grid, row: Int) -> Cut? {
+  proved require row.abs() <= max_index
+
+  length = grid.rows.length_between(row, strip.bottom, strip.top)
+  if length <= 0 { return none }
+
+  columns = grid.columns_in(row)
+  column = columns.first_after(strip.left)
+  if columns.length_between(column, strip.left, strip.right) <= 0 { return none }
+
+  Cut { column, row, length }
+}
+
+fn shorter(a: Cut?, b: Cut?) -> Cut? {
+  first = a else return b
+  if b is some(second) and second.length < first.length { b } else { a }
+}
+
+pub fn Span.cut_width(self, grid: Grid) -> Int? { @shortest_cut(grid)?.length }
 
 // The width of the narrowest piece that the grid makes of a floor with these spans. A whole tile is
 // as wide as its shorter side.

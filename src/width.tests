@@ -51,3 +51,16 @@ test "a sliver of floor that lies in a joint needs no tile" {
   expect narrowest_cut(floor, grid_at(0, 0)) == 200
   expect narrowest_cut(floor, grid_at(3, 0)) == 3
 }
+
+test "a stretch is only cut by the staggered rows that cross it" {
+  tiles = Grid { ..grid_at(0, 0), shifts: [194] }
+  expect narrowest_cut(spans([box(0, 0, 200, 200)], 200), tiles) == 200
+  expect narrowest_cut(spans([box(0, 0, 200, 404)], 200), tiles) == 6
+  expect narrowest_cut(spans([box(0, 0, 200, 200), box(0, 200, 190, 404)], 200), tiles) == 190
+}
+
+test "a strip may lie in a joint of one row, and be cut short in another" {
+  strip = Span.up(box(200, 190, 204, 250))
+  expect strip.cut_width(Grid { ..grid_at(0, 0), shifts: [100] }) == 46
+  expect strip.cut_width(Grid { ..grid_at(100, 0), shifts: [104] }) == 10
+}
