@@ -78,6 +78,13 @@ pub fn Axis.last_before(self, to: Coordinate) -> Int {
   (to - @offset - 1).floor_div(@pitch())
 }
 
+// Where the first tile starts that doesn't start before `from`.
+pub fn Axis.start_from(self, from: Coordinate) -> Int {
+  claim from <= result < from + @tile + @joint and @is_tile(result, result + @tile)
+
+  @start(@last_before(from) + 1)
+}
+
 // How much of a tile lies between `from` and `to`. It's 0 or less if none does.
 pub spec fn Axis.length_kept(self, index: Int, from: Int, to: Int) -> Int {
   start = @offset + index * (@tile + @joint)

@@ -93,15 +93,16 @@ spec fn is_cut_from(parts: [Rect], tile: Rect, floor: [Rect]) -> Bool {
     and is_part_of(parts, tile, floor)
 }
 
-// A grid of the plan's tiles and joints, slid by less than one repeat.
+// A grid of the plan's tiles, joints and pattern, slid by less than one repeat.
 pub spec fn is_position(plan: Plan, grid: Grid) -> Bool {
   (columns, rows) = (grid.columns, grid.rows)
   columns.tile == plan.tile_width
     and rows.tile == plan.tile_height
     and columns.joint == plan.joint
     and rows.joint == plan.joint
+    and grid.shifts == plan.shifts
     and 0 <= columns.offset < columns.tile + columns.joint
-    and 0 <= rows.offset < rows.tile + rows.joint
+    and 0 <= rows.offset < plan.repeat_height()
 }
 
 // The gaps, the obstacles and the joints take up the whole room.

@@ -154,10 +154,9 @@ test "staggered rows are laid as the model lays them, at any position" (seed: u6
   check_laid_at((x, y), lay(Floor.of(plan), search.grid_at(plan, x, y)), job, floor)
 }
 
-test "each position of a pattern is measured as the model measures it" (seed: u64) {
+test "a staggered room is measured at each position, and laid, as the model does it" (seed: u64) {
   set_time_limit(120s)
-  job = jobs.staggered(seed)
-  _ = checked_widths(job, job.cells(:tileable))
+  check_against_model(jobs.staggered(seed))
 }
 
 fn moved(rect: Rect, x: Int, y: Int) -> Rect {
@@ -177,7 +176,8 @@ fn seen_from(job: Job, x: Int, y: Int) -> (Rect?, Areas, List<(Int, Int, List<Re
 // This doesn't use the model, which would share a mistake in the rule for ties.
 test "a room gets the same layout however it's written down" (seed: u64) {
   var rng = random.new(seed)
-  job = Job { ..jobs.with_alcoves(seed), joint: rng.between(0, 9) }
+  var job = Job { ..jobs.with_alcoves(seed), joint: rng.between(0, 9) }
+  if each(false, true) { job.shifts = jobs.random_shifts(job, edit rng) }
   (x, y) = (rng.between(-1000, 1000), rng.between(-1000, 1000))
   first = rng.below(job.corners.size)
   var corners = (job.corners[first..] + job.corners[..first]).map(corner => Point {

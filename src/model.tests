@@ -144,6 +144,8 @@ pub fn Job.narrowest_by_start(self, floor: [Cell]) -> Map<Cell, Int> {
 }
 
 pub fn Job.best_start(self, floor: [Cell], narrowest_by_start: Map<Cell, Int>) -> Cell {
+  if not @shifts.is_empty() { return @best_staggered_start(floor, narrowest_by_start) }
+
   turned = floor.map(((x, y)) => (y, x))
   across = List.filled_by(@tile.0 + @joint, x => cuts_across(floor, x, @tile.0, @joint))
   up = List.filled_by(@tile.1 + @joint, y => cuts_across(turned, y, @tile.1, @joint))
@@ -155,6 +157,60 @@ pub fn Job.best_start(self, floor: [Cell], narrowest_by_start: Map<Cell, Int>) -
 
   best = ranks.max() else panic("there's a position")
   best.5
+}
+
+fn Job.best_staggered_start(self, floor: [Cell], narrowest_by_start: Map<Cell, Int>) -> Cell {
+  turned = floor.map(((x, y)) => (y, x))
+  widest = narrowest_by_start.values().max()
+  ranks = narrowest_by_start.keys()
+    .filter(start => narrowest_by_start[start] == widest)
+    .map(start => {
+      rows = cuts_across(turned, start.1, @tile.1, @joint)
+      from_bottom = first_start(turned, start.1, @tile.1 + @joint)
+      columns = @staggered_cuts_across(floor, start)
+      first_row = @pattern_row(start, @height_of_row_1(floor, start))
+      (rows, -from_bottom, columns, -first_row, -@row_starts(floor, start)[0], start)
+    })
+
+  best = ranks.max() else panic("there's a position")
+  best.5
+}
+
+// The lowest height, from the floor's bottom edge up, that isn't in a joint.
+fn Job.height_of_row_1(self, floor: [Cell], start: Cell) -> Int {
+  var y = floor.map(cell => cell.1).min() else 0
+  while tile_at(y - start.1, @tile.1, @joint) is none { y += 1 }
+  y
+}
+
+// The start of row 1 and of those above it, for one repeat of the pattern.
+pub fn Job.row_starts(self, floor: [Cell], start: Cell) -> List<Int> {
+  List.filled_by(@shifts.size + 1, row => {
+    y = @height_of_row_1(floor, start) + row * (@tile.1 + @joint)
+    first_start(floor, @corner_in_row(start, y), @tile.0 + @joint)
+  })
+}
+
+// Like cuts_across, but a run is only cut by the row that it lies in.
+fn Job.staggered_cuts_across(self, floor: [Cell], start: Cell) -> List<Int> {
+  cells = Set.of(floor)
+  var cuts = Map<(Int, Int), List<Int>>()
+  for (from, y) in floor {
+    if cells.has((from - 1, y)) { continue }
+    is_in_row = tile_at(y - start.1, @tile.1, @joint) is not none
+    var to = from, lengths = Map<Int, Int>()
+    while cells.has((to, y)) {
+      if is_in_row and tile_at(to - @corner_in_row(start, y), @tile.0, @joint) is some(index) {
+        lengths.increment(index)
+      }
+
+      to += 1
+    }
+
+    cuts.get_or_insert((from, to), []).extend(lengths.values())
+  }
+
+  cuts.values().map(lengths => lengths.min() else @tile.0).sorted()
 }
 
 // The X of the first tile that doesn't start to the left of the floor.

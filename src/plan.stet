@@ -27,6 +27,9 @@ pub data Plan {
   shifts: Shifts = [],
 } where room.walls.all(wall => is_on_site(wall)) and obstacles.all(post => is_on_site(post))
 
+// The height of all the rows and joints in its pattern.
+pub spec fn Plan.repeat_height(self) -> Int { (@shifts.size + 1) * (@tile_height + @joint) }
+
 // An obstacle may start at the limit, and be as large as the limit.
 pub fn is_on_site(rect: Rect) -> Bool {
   -max_length <= rect.left <= rect.right <= 2 * max_length

@@ -8,6 +8,8 @@ import ./plan { Length, Plan, Side }
 import ./rect { Coordinate }
 import ./width { Span, narrowest_cut }
 
+part staggered
+
 type Direction = across | up
 
 // A span, as the tiles of one direction meet it.
@@ -25,16 +27,23 @@ pub fn grid_at(plan: Plan, x: Offset, y: Offset) -> Grid {
   }
 }
 
-// Of the positions that tie, it takes the preferred columns, and then the preferred rows.
+// It's the plan's grid, slid by less than one repeat of its pattern.
+pub spec fn is_slid(plan: Plan, grid: Grid) -> Bool {
+  grid == grid_at(plan, grid.columns.offset, grid.rows.offset)
+    and grid.columns.offset < plan.tile_width + plan.joint
+    and grid.rows.offset < plan.repeat_height()
+}
+
+// Of straight positions that tie, it takes the preferred columns, and then the preferred rows.
 pub fn best_grid(plan: Plan, floor: [Span]) -> Grid {
-  claim result == grid_at(plan, result.columns.offset, result.rows.offset)
-  claim 0 <= result.columns.offset < plan.tile_width + plan.joint
-  claim 0 <= result.rows.offset < plan.tile_height + plan.joint
+  claim is_slid(plan, result)
   claim every x in 0..plan.tile_width + plan.joint {
-    every y in 0..plan.tile_height + plan.joint {
+    every y in 0..plan.repeat_height() {
       narrowest_cut(floor, grid_at(plan, x, y)) <= narrowest_cut(floor, result)
     }
   }
+
+  if not plan.shifts.is_empty() { return best_staggered(plan, floor) }
 
   columns = slides(floor, :across, plan.tile_width, plan.joint)
   rows = slides(floor, :up, plan.tile_height, plan.joint)
@@ -172,9 +181,10 @@ fn slides(floor: [Span], direction: Direction, tile: Side, joint: Length) -> Lis
 // it, one narrow piece that no position avoids would excuse others as narrow along every wall. A
 // stretch that lies in a joint is as good as a whole tile.
 fn preference(axis: Axis, stretches: [Stretch]) -> List<Int> {
-  cuts = stretches.map(stretch => axis.shortest_cut(stretch.from, stretch.to) else axis.tile)
-  cuts.sorted().map(length => -length)
+  cuts_key(stretches.map(stretch => axis.shortest_cut(stretch.from, stretch.to) else axis.tile))
 }
+
+fn cuts_key(cuts: [Int]) -> List<Int> { cuts.sorted().map(length => -length) }
 
 // The shortest cut that this axis makes, wherever the tiles of the other direction go.
 fn ceiling(floor: [Span], direction: Direction, axis: Axis) -> Int {
@@ -196,5 +206,9 @@ fn ceiling(floor: [Span], direction: Direction, axis: Axis) -> Int {
 
 spec fn is_part_of(axis: Axis, direction: Direction, grid: Grid) -> Bool {
   grid.columns.joint == grid.rows.joint
-    and axis == if direction == :across { grid.columns } else { grid.rows }
+    and if direction == :up {
+      axis == grid.rows
+    } else {
+      axis == grid.columns and not grid.is_staggered()
+    }
 }

@@ -45,3 +45,17 @@ test "it picks what trying every position in order would" (
   widest = grids.map(grid => narrowest_cut(floor, grid)).max()
   expect grids.first_where(grid => narrowest_cut(floor, grid) == widest) == best_grid(plan, floor)
 }
+
+test "a pattern's best position isn't the best straight one" {
+  plan = plain_plan(31, 20)
+  expect searched(plan) == (5, 0, 5)
+  expect searched(Plan { ..plan, shifts: [5] }) == (3, 0, 3)
+}
+
+test "a floor of one row gets the earliest row of the pattern, and then the least start" {
+  expect searched(Plan { ..plain_plan(31, 10), shifts: [3, 7] }) == (5, 0, 5)
+}
+
+test "a later row of the pattern comes lowest if that leaves a wider piece" {
+  expect searched(Plan { ..plain_plan(30, 20), shifts: [1, 1] }) == (9, 20, 10)
+}

@@ -179,7 +179,7 @@ proof fn no_layout_is_wider(plan: Plan, floor: [Rect], spans: [width.Span], layo
   require is_region(floor), layout.is_laid_on(floor), is_position(plan, layout.grid)
   require width.are_spans_of(spans, floor, layout.grid.whole_width())
   require every x in 0..plan.tile_width + plan.joint {
-    every y in 0..plan.tile_height + plan.joint {
+    every y in 0..plan.repeat_height() {
       width.narrowest_cut(spans, search.grid_at(plan, x, y))
         <= width.narrowest_cut(spans, layout.grid)
     }
