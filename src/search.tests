@@ -59,3 +59,31 @@ test "a floor of one row gets the earliest row of the pattern, and then the leas
 test "a later row of the pattern comes lowest if that leaves a wider piece" {
   expect searched(Plan { ..plain_plan(30, 20), shifts: [1, 1] }) == (9, 20, 10)
 }
+
+type Share = Int where 0 <= it <= 9
+type Shares = List<Share> where 1 <= it.size <= 5
+
+test "no position that a staggered search jumps over is better" (
+  holes: List<Hole>,
+  tile_width: SmallSide,
+  tile_height: SmallSide,
+  joint: SmallJoint,
+  shares: Shares,
+) {
+  (pitch, repeat) = (tile_width + joint, (shares.size + 1) * (tile_height + joint))
+  plan = Plan {
+    ..plain_plan(10, 10),
+    tile_width,
+    tile_height,
+    joint,
+    shifts: shares.map(share => share * pitch / 10),
+  }
+
+  floor = width.spans(punched(holes), min(tile_width, tile_height))
+  var suspects = List.filled(pitch, 0)
+  for y in 0..repeat {
+    widest = List.filled_by(pitch, x => narrowest_cut(floor, grid_at(plan, x, y))).max()
+    expect widest_at(plan, floor, y, 0, edit suspects).map(grid => narrowest_cut(floor, grid))
+      == widest
+  }
+}

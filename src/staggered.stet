@@ -24,17 +24,74 @@ fn first_widest(plan: Plan, floor: [Span]) -> Grid {
 
   heights = slides(floor, :up, plan.tile_height, plan.joint)
   var best = grid_at(plan, 0, heights[0].axis.offset)
+  var to_beat = narrowest_cut(floor, best)
+  var suspects = List.filled(plan.tile_width + plan.joint, 0)
   for height in heights {
     for place in 0..best.pattern_size() {
-      y = height.axis.start(place)
-      for x in 0..plan.tile_width + plan.joint {
-        grid = grid_at(plan, x, y)
-        if narrowest_cut(floor, grid) > narrowest_cut(floor, best) { best = grid }
-      }
+      wider = widest_at(plan, floor, height.axis.start(place), to_beat, edit suspects) else continue
+      best = wider
+      to_beat = narrowest_cut(floor, best)
     }
   }
 
   best
+}
+
+// The best position with the pattern's first row at y, or none if its narrowest piece is no wider
+// than `width`. There's a suspect for each x, which is the index of the span that last spoiled it.
+fn widest_at(plan: Plan, floor: [Span], y: Offset, width: Int, edit suspects: [Int]) -> Grid? {
+  highest = min(ceiling(floor, :up, grid_at(plan, 0, y).rows), plan.tile_width)
+  var best: Grid? = none, to_beat = width, x = 0
+  while x < plan.tile_width + plan.joint and to_beat < highest {
+    grid = grid_at(plan, x, y)
+    if any_spoils_for(floor, grid, to_beat, edit suspects[x]) is some(distance) {
+      x += distance
+      continue
+    }
+
+    narrowest = narrowest_cut(floor, grid)
+    if narrowest > to_beat {
+      best = grid
+      to_beat = narrowest
+    }
+
+    x += 1
+  }
+
+  best
+}
+
+// The span that spoiled these columns at one height nearly always does at the next, so it goes
+// first.
+fn any_spoils_for(floor: [Span], grid: Grid, width: Int, edit suspect: Int) -> Int? {
+  if floor.get(suspect) is some(span) and spoils_for(span, grid, width) is some(distance) {
+    return distance
+  }
+
+  for at, span in floor {
+    distance = spoils_for(span, grid, width) else continue
+    suspect = at
+    return distance
+  }
+
+  none
+}
+
+// If the grid cuts the span to this width or less, how far it has to slide to the right before that
+// tile no longer does. That rules out thousands of positions at once.
+fn spoils_for(span: Span, grid: Grid, width: Int) -> Int? {
+  cut = try span.shortest_cut(grid)
+  if cut.length > width { return none }
+
+  box = span.box()
+  (start, tile) = (grid.columns_in(cut.row).start(cut.column), grid.columns.tile)
+  until_it_leaves = box.right - start
+  until_it_is_wider = box.left + width + 1 - (start + tile)
+  match span {
+    :across(_) if min(tile, box.right - max(start, box.left)) > width => until_it_is_wider
+    :across(_) | :up(_) => until_it_leaves
+    :neck(_, _) => box.left + 1 - start
+  }
 }
 
 // The preferred one of the positions that are as good as `widest`, and have rows of its height.
