@@ -39,6 +39,7 @@ pub fn Areas.total(self) -> Int { @whole_tiles + @cut_pieces + @grout + @gaps + 
 
 pub data Layout {
   grid: Grid,
+  row_starts: List<Int>,  // From row 1, for one repeat of the pattern.
   whole_count: Int,
   first_whole: Rect?,
   whole: ProofOnly<List<Rect>>,  // There can be millions, so the program only keeps the two above.
@@ -299,7 +300,9 @@ fn lay(floor: Floor, grid: Grid) -> Layout {
     obstacles: floor.obstacle_area,
   }
 
-  Layout { grid, whole_count, first_whole, whole: proof_only(whole), pieces, areas }
+  row_starts =
+    List.filled_by(grid.pattern_size(), at => grid.columns_in(first_row + at).start_from(box.left))
+  Layout { grid, row_starts, whole_count, first_whole, whole: proof_only(whole), pieces, areas }
 }
 
 fn cut_area(pieces: [Piece]) -> Int {

@@ -2,7 +2,9 @@ import random
 import ./jobs
 import ./model { Cell, Job }
 import ./outline
+import ./printout
 import ./rect { Point }
+import ./report
 import ./room { Room }
 import ./shapes { box, plain_plan, plan_of, winding }
 
@@ -143,7 +145,7 @@ test "a room with alcoves on any side of it and of 0, 0 is laid as the model lay
   check_against_model(jobs.with_alcoves(seed))
 }
 
-test "staggered rows are laid as the model lays them, at any position" (seed: u64) {
+test "staggered rows are laid and printed as the model does it, at any position" (seed: u64) {
   var rng = random.new(seed)
   job = jobs.staggered(rng.next())
   floor = job.cells(:tileable)
@@ -151,7 +153,9 @@ test "staggered rows are laid as the model lays them, at any position" (seed: u6
 
   plan = plan_for(job)
   (x, y) = (rng.below(job.repeat().0), rng.below(job.repeat().1))
-  check_laid_at((x, y), lay(Floor.of(plan), search.grid_at(plan, x, y)), job, floor)
+  layout = lay(Floor.of(plan), search.grid_at(plan, x, y))
+  check_laid_at((x, y), layout, job, floor)
+  printout.check(report.text(layout), job, (x, y))
 }
 
 test "a staggered room is measured at each position, and laid, as the model does it" (seed: u64) {

@@ -50,7 +50,13 @@ fn in_order(job: Job, floor: [Cell], start: Cell) -> List<Laid> {
   (edge, _) = bounds(floor)
   laid = job.pieces(floor, start).map(cells => Laid {
     row: number_from(edge.1, cells[0].1, start.1, job.tile.1, job.joint),
-    column: number_from(edge.0, cells[0].0, start.0, job.tile.0, job.joint),
+    column: number_from(
+      edge.0,
+      cells[0].0,
+      job.corner_in_row(start, cells[0].1),
+      job.tile.0,
+      job.joint,
+    ),
     lowest: cells.map(((x, y)) => (y, x)).sorted()[0],
     cells,
   })
@@ -58,8 +64,8 @@ fn in_order(job: Job, floor: [Cell], start: Cell) -> List<Laid> {
   laid.sorted_by(piece => (piece.row, piece.column, piece.lowest))
 }
 
-fn summary(job: Job, start: Cell, whole: [Laid], cut: [Laid]) -> List<Text> {
-  pitch = "{length(job.tile.0 + job.joint)} x {length(job.tile.1 + job.joint)}"
+fn summary(job: Job, floor: [Cell], start: Cell, whole: [Laid], cut: [Laid]) -> List<Text> {
+  repeat = "{length(job.repeat().0)} x {length(job.repeat().1)}"
   first_whole = if whole.is_empty() {
     "none, since every tile is cut"
   } else {
@@ -80,12 +86,19 @@ fn summary(job: Job, start: Cell, whole: [Laid], cut: [Laid]) -> List<Text> {
     else => ", and {tiles} cut to make {cut.size} pieces"
   }
 
-  [
-    "Grid position a tile's lower left corner at {place(start)}, repeating every {pitch} mm",
+  var lines: List<Text> = [
+    "Grid position a tile's lower left corner at {place(start)}, repeating every {repeat} mm",
     "First whole tile {first_whole}",
     "Narrowest piece {narrowest}",
     "Tiles {whole.size} whole{cuts}",
   ]
+  if not job.shifts.is_empty() {
+    starts = job.row_starts(floor, start)
+    rows = List.filled_by(starts.size, at => "row {at + 1} at {length(starts[at])}")
+    lines.insert(1, "Row starts {rows.join(", ")}, then repeating")
+  }
+
+  lines
 }
 
 fn area_table(job: Job, floor: [Cell], whole: [Laid], cut: [Laid]) -> List<Text> {
@@ -156,7 +169,7 @@ pub fn check(printed: Str, job: Job, start: Cell) {
   laid = in_order(job, floor, start)
   whole = laid.filter(piece => piece.cells.size == job.tile.0 * job.tile.1)
   cut = laid.filter(piece => piece.cells.size < job.tile.0 * job.tile.1)
-  var head = summary(job, start, whole, cut) + [""] + area_table(job, floor, whole, cut)
+  var head = summary(job, floor, start, whole, cut) + [""] + area_table(job, floor, whole, cut)
   if not cut.is_empty() { head.extend(["", "Piece Row Column Place Size Width Shape"]) }
 
   lines = printed.lines().map(line => line.words().list().join(" "))

@@ -14,22 +14,27 @@ pub fn text(layout: Layout) -> Text {
 fn summary(layout: Layout) -> Text {
   (columns, rows) = (layout.grid.columns, layout.grid.rows)
   position = point(columns.offset, rows.offset)
-  pitch = size(columns.pitch(), rows.pitch())
+  repeat = size(columns.pitch(), layout.grid.pattern_size() * rows.pitch())
   start = if layout.first_whole is some(tile) {
     "lower left corner at {point(tile.left, tile.bottom)}"
   } else {
     "none, since every tile is cut"
   }
 
-  unicode.format_table(
-    [
-      ["Grid position", "a tile's lower left corner at {position}, repeating every {pitch} mm"],
-      ["First whole tile", start],
-      ["Narrowest piece", narrowest(layout.pieces)],
-      ["Tiles", tile_counts(layout)],
-    ],
-    [],
-  )
+  var lines: List<List<Text>> = [
+    ["Grid position", "a tile's lower left corner at {position}, repeating every {repeat} mm"],
+  ]
+  if layout.grid.is_staggered() { lines.push(["Row starts", row_starts(layout.row_starts)]) }
+  lines.push(["First whole tile", start])
+  lines.push(["Narrowest piece", narrowest(layout.pieces)])
+  lines.push(["Tiles", tile_counts(layout)])
+  unicode.format_table(lines, [])
+}
+
+fn row_starts(starts: [Int]) -> Text {
+  var text = ""
+  for at, start in starts { text.add("row {at + 1} at {millimeters.text(start)}, ") }
+  text + "then repeating"
 }
 
 fn narrowest(pieces: [Piece]) -> Text {
