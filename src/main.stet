@@ -16,6 +16,12 @@ import ./report
 //   corner X Y                   one for each corner, in order around the room
 //   obstacle X Y WIDTH HEIGHT    any number, each from its lower left corner
 //   obstacle-gap WIDTH           optional, and otherwise the same as gap
+//   stagger SHIFT ...            optional, with 1 to 5 shifts
+//
+// With stagger, the rows repeat a pattern whose first row is unshifted. Each SHIFT is how far the
+// next row up lies to the right of that first row. It's a length that's less than one tile and one
+// joint, or a fraction of them. So `stagger 1/2` is half bond, and `stagger 1/3 2/3` climbs in
+// thirds.
 data Options { file: cli.FileOrDash? }
 
 Options is cli.Cli { file as "FILE" }

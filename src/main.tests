@@ -1,7 +1,8 @@
 // These tests run the real main on a simulated machine.
-import random
+import random { Rng }
 import server/scenarios { CommandResult, run_command, start_command }
 import ./jobs
+import ./model { Job }
 import ./printout
 
 const cloakroom: [u8] = embed "../examples/cloakroom.txt"
@@ -65,6 +66,17 @@ test "a random room that's read from a file is printed as the model lays it" (se
   set_time_limit(120s)
   var rng = random.new(seed)
   job = if rng.chance(0.2) { jobs.with_pipes(rng.next()) } else { jobs.with_alcoves(rng.next()) }
+  check_command(job, edit rng)
+}
+
+test "so is a random staggered room" (seed: u64) with scenarios {
+  set_time_limit(120s)
+  var rng = random.new(seed)
+  job = jobs.with_alcoves(rng.next())
+  check_command(Job { ..job, shifts: jobs.random_shifts(job, edit rng) }, edit rng)
+}
+
+fn check_command(job: Job, edit rng: Rng) {
   file = printout.file_for(job, edit rng)
   floor = job.cells(:tileable)
   start = job.best_start(floor, job.narrowest_by_start(floor))
@@ -110,7 +122,8 @@ test "a reader that goes away ends the tool with 141" with scenarios {
 // The layout panics if its widths or its areas disagree, so this checks those too.
 test "a damaged plan is refused or laid out" (position: u16, new_byte: u8?) {
   set_time_limit(120s)
-  var input = copy ("tile 4 3\njoint .2\ngap .3\nobstacle 4 5 1 2\n" + square_room("12")).bytes
+  settings = each("", "stagger 1/3 2.5\n") + "tile 4 3\njoint .2\ngap .3\nobstacle 4 5 1 2\n"
+  var input = copy (settings + square_room("12")).bytes
   index = Int(position) % input.size
   if new_byte is some(byte) { input[index] = byte } else { input.truncate(index) }
   layout = Layout.best_for(plan_file.read(input.utf8_lossy())) catch _ { return }

@@ -1,6 +1,6 @@
 // Reads the file that describes a job. README.md gives its format.
 import ./millimeters
-import ./plan { Plan, max_length }
+import ./plan { Plan, Shifts, max_length, max_shifts }
 import ./rect { Point, Rect }
 import ./region
 import ./room { Flaw, Room }
@@ -15,6 +15,7 @@ table Keyword  | word: Str      | operands: Str      | repeats: Bool {
   obstacle_gap | "obstacle-gap" | "WIDTH"            | false
   corner       | "corner"       | "X Y"              | true
   obstacle     | "obstacle"     | "X Y WIDTH HEIGHT" | true
+  stagger      | "stagger"      | "SHIFT ..."        | false
 }
 
 fn Keyword.usage(self) -> Text { "`{@word} {@operands}`" }
@@ -26,8 +27,9 @@ table minimum(keyword: Keyword, operand: Str) -> Int {
   _                               | _          => 1
 }
 
-// One line of the file, with a number in range for each of its keyword's operands.
-data Entry { line: Int, keyword: Keyword, numbers: List<Int> }
+// One line of the file, with a number in range for each of its keyword's operands. A `stagger` line
+// keeps its words instead, since they depend on the tile and the joint, which may come later.
+data Entry { line: Int, keyword: Keyword, numbers: List<Int> = [], words: List<Text> = [] }
 
 pub fn read(text: Str) -> Plan {
   entries = read_entries(text)
@@ -49,6 +51,11 @@ pub fn read(text: Str) -> Plan {
       entry.numbers[0]
     } else {
       wall_gap
+    },
+    shifts: if find(entries, :stagger) is some(entry) {
+      read_shifts(entry, tile[0] + joint)
+    } else {
+      []
     },
   }
 }
@@ -80,6 +87,10 @@ fn read_entry(line: Int, words: [Str]) -> Entry {
     fail Mistake { line, message: "`{words[0]}` isn't one of {known}" }
   }
 
+  if keyword == :stagger {
+    return Entry { line, keyword, words: words[1..].map(word => word) }
+  }
+
   operands = keyword.operands.words().list()
   if words.size != operands.size + 1 {
     fail Mistake { line, message: "expected {keyword.usage()}" }
@@ -108,6 +119,39 @@ fn required(entries: [Entry], keyword: Keyword) -> List<Int> {
   entry = find(entries, keyword)
     else fail Mistake { line: none, message: "there's no line {keyword.usage()}" }
   entry.numbers
+}
+
+fn read_shifts(entry: Entry, pitch: Int) -> Shifts {
+  Entry { line, words, .. } = entry
+  if not (1 <= words.size <= max_shifts) {
+    fail Mistake {
+      line,
+      message: "expected {entry.keyword.usage()}, with 1 to {max_shifts} shifts",
+    }
+  }
+
+  words.map(word => read_shift(word, pitch) else {
+    length = "millimeters from 0 to {millimeters.text(pitch - 1)}, with at most one decimal"
+    fraction = "a fraction A/B with 0 < A < B <= {max_denominator}"
+    fail Mistake { line, message: "SHIFT must be {length}, or {fraction}, not `{word}`" }
+  })
+}
+
+const max_denominator = 100
+
+// A length, or a fraction of the pitch that's rounded down.
+fn read_shift(word: Str, pitch: Int) -> Int? {
+  (above, some(below)) = word.cut('/') else {
+    length = try millimeters.read(word)
+    return if 0 <= length < pitch { length } else { none }
+  }
+
+  (numerator, denominator) = (try above.parse_digits(10), try below.parse_digits(10))
+  if 0 < numerator < denominator <= max_denominator {
+    pitch * numerator / denominator
+  } else {
+    none
+  }
 }
 
 fn read_room(corners: [Entry]) -> Room {

@@ -31,7 +31,7 @@ test "each setting is given once" {
 
 test "a line needs a keyword and its operands" {
   expect mistake_in("post 1 2")
-    == "1: `post` isn't one of tile, joint, gap, obstacle-gap, corner, obstacle"
+    == "1: `post` isn't one of tile, joint, gap, obstacle-gap, corner, obstacle, stagger"
   expect mistake_in(each("tile 300", "tile 300 x 300")) == "1: expected `tile WIDTH HEIGHT`"
 }
 
@@ -79,4 +79,62 @@ test "an outline that goes around so often that its area would overflow is refus
   lap = outline.replace(" 0", " -1000000").replace("900", "1000000").replace("600", "1000000")
   expect mistake_in(settings + lap.repeat(24_000))
     == "7: the wall from here runs into the wall from line 4"
+}
+
+// The pitch is 301.5 mm.
+fn shifts_in(line: Str) -> List<Int> {
+  read("{line}\n" + settings + outline).shifts.map(shift => shift)
+}
+
+test "a shift is a length, or a fraction of the pitch that's rounded down" {
+  expect shifts_in("# stagger 1/2") == []
+  expect shifts_in("stagger 0 301.4 1.50 .5 0") == [0, 3014, 15, 5, 0]
+  expect shifts_in("stagger 1/2 2/4 01/03 99/100 6/7") == [1507, 1507, 1005, 2984, 2584]
+  expect read("tile 0.1 5\njoint 0\ngap 0\nstagger 1/2\n" + outline).shifts == [0]
+}
+
+test "any other shift is a mistake" {
+  word = each(
+    "301.5",
+    "-0.1",
+    "0.25",
+    "1.200",
+    "1e2",
+    "half",
+    "50%",
+    "99999999999999999999",
+    "0/2",
+    "2/2",
+    "3/2",
+    "1/0",
+    "1/101",
+    "-1/2",
+    "+1/2",
+    "1/+2",
+    "1.0/2",
+    "1/2.0",
+    "1/",
+    "/2",
+    "/",
+    "1/2/3",
+    "1//2",
+    "1/2,",
+    "1/18446744073709551618",
+    "½",
+  )
+  expect mistake_in(settings + "stagger 1/3 {word}\n" + outline)
+    == "4: SHIFT must be millimeters from 0 to 301.4, with at most one decimal, or a fraction A/B "
+      + "with 0 < A < B <= 100, not `{word}`"
+}
+
+test "a plan has one `stagger` line at most, with one to five shifts" {
+  expect mistake_in(settings + outline + each("stagger", "stagger # 1/2", "stagger 1 2 3 4 5 6"))
+    == "8: expected `stagger SHIFT ...`, with 1 to 5 shifts"
+  expect mistake_in("stagger 1/2\n" + settings + outline + "stagger 1/2")
+    == "9: `stagger` was already given on line 1"
+}
+
+test "a shift may be nearly as long as the largest pitch" {
+  plan = read("tile 1000000 1\njoint 1000000\ngap 0\nstagger 1999999.9 99/100\n" + outline)
+  expect plan.shifts == [19_999_999, 19_800_000]
 }

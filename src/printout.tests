@@ -26,6 +26,10 @@ pub fn file_for(job: Job, edit rng: Rng) -> Text {
   others.push("joint {length(job.joint)} # gap 9")
   others.push("gap {length(job.wall_gap)}")
   if job.obstacle_gap != job.wall_gap { others.push("obstacle-gap {length(job.obstacle_gap)}") }
+  if not job.shifts.is_empty() {
+    others.push("stagger " + job.shifts.map(shift => length(shift)).join(" "))
+  }
+
   for line in others { lines.insert(rng.between(0, lines.size), line) }
   lines.join("\n")
 }

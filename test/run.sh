@@ -31,3 +31,4 @@ expect_text err 'no such file or folder'
 
 expect_exit 0 "$PROGRAM" --help
 expect_text out 'corner X Y'
+expect_text out 'stagger SHIFT ...'
