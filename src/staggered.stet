@@ -25,10 +25,12 @@ fn first_widest(plan: Plan, floor: [Span]) -> Grid {
   heights = slides(floor, :up, plan.tile_height, plan.joint)
   var best = grid_at(plan, 0, heights[0].axis.offset)
   var to_beat = narrowest_cut(floor, best)
-  var suspects = List.filled(plan.tile_width + plan.joint, 0)
+  var suspects =
+    List.filled_by(best.pattern_size(), _ => List.filled(plan.tile_width + plan.joint, 0))
   for height in heights {
     for place in 0..best.pattern_size() {
-      wider = widest_at(plan, floor, height.axis.start(place), to_beat, edit suspects) else continue
+      y = height.axis.start(place)
+      wider = widest_at(plan, floor, y, to_beat, edit suspects[place]) else continue
       best = wider
       to_beat = narrowest_cut(floor, best)
     }
