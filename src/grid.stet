@@ -18,6 +18,8 @@ pub data Grid { columns: Axis, rows: Axis, shifts: Shifts = [] }
 // No tile that's within the range of a Coordinate is further than this from tile 0.
 pub const max_index = 300_000_000
 
+pub type Index = Int where -max_index <= it <= max_index
+
 // Where a tile starts.
 pub spec fn Axis.edge(self, index: Int) -> Int { @offset + index * (@tile + @joint) }
 
@@ -61,8 +63,7 @@ pub fn Axis.start(self, index: Int) -> Int {
 }
 
 // The first tile that reaches past `from`.
-pub fn Axis.first_after(self, from: Coordinate) -> Int {
-  claim result.abs() <= max_index
+pub fn Axis.first_after(self, from: Coordinate) -> Index {
   claim @edge(result - 1) + @tile <= from < @edge(result) + @tile
   claim every at in from..@edge(result) { not @is_tiled(at) }
 
@@ -71,8 +72,7 @@ pub fn Axis.first_after(self, from: Coordinate) -> Int {
 }
 
 // The last tile that starts before `to`.
-pub fn Axis.last_before(self, to: Coordinate) -> Int {
-  claim result.abs() <= max_index
+pub fn Axis.last_before(self, to: Coordinate) -> Index {
   claim @edge(result) < to <= @edge(result + 1)
 
   (to - @offset - 1).floor_div(@pitch())
@@ -92,21 +92,19 @@ pub spec fn Axis.length_kept(self, index: Int, from: Int, to: Int) -> Int {
 }
 
 // The same, for a tile that's near enough for the program to work with.
-pub fn Axis.length_between(self, index: Int, from: Coordinate, to: Coordinate) -> Int {
-  proved require index.abs() <= max_index
+pub fn Axis.length_between(self, index: Index, from: Coordinate, to: Coordinate) -> Int {
   claim result == @length_kept(index, from, to)
 
-  min(@start(index) + @tile, to) - max(@start(index), from)
+  start = @offset + index * (@tile + @joint)
+  min(start + @tile, to) - max(start, from)
 }
 
 // The tile that has the shortest length between `from` and `to`, or none if there's only a joint
 // there.
-pub fn Axis.shortest_tile(self, from: Coordinate, to: Coordinate) -> Int? {
+pub fn Axis.shortest_tile(self, from: Coordinate, to: Coordinate) -> Index? {
   claim never panics
   claim if to - from > @joint { result is not none }
-  claim if result is some(index) {
-    index.abs() <= max_index and @length_kept(index, from, to) > 0
-  }
+  claim if result is some(index) { @length_kept(index, from, to) > 0 }
 
   claim every other: Int {
     if @length_kept(other, from, to) > 0 {
@@ -140,9 +138,8 @@ pub fn Axis.shortest_cut(self, from: Coordinate, to: Coordinate) -> Int? {
 }
 
 // The tile that reaches all the way from `from` to `to`, if one does.
-pub fn Axis.tile_over(self, from: Coordinate, to: Coordinate) -> Int? {
+pub fn Axis.tile_over(self, from: Coordinate, to: Coordinate) -> Index? {
   claim never panics
-  claim if result is some(index) { index.abs() <= max_index }
   claim every index: Int {
     (result == index) == (0 < to - from == @length_kept(index, from, to))
   }

@@ -4,7 +4,7 @@
 // is part of a way through the floor. That lets us measure the floor once, and then tell how narrow
 // the pieces would be at any position of the grid without cutting them.
 import ./cells
-import ./grid { Grid, max_index }
+import ./grid { Grid, Index }
 import ./rect { Point, Rect }
 import ./region { is_part_of, is_region, layers, reaches_across, reaches_up }
 
@@ -125,15 +125,13 @@ pub spec fn Span.length_in(self, grid: Grid, column: Int, row: Int) -> Int? {
 }
 
 // A tile that has some of a span, and how long the span is there.
-pub data Cut { column: Int, row: Int, length: Int }
+pub data Cut { column: Index, row: Index, length: Int }
 
 // Where this span is cut shortest, or none if the joints take it away. That may leave out a row
 // that it goes right up through, where it's no shorter than a whole tile.
 pub fn Span.shortest_cut(self, grid: Grid) -> Cut? {
   claim never panics
-  claim if result is some(cut) {
-    @length_in(grid, cut.column, cut.row) == cut.length and cut.column.abs() <= max_index
-  }
+  claim if result is some(cut) { @length_in(grid, cut.column, cut.row) == cut.length }
 
   claim every column: Int, row: Int {
     if @length_in(grid, column, row) is some(length) and length < grid.whole_width() {
@@ -171,9 +169,7 @@ fn cut_across(strip: Rect, grid: Grid) -> Cut? {
   shortest
 }
 
-fn cut_up(strip: Rect, grid: Grid, row: Int) -> Cut? {
-  proved require row.abs() <= max_index
-
+fn cut_up(strip: Rect, grid: Grid, row: Index) -> Cut? {
   length = grid.rows.length_between(row, strip.bottom, strip.top)
   if length <= 0 { return none }
 
