@@ -99,6 +99,20 @@ pub fn Axis.length_between(self, index: Index, from: Coordinate, to: Coordinate)
   min(start + @tile, to) - max(start, from)
 }
 
+// The first tile that has some length between `from` and `to`, or none if there's only a joint
+// there.
+pub fn Axis.first_between(self, from: Coordinate, to: Coordinate) -> Index? {
+  claim never panics
+  claim if to - from > @joint { result is not none }
+  claim if result is some(index) { @length_kept(index, from, to) > 0 }
+  claim every other: Int {
+    if @length_kept(other, from, to) > 0 { result is some(index) and index <= other }
+  }
+
+  index = @first_after(from)
+  if from < to and @start(index) < to { index } else { none }
+}
+
 // The tile that has the shortest length between `from` and `to`, or none if there's only a joint
 // there.
 pub fn Axis.shortest_tile(self, from: Coordinate, to: Coordinate) -> Index? {

@@ -15,6 +15,11 @@ test "an end that falls in a joint cuts nothing" {
   expect axis.shortest_cut(11, 14) is none
 }
 
+test "a stretch has a first tile unless it's empty or lies in a joint" {
+  expect axis.first_between(-3, 30) == -1 and axis.first_between(11, 15) == 1
+  expect axis.first_between(11, 14) is none and axis.first_between(5, 5) is none
+}
+
 test "only a stretch of one tile is unbroken" {
   expect axis.tile_over(1, 11) == 0 and axis.tile_over(-5, -3) == -1
   expect axis.tile_over(0, 5) is none and axis.tile_over(5, 15) is none

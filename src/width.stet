@@ -141,10 +141,7 @@ pub fn Span.shortest_cut(self, grid: Grid) -> Cut? {
 
   match self {
     :across(strip) => cut_across(strip, grid)
-    :up(strip) => shorter(
-      cut_up(strip, grid, grid.rows.first_after(strip.bottom)),
-      cut_up(strip, grid, grid.rows.last_before(strip.top)),
-    )
+    :up(strip) => cut_up(strip, grid)
     :neck(box, length) => {
       row = try grid.rows.tile_over(box.bottom, box.top)
       Cut { column: try grid.columns_in(row).tile_over(box.left, box.right), row, length }
@@ -153,31 +150,44 @@ pub fn Span.shortest_cut(self, grid: Grid) -> Cut? {
 }
 
 fn cut_across(strip: Rect, grid: Grid) -> Cut? {
-  if strip.is_empty() { return none }
+  first = try grid.rows.first_between(strip.bottom, strip.top)
+  var shortest = cut_across_in_row(strip, grid, first)
+  if not grid.is_staggered() { return shortest }
 
   // After one repeat of the pattern, the rows make the same cuts again.
-  first = grid.rows.first_after(strip.bottom)
   end = min(grid.rows.last_before(strip.top) + 1, first + grid.pattern_size())
-  var shortest: Cut? = none
-  for row in first..end {
-    columns = grid.columns_in(row)
-    column = columns.shortest_tile(strip.left, strip.right) else continue
-    length = columns.length_between(column, strip.left, strip.right)
-    shortest = shorter(shortest, Cut { column, row, length })
+  for row in first + 1..end {
+    shortest = shorter(shortest, cut_across_in_row(strip, grid, row))
   }
 
   shortest
 }
 
-fn cut_up(strip: Rect, grid: Grid, row: Index) -> Cut? {
+fn cut_across_in_row(strip: Rect, grid: Grid, row: Index) -> Cut? {
+  columns = grid.columns_in(row)
+  column = try columns.shortest_tile(strip.left, strip.right)
+  Cut { column, row, length: columns.length_between(column, strip.left, strip.right) }
+}
+
+fn cut_up(strip: Rect, grid: Grid) -> Cut? {
+  if grid.is_staggered() {
+    return shorter(
+      cut_up_in_row(strip, grid, grid.rows.first_after(strip.bottom)),
+      cut_up_in_row(strip, grid, grid.rows.last_before(strip.top)),
+    )
+  }
+
+  // Straight rows all have a tile on the strip, or none does.
+  column = try grid.columns.first_between(strip.left, strip.right)
+  row = try grid.rows.shortest_tile(strip.bottom, strip.top)
+  Cut { column, row, length: grid.rows.length_between(row, strip.bottom, strip.top) }
+}
+
+fn cut_up_in_row(strip: Rect, grid: Grid, row: Index) -> Cut? {
   length = grid.rows.length_between(row, strip.bottom, strip.top)
   if length <= 0 { return none }
 
-  columns = grid.columns_in(row)
-  column = columns.first_after(strip.left)
-  if columns.length_between(column, strip.left, strip.right) <= 0 { return none }
-
-  Cut { column, row, length }
+  Cut { column: try grid.columns_in(row).first_between(strip.left, strip.right), row, length }
 }
 
 fn shorter(a: Cut?, b: Cut?) -> Cut? {
