@@ -104,6 +104,19 @@ test "a mistake in the plan exits with 1, and prints no layout" with scenarios {
   })
 }
 
+test "a shift of a whole pitch is refused with its line" with scenarios {
+  settings = "tile 600 300\njoint 3\ngap 8\n"
+  room = "corner 0 0\ncorner 1850 0\ncorner 1850 1100\ncorner 0 1100\n"
+  rule = "SHIFT must be millimeters from 0 to 602.9, with at most one decimal, or a fraction A/B "
+    + "with 0 < A < B <= 100"
+  with_tool(() => {
+    expect run_command("", input: "stagger 200 603\n{settings}{room}")
+      == refusal(1, "line 1: {rule}, not `603`")
+    expect run_command("", input: "{settings}stagger 1/3 2/3 3/3\n{room}")
+      == refusal(1, "line 4: {rule}, not `3/3`")
+  })
+}
+
 test "a file that can't be read, or a wrong option, exits with 2" with scenarios {
   with_tool(() => {
     expect run_command("x") == refusal(2, "\"x\": no such file or folder")

@@ -2,6 +2,7 @@
 # Tests the output and exit codes of the built program, $PROGRAM. It runs in an empty folder.
 set -eu
 examples=$(dirname "$0")/../examples
+staggered=$(dirname "$0")/staggered
 
 # Runs a command, saves what it prints in the files out and err, and checks its exit code.
 expect_exit() {
@@ -19,8 +20,12 @@ expect_text() {
   grep -qF -- "$2" "$1" || { echo "expected '$2' in $1, but got: $(cat "$1")"; exit 1; }
 }
 
-expect_exit 0 "$PROGRAM" "$examples/cloakroom.txt"
-diff "$examples/cloakroom.out" out
+for plan in "$examples"/*.txt "$staggered"/*.txt; do
+  expect_exit 0 "$PROGRAM" "$plan"
+  diff "${plan%.txt}.out" out
+  expect_exit 0 "$PROGRAM" < "$plan"
+  diff "${plan%.txt}.out" out
+done
 
 echo 'tile 300' > short
 expect_exit 1 "$PROGRAM" short
