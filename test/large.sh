@@ -18,6 +18,16 @@ expect_line 'Narrowest piece 527.5 mm (piece 1)'
 expect_line 'Tiles 3,948,169 whole, and 7,952 cut to make 7,952 pieces'
 expect_line 'Room 4000000.00 4,000,000,000,000.00'
 
+# In half bond, the rows lie a quarter of the pitch, or 251.5 mm, to each side of that.
+echo 'stagger 1/2' >> plan
+"$PROGRAM" plan > out
+expect_line 'Narrowest piece 276 mm (piece 1)'
+expect_line 'Room 4000000.00 4,000,000,000,000.00'
+
+# Nothing drifts: all 1,989 rows begin with just the cut that's two rows below.
+awk '$NF == "rectangle" && $3 == 1 && $5 == ($2 % 2 ? 276 : 779)' out | wc -l | grep -qw 1989 ||
+  { echo 'a row has drifted'; exit 1; }
+
 # A hall of 100 m by 100 m, with 400 posts that are a little out of line.
 {
   printf 'tile 600 600\njoint 3\ngap 8\n'
@@ -27,6 +37,11 @@ expect_line 'Room 4000000.00 4,000,000,000,000.00'
       print "obstacle", 2400 + i % 20 * 4824 + i % 7, 2400 + int(i / 20) * 4824 + i % 11, 300, 300
   }'
 } > plan
+"$PROGRAM" plan > out
+expect_line 'Obstacles 36.00 36,000,000.00'
+expect_line 'Room 10000.00 10,000,000,000.00'
+
+echo 'stagger 1/3 2/3' >> plan
 "$PROGRAM" plan > out
 expect_line 'Obstacles 36.00 36,000,000.00'
 expect_line 'Room 10000.00 10,000,000,000.00'

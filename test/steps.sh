@@ -2,7 +2,7 @@
 # A wall that isn't square has to be drawn in steps. That mustn't make the search crawl.
 set -eu
 
-# Each run takes under a second. This counts processor time, so a busy machine doesn't matter.
+# Straight rows take under a second. This counts processor time, so a busy machine doesn't matter.
 ulimit -t 10
 
 # A room of 12 m by 12 m, with one corner cut off by $1 steps that each go $2 across and $3 up.
@@ -34,3 +34,6 @@ check 450 1 25 2
 check 450 25 1 2
 check 300 3 3 6
 check 500 2 2 4
+
+# Six staggered rows have six times the positions, and take about two seconds.
+{ stepped_room 500 2 2; echo 'stagger 1/6 2/6 3/6 4/6 5/6'; } | expect_narrowest 'six rows' 4
