@@ -36,6 +36,11 @@ pub spec fn Axis.is_tile(self, from: Int, to: Int) -> Bool {
 
 // The columns of any row, for claims.
 pub spec fn Grid.course(self, row: Int) -> Axis {
+  opaque
+
+  claim result.tile == @columns.tile and result.joint == @columns.joint
+  claim if @shifts.size == 0 { result == @columns }
+
   place = row.floor_mod(@shifts.size + 1)
   Axis { ..@columns, offset: @columns.offset + if place == 0 { 0 } else { @shifts[place - 1] } }
 }
@@ -237,13 +242,27 @@ pub fn Grid.grout_in(self, rect: Rect) -> Int {
     (x, y) => Int(rect.holds(x, y) and not @is_tiled(x, y)),
     (x, y) => Int(rect.holds(x, y)),
   )
-  var tiled = 0
-  for row in @rows.first_after(rect.bottom)..@rows.last_before(rect.top) + 1 {
-    tiled += @columns_in(row).tiled_length(rect.left, rect.right)
+  rect.area() - @tiled_area(rect)
+}
+
+fn Grid.tiled_area(self, rect: Rect) -> Int {
+  proved require not rect.is_empty()
+  claim never panics
+  claim result == cells.total((x, y) => Int(rect.holds(x, y) and @is_tiled(x, y)))
+
+  (first, last) = (@rows.first_after(rect.bottom), @rows.last_before(rect.top))
+  proof rows_have_every_tile(self, rect)
+  var area = 0
+  for row in first..last + 1 {
+    invariant area == @tiled_below(rect, @rows.edge(row))
+
+    proof tiles_are_in_order(@rows, first, row, last)
+    proof row_adds_its_tiles(self, rect, row)
+    area += @columns_in(row).tiled_length(rect.left, rect.right)
       * @rows.length_between(row, rect.bottom, rect.top)
   }
 
-  rect.area() - tiled
+  area
 }
 
 pub spec fn Grid.grout_cells(self, rect: Rect) -> Int {

@@ -1,7 +1,7 @@
 // Lays the tiles at the best position of the grid, and accounts for the whole room.
 import ./cells
 import ./floor { Floor }
-import ./grid { Grid, max_index, one_repeat, tiles_are_in_order }
+import ./grid { Grid, max_index, one_repeat, one_row, tiles_are_in_order }
 import ./plan { Plan, is_on_site, max_length }
 import ./rect { Coordinate, Rect }
 import ./region {
@@ -256,6 +256,7 @@ fn lay(floor: Floor, grid: Grid) -> Layout {
     }
 
     proof one_repeat(grid.rows, row)
+    proof one_row(grid, row)
     proof tiles_are_in_order(grid.rows, first_row, row, last_row)
     columns = grid.columns_in(row)
     (first_column, last_column) = (columns.first_after(box.left), columns.last_before(box.right))

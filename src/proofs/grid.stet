@@ -11,25 +11,84 @@ pub proof fn one_repeat(axis: Axis, index: Int) {
   }
 }
 
-proof fn tiled_cells_multiply(grid: Grid, rect: Rect) {
-  require not rect.is_empty()
-  claim cells.total((x, y) => Int(rect.holds(x, y) and grid.is_tiled(x, y)))
-    == (grid.columns.tile_before(rect.right) - grid.columns.tile_before(rect.left))
-      * (grid.rows.tile_before(rect.top) - grid.rows.tile_before(rect.bottom))
-
-  prove every x in rect.left..rect.right {
-    grid.columns.tile_before(x + 1) == grid.columns.tile_before(x) + Int(grid.columns.is_tiled(x))
+// A row has the same columns all the way up, and so does the joint above it.
+pub proof fn one_row(grid: Grid, row: Index) {
+  claim every y in grid.rows.edge(row)..grid.rows.edge(row + 1) {
+    grid.course_at(y) == grid.course(row)
   }
 
-  // And likewise from bottom to top.
-  prove every y in rect.bottom..rect.top {
-    grid.rows.tile_before(y + 1) == grid.rows.tile_before(y) + Int(grid.rows.is_tiled(y))
+  prove every y in grid.rows.edge(row)..grid.rows.edge(row + 1) { grid.rows.index_at(y) == row }
+}
+
+// How many of the rectangle's cells are on a tile, and lower than `top`.
+spec fn Grid.tiled_below(self, rect: Rect, top: Int) -> Int {
+  opaque
+
+  claim 0 <= result <= cells.most
+
+  proof cells.count_is_bounded((x, y) => Int(rect.holds(x, y) and y < top and @is_tiled(x, y)))
+
+  cells.total((x, y) => Int(rect.holds(x, y) and y < top and @is_tiled(x, y)))
+}
+
+proof fn rows_have_every_tile(grid: Grid, rect: Rect) {
+  spec bottom = grid.rows.edge(grid.rows.first_after(rect.bottom))
+  spec top = grid.rows.edge(grid.rows.last_before(rect.top) + 1)
+  claim grid.tiled_below(rect, bottom) == 0
+  claim grid.tiled_below(rect, top)
+    == cells.total((x, y) => Int(rect.holds(x, y) and grid.is_tiled(x, y)))
+
+  cells.total_of_steps(
+    (x, y) => Int(rect.holds(x, y) and y < bottom and grid.is_tiled(x, y)),
+    _ => 0,
+    _ => 0,
+  )
+  cells.totals_match(
+    (x, y) => Int(rect.holds(x, y) and y < top and grid.is_tiled(x, y)),
+    (x, y) => Int(rect.holds(x, y) and grid.is_tiled(x, y)),
+  )
+}
+
+proof fn row_adds_its_tiles(grid: Grid, rect: Rect, row: Index) {
+  spec (columns, start, next) = (grid.course(row), grid.rows.edge(row), grid.rows.edge(row + 1))
+
+  require not rect.is_empty(), start < rect.top, rect.bottom < start + grid.rows.tile
+
+  claim grid.tiled_below(rect, next)
+    == grid.tiled_below(rect, start)
+      + (columns.tile_before(rect.right) - columns.tile_before(rect.left)) * grid.rows.length_kept(
+        row, rect.bottom, rect.top,
+      )
+
+  band = Rect {
+    ..rect,
+    bottom: max(start, rect.bottom),
+    top: min(start + grid.rows.tile, rect.top),
+  }
+
+  one_repeat(grid.rows, row)
+  one_row(grid, row)
+  tiled_cells_multiply(columns, band)
+  cells.totals_add(
+    (x, y) => Int(rect.holds(x, y) and y < start and grid.is_tiled(x, y)),
+    (x, y) => Int(band.holds(x, y) and columns.is_tiled(x)),
+    (x, y) => Int(rect.holds(x, y) and y < next and grid.is_tiled(x, y)),
+  )
+}
+
+proof fn tiled_cells_multiply(columns: Axis, band: Rect) {
+  require not band.is_empty()
+  claim cells.total((x, y) => Int(band.holds(x, y) and columns.is_tiled(x)))
+    == (columns.tile_before(band.right) - columns.tile_before(band.left)) * (band.top - band.bottom)
+
+  prove every x in band.left..band.right {
+    columns.tile_before(x + 1) == columns.tile_before(x) + Int(columns.is_tiled(x))
   }
 
   cells.total_of_steps(
-    (x, y) => Int(rect.holds(x, y) and grid.is_tiled(x, y)),
-    x => grid.columns.tile_before(max(rect.left, min(x, rect.right))),
-    y => grid.rows.tile_before(max(rect.bottom, min(y, rect.top))),
+    (x, y) => Int(band.holds(x, y) and columns.is_tiled(x)),
+    x => columns.tile_before(max(band.left, min(x, band.right))),
+    y => max(band.bottom, min(y, band.top)),
   )
 }
 

@@ -139,7 +139,8 @@ proof fn every_grid_meets_a_real_floor(plan: Plan) {
       meets_floor(tiles, plan)
     }
   } by {
-    (x, y) = (tiles.columns.next_tiled(left), tiles.rows.next_tiled(bottom))
+    y = tiles.rows.next_tiled(bottom)
+    x = tiles.course_at(y).next_tiled(left)
     prove tiles.is_tiled(x, y)
   }
 }
