@@ -4,7 +4,7 @@
 // is part of a way through the floor. That lets us measure the floor once, and then tell how narrow
 // the pieces would be at any position of the grid without cutting them.
 import ./cells
-import ./grid { Grid, Index }
+import ./grid { Grid, Index, tiles_are_in_order }
 import ./rect { Point, Rect }
 import ./region { is_part_of, is_region, layers, reaches_across, reaches_up }
 
@@ -149,7 +149,23 @@ pub fn Span.shortest_cut(self, grid: Grid) -> Cut? {
   }
 }
 
+// If there's a cut, its tile really has that length of the span.
+pub spec fn Span.has_cut(self, grid: Grid, found: Cut?) -> Bool {
+  if found is some(cut) { @length_in(grid, cut.column, cut.row) == cut.length } else { true }
+}
+
+// No tile of this row cuts the span shorter.
+spec fn Span.is_no_shorter_in(self, grid: Grid, row: Int, found: Cut?) -> Bool {
+  every column: Int {
+    if @length_in(grid, column, row) is some(length) { found is some(cut) and cut.length <= length }
+  }
+}
+
 fn cut_across(strip: Rect, grid: Grid) -> Cut? {
+  spec span = Span.across(strip)
+  claim span.has_cut(grid, result)
+  claim every row: Int { span.is_no_shorter_in(grid, row, result) }
+
   first = try grid.rows.first_between(strip.bottom, strip.top)
   var shortest = cut_across_in_row(strip, grid, first)
   if not grid.is_staggered() { return shortest }
@@ -157,19 +173,46 @@ fn cut_across(strip: Rect, grid: Grid) -> Cut? {
   // After one repeat of the pattern, the rows make the same cuts again.
   end = min(grid.rows.last_before(strip.top) + 1, first + grid.pattern_size())
   for row in first + 1..end {
+    invariant span.has_cut(grid, shortest)
+    invariant every done in first..row { span.is_no_shorter_in(grid, done, shortest) }
+
     shortest = shorter(shortest, cut_across_in_row(strip, grid, row))
+  }
+
+  prove every row: Int { span.is_no_shorter_in(grid, row, shortest) } by {
+    if grid.rows.length_kept(row, strip.bottom, strip.top) > 0 {
+      twin = grid.first_like(row, first)
+      tiles_are_in_order(grid.rows, first, twin, row)
+      prove twin < end and grid.rows.length_kept(twin, strip.bottom, strip.top) > 0
+      prove every column: Int {
+        span.length_in(grid, column, row) == span.length_in(grid, column, twin)
+      }
+
+      prove span.is_no_shorter_in(grid, twin, shortest)
+    }
   }
 
   shortest
 }
 
 fn cut_across_in_row(strip: Rect, grid: Grid, row: Index) -> Cut? {
+  proved require grid.rows.length_kept(row, strip.bottom, strip.top) > 0
+  claim Span.across(strip).has_cut(grid, result)
+  claim Span.across(strip).is_no_shorter_in(grid, row, result)
+
   columns = grid.columns_in(row)
   column = try columns.shortest_tile(strip.left, strip.right)
   Cut { column, row, length: columns.length_between(column, strip.left, strip.right) }
 }
 
 fn cut_up(strip: Rect, grid: Grid) -> Cut? {
+  claim Span.up(strip).has_cut(grid, result)
+  claim every row: Int {
+    if grid.rows.length_kept(row, strip.bottom, strip.top) < grid.rows.tile {
+      Span.up(strip).is_no_shorter_in(grid, row, result)
+    }
+  }
+
   if grid.is_staggered() {
     return shorter(
       cut_up_in_row(strip, grid, grid.rows.first_after(strip.bottom)),

@@ -16,6 +16,7 @@ pub proof fn measure_is_not_too_high(
   claim narrowest_cut(found, tiles) <= way.length()
 
   unfold way.is_through(piece)
+  (column, row) = tiles.indexes_of(tile)
 
   if way is :across(run) {
     y = run.bottom
@@ -31,9 +32,8 @@ pub proof fn measure_is_not_too_high(
       prove max(tile.left, strip.left) == run.left and min(tile.right, strip.right) == run.right
 
       // So the tile meets the strip both ways, and the search saw a cut that's no longer.
-      grid.no_tile_is_cut_shorter(tiles.rows, tile.bottom, tile.top, strip.bottom, strip.top)
-      grid.no_tile_is_cut_shorter(tiles.columns, tile.left, tile.right, strip.left, strip.right)
-      prove span.cut_width(tiles) is some(width) and width <= way.length()
+      prove span.length_in(tiles, column, row) == way.length()
+      no_tile_is_cut_shorter(found, span, tiles, column, row)
     }
   }
 
@@ -53,15 +53,22 @@ pub proof fn measure_is_not_too_high(
       prove max(tile.bottom, strip.bottom) == run.bottom and min(tile.top, strip.top) == run.top
 
       // So the tile meets the strip both ways, and the search saw a cut that's no longer.
-      grid.no_tile_is_cut_shorter(tiles.rows, tile.bottom, tile.top, strip.bottom, strip.top)
-      grid.no_tile_is_cut_shorter(tiles.columns, tile.left, tile.right, strip.left, strip.right)
-      prove span.cut_width(tiles) is some(width) and width <= way.length()
+      prove span.length_in(tiles, column, row) == way.length()
+      no_tile_is_cut_shorter(found, span, tiles, column, row)
     }
   }
 
   if way is :neck(box, width) {
     neck_of_piece_is_in_floor(box, piece, tile, floor)
-    prove way.cut_width(tiles) == width
+    prove way.length_in(tiles, column, row) == width
+    if width < tiles.whole_width() { no_tile_is_cut_shorter(found, way, tiles, column, row) }
+  }
+}
+
+proof fn no_tile_is_cut_shorter(found: [Span], span: Span, tiles: Grid, column: Index, row: Index) {
+  require found.has(span)
+  claim if span.length_in(tiles, column, row) is some(length) {
+    narrowest_cut(found, tiles) <= length
   }
 }
 
@@ -85,52 +92,59 @@ proof fn neck_of_piece_is_in_floor(box: Rect, piece: [Rect], tile: Rect, floor: 
   }
 }
 
-// A cell of the floor, in the tile where this span is cut narrowest.
-pub spec fn Span.narrowest_at(self, floor: [Rect], tiles: Grid) -> (Int, Int) {
-  require @is_through(floor), @cut_width(tiles) is not none
+// The first cell of the floor that the span has in the cut's tile.
+pub spec fn Span.first_cell(self, cut: Cut, floor: [Rect], tiles: Grid) -> (Int, Int) {
+  require @is_through(floor), @has_cut(tiles, cut)
   claim layers(floor, result.0, result.1) > 0 and tiles.is_tiled(result.0, result.1)
+  claim every tile: Rect {
+    if tiles.is_tile(tile) and tile.holds(result.0, result.1) {
+      tiles.is_tile_at(tile, cut.column, cut.row)
+    }
+  }
 
   proof unfold @is_through(floor)
 
-  match self {
-    :across(strip) | :up(strip) => (
-      tiles.columns.shortest_at(strip.left, strip.right),
-      tiles.rows.shortest_at(strip.bottom, strip.top),
-    )
-    :neck(box, _) =>
-      (box.left, if layers(floor, box.left, box.bottom) > 0 { box.bottom } else { box.top - 1 })
+  box = @box()
+  x = max(box.left, tiles.course(cut.row).edge(cut.column))
+  y = if self is :neck(_, _) and layers(floor, box.left, box.bottom) == 0 {
+    box.top - 1
+  } else {
+    max(box.bottom, tiles.rows.edge(cut.row))
   }
+
+  proof grid.one_tile_holds(tiles, cut.column, cut.row, x, y)
+  (x, y)
 }
 
 // The piece there has a way through it that's just as long as the search's measure of the span.
 pub proof fn measure_is_not_too_low(
   span: Span,
+  cut: Cut,
   piece: [Rect],
   tile: Rect,
   floor: [Rect],
   tiles: Grid,
 ) {
-  require span.is_through(floor), span.cut_width(tiles) is not none
+  require span.is_through(floor), span.has_cut(tiles, cut)
   require tiles.is_tile(tile), is_part_of(piece, tile, floor)
-  require layers(piece, span.narrowest_at(floor, tiles).0, span.narrowest_at(floor, tiles).1) > 0
-  claim any way: Span {
-    way.is_through(piece) and span.cut_width(tiles) == way.length()
-  }
+  require layers(piece, span.first_cell(cut, floor, tiles).0, span.first_cell(cut, floor, tiles).1)
+    > 0
+  claim any way: Span { way.is_through(piece) and way.length() == cut.length }
 
-  (x, y) = span.narrowest_at(floor, tiles)
+  (x, y) = span.first_cell(cut, floor, tiles)
   unfold span.is_through(floor)
   prove every u: Int, v: Int {
     if layers(piece, u, v) > 0 { tile.holds(u, v) and layers(floor, u, v) > 0 }
   }
 
-  prove tile.holds(x, y)
+  prove tile.holds(x, y) and tiles.is_tile_at(tile, cut.column, cut.row)
   if span is :across(strip) {
     run = Rect { left: x, bottom: y, right: min(tile.right, strip.right), top: y + 1 }
     prove region.is_run(floor, strip.left, strip.right, y)
     region.has_all_or_none(piece, tile, floor, run)
     prove region.is_run(piece, run.left, run.right, y)
     unfold Span.across(run).is_through(piece)
-    prove Span.across(run).is_through(piece) and span.cut_width(tiles) == Span.across(run).length()
+    prove Span.across(run).is_through(piece) and cut.length == Span.across(run).length()
   }
 
   if span is :up(strip) {
@@ -139,13 +153,13 @@ pub proof fn measure_is_not_too_low(
     region.has_all_or_none(piece, tile, floor, run)
     prove region.is_upright_run(piece, x, run.bottom, run.top)
     unfold Span.up(run).is_through(piece)
-    prove Span.up(run).is_through(piece) and span.cut_width(tiles) == Span.up(run).length()
+    prove Span.up(run).is_through(piece) and cut.length == Span.up(run).length()
   }
 
   if span is :neck(box, _) {
     neck_of_floor_is_in_piece(box, piece, tile, floor)
     unfold span.is_through(piece)
-    prove span.is_through(piece) and span.cut_width(tiles) == span.length()
+    prove span.is_through(piece) and cut.length == span.length()
   }
 }
 

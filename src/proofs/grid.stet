@@ -20,6 +20,21 @@ pub proof fn one_row(grid: Grid, row: Index) {
   prove every y in grid.rows.edge(row)..grid.rows.edge(row + 1) { grid.rows.index_at(y) == row }
 }
 
+// The first row, from `lowest` up, that has the same place in the pattern as this one.
+pub spec fn Grid.first_like(self, row: Int, lowest: Int) -> Int {
+  opaque
+
+  claim lowest <= result <= lowest + @shifts.size and @course(result) == @course(row)
+  claim if lowest <= row { result <= row }
+
+  twin = lowest + (row - lowest).floor_mod(@shifts.size + 1)
+  prove twin.floor_mod(@shifts.size + 1) == row.floor_mod(@shifts.size + 1) by {
+    cases @shifts.size
+  }
+
+  twin
+}
+
 // How many of the rectangle's cells are on a tile, and lower than `top`.
 spec fn Grid.tiled_below(self, rect: Rect, top: Int) -> Int {
   opaque
@@ -92,6 +107,27 @@ proof fn tiled_cells_multiply(columns: Axis, band: Rect) {
   )
 }
 
+// The column and the row of a tile.
+pub spec fn Grid.indexes_of(self, tile: Rect) -> (Int, Int) {
+  opaque
+
+  require @is_tile(tile)
+  claim result.0.abs() <= max_index and result.1.abs() <= max_index
+  claim @is_tile_at(tile, result.0, result.1)
+
+  row = @rows.index_at(tile.bottom)
+  proof tiles_are_apart(@rows, tile.bottom, tile.bottom, tile.top)
+  proof tiles_are_apart(@course(row), tile.left, tile.left, tile.right)
+  (@course(row).index_at(tile.left), row)
+}
+
+pub spec fn Grid.is_tile_at(self, tile: Rect, column: Int, row: Int) -> Bool {
+  tile.left == @course(row).edge(column)
+    and tile.right == tile.left + @columns.tile
+    and tile.bottom == @rows.edge(row)
+    and tile.top == tile.bottom + @rows.tile
+}
+
 // A tile is where its cells say that it is.
 pub proof fn tiles_are_apart(axis: Axis, at: Coordinate, start: Int, end: Int) {
   claim if axis.is_tile(start, end) and start <= at < end {
@@ -99,48 +135,22 @@ pub proof fn tiles_are_apart(axis: Axis, at: Coordinate, start: Int, end: Int) {
   }
 }
 
-pub proof fn no_tile_is_cut_shorter(
-  axis: Axis,
-  start: Int,
-  end: Int,
-  from: Coordinate,
-  to: Coordinate,
-) {
-  spec kept = min(end, to) - max(start, from)
-  claim if axis.is_tile(start, end) and kept > 0 {
-    axis.shortest_cut(from, to) is some(length) and length <= kept
-  }
-
-  if axis.is_tile(start, end) and kept > 0 {
-    at = max(start, from)
-    prove axis.length_kept(axis.index_at(at), from, to) == kept
-  }
-}
-
-// The first cell of the shortest cut between `from` and `to`.
-pub spec fn Axis.shortest_at(self, from: Coordinate, to: Coordinate) -> Int {
-  opaque
-
-  require @shortest_cut(from, to) is not none
-  claim from <= result < to and @is_tiled(result)
-  claim every start: Int, end: Int {
-    if @is_tile(start, end) and start <= result < end {
-      result == max(start, from) and @shortest_cut(from, to) == min(end, to) - result
-    }
-  }
-
-  (first, last) = (@index_at(from + @joint), @index_at(to - 1))
-  index = if @shortest_cut(from, to) == @length_kept(first, from, to) { first } else { last }
-  at = max(@edge(index), from)
-  proof one_repeat(self, index)
-  proof tiles_are_apart(self, at, @edge(index), @edge(index) + @tile)
-  prove every start: Int, end: Int {
-    if @is_tile(start, end) and start <= at < end { start == @edge(index) and end == start + @tile }
+// A cell of the tile at this column and row is on no other tile.
+pub proof fn one_tile_holds(grid: Grid, column: Index, row: Index, x: Coordinate, y: Coordinate) {
+  require 0 <= x - grid.course(row).edge(column) < grid.columns.tile
+  require 0 <= y - grid.rows.edge(row) < grid.rows.tile
+  claim grid.is_tiled(x, y)
+  claim every tile: Rect {
+    if grid.is_tile(tile) and tile.holds(x, y) { grid.is_tile_at(tile, column, row) }
   } by {
-    tiles_are_apart(self, at, start, end)
+    tiles_are_apart(grid.rows, y, tile.bottom, tile.top)
+    tiles_are_apart(grid.course(row), x, tile.left, tile.right)
   }
 
-  at
+  one_row(grid, row)
+  one_repeat(grid.rows, row)
+  one_repeat(grid.course(row), column)
+  prove grid.rows.index_at(y) == row and grid.course(row).index_at(x) == column
 }
 
 // The first cell from here on that's on a tile.

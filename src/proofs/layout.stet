@@ -98,19 +98,20 @@ pub proof fn measure_is_true(layout: Layout, floor: [Rect], spans: [width.Span])
     }
   }
 
-  if spans.first_where(span => span.cut_width(layout.grid) == measure) is some(span) {
-    some_tile_is_as_narrow(layout, floor, span)
+  if spans.first_where(span => span.cut_width(layout.grid) == measure) is some(span)
+      and span.shortest_cut(layout.grid) is some(cut) {
+    some_tile_is_as_narrow(layout, floor, span, cut)
   }
 }
 
-proof fn some_tile_is_as_narrow(layout: Layout, floor: [Rect], span: width.Span) {
-  require layout.is_laid_on(floor), span.is_through(floor), span.cut_width(layout.grid) is not none
-  claim span.cut_width(layout.grid) is some(cut) and layout.narrowest() <= cut
+proof fn some_tile_is_as_narrow(layout: Layout, floor: [Rect], span: width.Span, cut: width.Cut) {
+  require layout.is_laid_on(floor), span.is_through(floor), span.has_cut(layout.grid, cut)
+  claim layout.narrowest() <= cut.length
 
-  (x, y) = span.narrowest_at(floor, layout.grid)
+  (x, y) = span.first_cell(cut, floor, layout.grid)
   prove layout.tiles_on(x, y) > 0
   if layout.pieces.first_where(piece => layers(piece.parts, x, y) > 0) is some(piece) {
-    width.measure_is_not_too_low(span, piece.parts, piece.tile, floor, layout.grid)
+    width.measure_is_not_too_low(span, cut, piece.parts, piece.tile, floor, layout.grid)
   } else if layout.whole.first_where(tile => tile.holds(x, y)) is some(tile) {
     prove every u: Int, v: Int {
       if tile.holds(u, v) {
@@ -118,7 +119,7 @@ proof fn some_tile_is_as_narrow(layout: Layout, floor: [Rect], span: width.Span)
       }
     }
 
-    width.measure_is_not_too_low(span, [tile], tile, floor, layout.grid)
+    width.measure_is_not_too_low(span, cut, [tile], tile, floor, layout.grid)
     width.ways_through_a_rectangle(tile)
   } else {
     prove pieces_on(layout.pieces, x, y) == 0
