@@ -3,12 +3,12 @@
 // The grid repeats, so sliding it by one tile and one joint in each direction covers every
 // position. That's 36 million positions for a tile of 600 mm, and nearly all of them are ruled out
 // by what their columns alone, or their rows alone, would cut.
-import ./grid { Axis, Grid, Offset }
-import ./plan { Length, Plan, Side }
-import ./rect { Coordinate }
-import ./width { Span, narrowest_cut }
+import ./grid { Axis, Grid, Offset, rows_slide_together }
+import ./plan { Length, Plan, Side, max_length }
+import ./rect { Coordinate, Rect }
+import ./width { Span, narrowest_cut, no_tile_is_cut_shorter }
 
-part staggered
+part staggered, proofs/search
 
 type Direction = across | up
 
@@ -47,10 +47,23 @@ pub fn best_grid(plan: Plan, floor: [Span]) -> Grid {
 
   columns = slides(floor, :across, plan.tile_width, plan.joint)
   rows = slides(floor, :up, plan.tile_height, plan.joint)
-  first_best(floor, plan.joint, columns, rows)
+  best = first_best(floor, plan.joint, columns, rows)
+  prove every x in 0..plan.tile_width + plan.joint {
+    every y in 0..plan.repeat_height() {
+      narrowest_cut(floor, grid_at(plan, x, y)) <= narrowest_cut(floor, best)
+    }
+  } by {
+    if columns.first_where(slide => slide.axis.offset == x) is some(column)
+        and rows.first_where(slide => slide.axis.offset == y) is some(row) {
+      prove identical(grid_at(plan, x, y), Grid { columns: column.axis, rows: row.axis })
+    }
+  }
+
+  best
 }
 
 fn first_best(floor: [Span], joint: Length, columns: [Slide], rows: [Slide]) -> Grid {
+  proved require every column in columns { column.axis.offset <= 2 * max_length }
   proved require every column in columns {
     every row in rows {
       narrowest_cut(floor, Grid { columns: column.axis, rows: row.axis })
@@ -58,6 +71,7 @@ fn first_best(floor: [Span], joint: Length, columns: [Slide], rows: [Slide]) -> 
     }
   }
 
+  claim not result.is_staggered()
   claim columns.any(column => column.axis == result.columns)
     and rows.any(row => row.axis == result.rows)
   claim every column in columns {
@@ -189,6 +203,7 @@ fn cuts_key(cuts: [Int]) -> List<Int> { cuts.sorted().map(length => -length) }
 // The shortest cut that this axis makes, wherever the tiles of the other direction go.
 fn ceiling(floor: [Span], direction: Direction, axis: Axis) -> Int {
   claim never panics
+  claim result <= axis.tile
   claim every grid: Grid {
     if is_part_of(axis, direction, grid) { narrowest_cut(floor, grid) <= result }
   }
@@ -198,6 +213,7 @@ fn ceiling(floor: [Span], direction: Direction, axis: Axis) -> Int {
     if is_avoidable(span, axis.joint) { continue }
     stretch = stretch_of(span, direction) else continue
     length = axis.shortest_cut(stretch.from, stretch.to) else continue
+    proof cut_is_unavoidable(floor, span, direction, axis, stretch, length)
     shortest = min(shortest, length)
   }
 

@@ -20,6 +20,12 @@ pub proof fn one_row(grid: Grid, row: Index) {
   prove every y in grid.rows.edge(row)..grid.rows.edge(row + 1) { grid.rows.index_at(y) == row }
 }
 
+pub proof fn rows_slide_together(grid: Grid, slid: Grid, row: Int) {
+  require slid.shifts == grid.shifts
+  claim slid.course(row).offset - grid.course(row).offset
+    == slid.columns.offset - grid.columns.offset
+}
+
 // The first row, from `lowest` up, that has the same place in the pattern as this one.
 pub spec fn Grid.first_like(self, row: Int, lowest: Int) -> Int {
   opaque
