@@ -106,6 +106,16 @@ pub spec fn is_position(plan: Plan, grid: Grid) -> Bool {
     and 0 <= rows.offset < plan.repeat_height()
 }
 
+// Whether the plan's pattern has this tile, if one in its first row has its corner at x, y. That's
+// worked out from the plan alone, in whole repeats, so it shares no mistake with the Grid.
+pub spec fn is_in_pattern(tile: Rect, plan: Plan, x: Int, y: Int) -> Bool {
+  opaque
+  any at, shift in [0] + plan.shifts {
+    (tile.bottom - y).floor_mod(plan.repeat_height()) == at * (plan.tile_height + plan.joint)
+      and (tile.left - x - shift).floor_mod(plan.tile_width + plan.joint) == 0
+  }
+}
+
 // The gaps, the obstacles and the joints take up the whole room.
 pub type NothingToTile {}
 
@@ -142,6 +152,13 @@ pub fn Layout.best_for(plan: Plan) -> Layout uses nothing {
   claim if succeeds { is_position(plan, result.grid) }
   claim if succeeds {
     result.whole_count == result.whole.size and result.first_whole == result.whole.first()
+  }
+
+  // Every tile, whole or cut, lies just where the pattern puts it, however many repeats away.
+  claim if succeeds {
+    (x, y) = (result.grid.columns.offset, result.grid.rows.offset)
+    (every tile in result.whole { is_in_pattern(tile, plan, x, y) })
+      and every piece in result.pieces { is_in_pattern(piece.tile, plan, x, y) }
   }
 
   // No tile, whole or cut, enters a gap or an obstacle, or lies outside the room.
@@ -199,6 +216,7 @@ pub fn Layout.best_for(plan: Plan) -> Layout uses nothing {
   proof is_bare_if_it_misses_the_floor(plan, floor.tileable, layout)
   if layout.whole_count == 0 and layout.pieces.is_empty() { fail NothingToTile {} }
 
+  proof no_row_drifts(plan, layout.grid)
   proof whole_tiles_are_on_the_floor(layout, floor.tileable)
   proof no_layout_is_wider(plan, floor.tileable, spans, layout)
   proof narrowest_is_as_measured(layout, floor.tileable, spans)

@@ -146,6 +146,30 @@ proof fn every_grid_meets_a_real_floor(plan: Plan) {
   }
 }
 
+proof fn no_row_drifts(plan: Plan, tiles: Grid) {
+  require is_position(plan, tiles)
+  claim every tile: Rect {
+    if tiles.is_tile(tile) {
+      is_in_pattern(tile, plan, tiles.columns.offset, tiles.rows.offset)
+    }
+  } by {
+    if tiles.is_tile(tile) {
+      (column, row) = tiles.indexes_of(tile)
+      (count, pitch, rise) = (plan.shifts.size + 1, tiles.columns.pitch(), tiles.rows.pitch())
+      (repeats, at) = (row.floor_div(count), row.floor_mod(count))
+      shift = ([0] + plan.shifts)[at]
+      unfold tiles.course(row)
+      remainder_is(tile.bottom - tiles.rows.offset, plan.repeat_height(), repeats, at * rise)
+      remainder_is(tile.left - tiles.columns.offset - shift, pitch, column, 0)
+    }
+  }
+}
+
+proof fn remainder_is(distance: Int, repeat: Int, times: Int, rest: Int) {
+  require distance == times * repeat + rest, 0 <= rest < repeat
+  claim distance.floor_mod(repeat) == rest
+}
+
 proof fn is_bare_if_it_misses_the_floor(plan: Plan, floor: [Rect], layout: Layout) {
   require layout.is_laid_on(floor)
   require every x: Int, y: Int { layers(floor, x, y) == Int(plan.is_tileable(x, y)) }
