@@ -264,7 +264,6 @@ fn Grid.tiled_area(self, rect: Rect) -> Int {
   for row in first..last + 1 {
     invariant area == @tiled_below(rect, @rows.edge(row))
 
-    proof tiles_are_in_order(@rows, first, row, last)
     proof row_adds_its_tiles(self, rect, row)
     area += @columns_in(row).tiled_length(rect.left, rect.right)
       * @rows.length_between(row, rect.bottom, rect.top)

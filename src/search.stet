@@ -52,11 +52,6 @@ pub fn best_grid(plan: Plan, floor: [Span]) -> Grid {
     every y in 0..plan.repeat_height() {
       narrowest_cut(floor, grid_at(plan, x, y)) <= narrowest_cut(floor, best)
     }
-  } by {
-    if columns.first_where(slide => slide.axis.offset == x) is some(column)
-        and rows.first_where(slide => slide.axis.offset == y) is some(row) {
-      prove identical(grid_at(plan, x, y), Grid { columns: column.axis, rows: row.axis })
-    }
   }
 
   best

@@ -33,15 +33,12 @@ fn first_widest(plan: Plan, floor: [Span]) -> Grid {
     List.filled_by(best.pattern_size(), _ => List.filled(plan.tile_width + plan.joint, 0))
   for done, height in heights {
     invariant is_slid(plan, best) and to_beat == narrowest_cut(floor, best)
-    invariant are_suspects(plan, suspects)
     invariant every earlier in heights[..done] {
       are_no_better(plan, floor, earlier.axis, plan.shifts.size + 1, to_beat)
     }
 
     spec to_beat_before = to_beat
     for place in 0..best.pattern_size() {
-      invariant is_slid(plan, best) and to_beat == narrowest_cut(floor, best)
-      invariant are_suspects(plan, suspects)
       invariant to_beat >= to_beat_before
       invariant are_no_better(plan, floor, height.axis, place, to_beat)
 
@@ -69,12 +66,6 @@ spec fn are_no_better(plan: Plan, floor: [Span], rows: Axis, count: Int, width: 
     y = rows.edge(place)
     0 <= y < plan.repeat_height() and is_no_better_at(plan, floor, y, width)
   }
-}
-
-// There's one for each x, in each row of the pattern.
-spec fn are_suspects(plan: Plan, suspects: [List<Int>]) -> Bool {
-  suspects.size == plan.shifts.size + 1
-    and every row in suspects { row.size == plan.tile_width + plan.joint }
 }
 
 // The best position with the pattern's first row at y, or none if its narrowest piece is no wider
@@ -178,8 +169,6 @@ fn spoils_for(span: Span, grid: Grid, width: Int) -> Jump? {
   } by {
     if slid.is_just_past(grid, distance) {
       rows_slide_together(grid, slid, cut.row)
-      prove slid.course(cut.row).edge(cut.column)
-        == start + slid.columns.offset - grid.columns.offset
       prove span.length_in(slid, cut.column, cut.row) is some(length) and length <= width
     }
   }

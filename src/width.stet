@@ -173,7 +173,6 @@ fn cut_across(strip: Rect, grid: Grid) -> Cut? {
   // After one repeat of the pattern, the rows make the same cuts again.
   end = min(grid.rows.last_before(strip.top) + 1, first + grid.pattern_size())
   for row in first + 1..end {
-    invariant span.has_cut(grid, shortest)
     invariant every done in first..row { span.is_no_shorter_in(grid, done, shortest) }
 
     shortest = shorter(shortest, cut_across_in_row(strip, grid, row))
@@ -183,12 +182,12 @@ fn cut_across(strip: Rect, grid: Grid) -> Cut? {
     if grid.rows.length_kept(row, strip.bottom, strip.top) > 0 {
       twin = grid.first_like(row, first)
       tiles_are_in_order(grid.rows, first, twin, row)
+
+      // Any row that crosses the strip has a twin that does too, and that was tried.
       prove twin < end and grid.rows.length_kept(twin, strip.bottom, strip.top) > 0
       prove every column: Int {
         span.length_in(grid, column, row) == span.length_in(grid, column, twin)
       }
-
-      prove span.is_no_shorter_in(grid, twin, shortest)
     }
   }
 

@@ -138,7 +138,6 @@ pub proof fn measure_is_not_too_low(
   claim any way: Span { way.is_through(piece) and way.length() == cut.length }
 
   (x, y) = span.first_cell(cut, floor, tiles)
-  unfold span.is_through(floor)
   prove every u: Int, v: Int {
     if layers(piece, u, v) > 0 { tile.holds(u, v) and layers(floor, u, v) > 0 }
   }
@@ -146,25 +145,25 @@ pub proof fn measure_is_not_too_low(
   prove tile.holds(x, y) and tiles.is_tile_at(tile, cut.column, cut.row)
   if span is :across(strip) {
     run = Rect { left: x, bottom: y, right: min(tile.right, strip.right), top: y + 1 }
-    prove region.is_run(floor, strip.left, strip.right, y)
     region.has_all_or_none(piece, tile, floor, run)
-    prove region.is_run(piece, run.left, run.right, y)
-    unfold Span.across(run).is_through(piece)
     prove Span.across(run).is_through(piece) and cut.length == Span.across(run).length()
   }
 
   if span is :up(strip) {
     run = Rect { left: x, bottom: y, right: x + 1, top: min(tile.top, strip.top) }
-    prove region.is_upright_run(floor, x, strip.bottom, strip.top)
     region.has_all_or_none(piece, tile, floor, run)
     prove region.is_upright_run(piece, x, run.bottom, run.top)
     unfold Span.up(run).is_through(piece)
+
+    // As above, that run is the way through the piece.
     prove Span.up(run).is_through(piece) and cut.length == Span.up(run).length()
   }
 
   if span is :neck(box, _) {
     neck_of_floor_is_in_piece(box, piece, tile, floor)
     unfold span.is_through(piece)
+
+    // Here it's the neck itself.
     prove span.is_through(piece) and cut.length == span.length()
   }
 }

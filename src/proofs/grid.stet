@@ -16,8 +16,6 @@ pub proof fn one_row(grid: Grid, row: Index) {
   claim every y in grid.rows.edge(row)..grid.rows.edge(row + 1) {
     grid.course_at(y) == grid.course(row)
   }
-
-  prove every y in grid.rows.edge(row)..grid.rows.edge(row + 1) { grid.rows.index_at(y) == row }
 }
 
 pub proof fn rows_slide_together(grid: Grid, slid: Grid, row: Int) {
@@ -63,10 +61,6 @@ proof fn rows_have_every_tile(grid: Grid, rect: Rect) {
     (x, y) => Int(rect.holds(x, y) and y < bottom and grid.is_tiled(x, y)),
     _ => 0,
     _ => 0,
-  )
-  cells.totals_match(
-    (x, y) => Int(rect.holds(x, y) and y < top and grid.is_tiled(x, y)),
-    (x, y) => Int(rect.holds(x, y) and grid.is_tiled(x, y)),
   )
 }
 
@@ -154,9 +148,7 @@ pub proof fn one_tile_holds(grid: Grid, column: Index, row: Index, x: Coordinate
   }
 
   one_row(grid, row)
-  one_repeat(grid.rows, row)
   one_repeat(grid.course(row), column)
-  prove grid.rows.index_at(y) == row and grid.course(row).index_at(x) == column
 }
 
 // The first cell from here on that's on a tile.

@@ -158,7 +158,6 @@ proof fn no_row_drifts(plan: Plan, tiles: Grid) {
       (count, pitch, rise) = (plan.shifts.size + 1, tiles.columns.pitch(), tiles.rows.pitch())
       (repeats, at) = (row.floor_div(count), row.floor_mod(count))
       shift = ([0] + plan.shifts)[at]
-      unfold tiles.course(row)
       remainder_is(tile.bottom - tiles.rows.offset, plan.repeat_height(), repeats, at * rise)
       remainder_is(tile.left - tiles.columns.offset - shift, pitch, column, 0)
     }

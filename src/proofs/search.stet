@@ -18,7 +18,6 @@ proof fn cut_is_unavoidable(
   } by {
     if is_part_of(axis, direction, grid)
         and axis.shortest_tile(stretch.from, stretch.to) is some(index) {
-      prove axis.length_kept(index, stretch.from, stretch.to) == length
       if span is :across(strip) and grid.rows.first_between(strip.bottom, strip.top) is some(row) {
         no_tile_is_cut_shorter(floor, span, grid, index, row)
       }
