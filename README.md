@@ -1,7 +1,8 @@
 # tile-layout
 
 Positions a tile grid in a room so that the narrowest cut piece is as wide as possible, and lists
-the shape and place of every cut piece. It searches every position, in steps of 0.1 mm.
+the shape and place of every cut piece. It searches every position, in steps of 0.1 mm. The rows may
+be straight or staggered.
 
     stet build                        # writes tmp/main
     tmp/main examples/cloakroom.txt   # or give it the plan on standard input
@@ -22,6 +23,7 @@ and Y runs up, from any origin. Anything after a `#` is a comment.
 | `corner X Y` | One for each corner, in order around the room, either way. |
 | `obstacle X Y WIDTH HEIGHT` | Any number, each from its lower left corner. Overlap them to make other shapes. |
 | `obstacle-gap WIDTH` | The gap around obstacles. If it's left out, it's the same as `gap`. |
+| `stagger SHIFT ...` | One to five shifts, for [staggered rows](#staggered-rows). If it's left out, the rows are straight. |
 
 ## The layout
 
@@ -42,7 +44,8 @@ and Y runs up, from any origin. Anything after a `#` is a comment.
 - **Width** is the piece's thinnest arm, or the diagonal neck between two notches if that's less.
 - A table of areas shows how tiles, grout, gaps and obstacles add up to the room.
 
-**Ties.** Among positions with the same narrowest piece, it prefers the best columns. It takes the
+**Ties, for straight rows.**
+Among positions with the same narrowest piece, it prefers the best columns. It takes the
 shortest cut in each different left-to-right stretch of floor, and makes the shortest of those as
 long as it can, then the next, and so on. If that ties too, it slides a tile to the right from the
 floor's left edge, and takes the first of those positions. Then it chooses the rows in the same way,
@@ -52,7 +55,41 @@ if the rows have to put a joint through a neck that the best columns leave whole
 An ordinary room takes well under a second. A wall that's drawn in steps no larger than a joint, or
 obstacles that nearly touch at their corners, make the time grow with the tile's area: about a second
 for 600 mm, and up to about 20 for slabs of 3 m. Each 40 million tiles add a second, and 1,600
-posts take about 7.
+posts take 7 to 20.
+
+## Staggered rows
+
+A `stagger` line makes a pattern of two to six rows, which repeats up and down. Its first row is
+unshifted, and each shift says how far the next row up lies to the right of that *first* row. So
+`stagger 1/2` is half bond, `stagger 1/3 2/3` climbs in thirds, and `stagger 1/3` alternates.
+
+The pitch is the tile's width plus one joint. A shift is a length from 0 to less than the pitch, or a
+fraction `A/B` of the pitch, with 0 < A < B <= 100, which is rounded down to 0.1 mm.
+
+The whole pattern slides across one pitch and up one whole repeat, so any of its rows may come
+lowest. [examples/hall.txt](examples/hall.txt) has `tile 1200 200` and `stagger 1/3 2/3`, and gives
+[this](examples/hall.out), in part:
+
+    Grid position     a tile's lower left corner at 248.5,553, repeating every 1203 x 609 mm
+    Row starts        row 1 at 248.5, row 2 at 649.5, row 3 at 1050.5, then repeating
+    First whole tile  lower left corner at 649.5,147
+    Narrowest piece   136 mm (piece 1)
+
+- **Grid position** gives a tile in the pattern's first row, and the size of the pattern's repeat.
+- **Row starts** go up from the floor's lowest row, for one repeat. Each is the X of that row's first
+  left edge of a tile at or right of the floor's left edge, which is the least X of all the floor
+  that's left to tile.
+- In each row, column 1 is the first tile that reaches past the floor's left edge.
+
+**Ties** are settled in this order:
+1. The height of the rows, as for straight rows.
+2. The best columns, by each stretch's shortest cut in the rows that really cross it. A stretch with
+   no tile on it counts as the tile's full width.
+3. The earliest row of the pattern as row 1.
+4. The smallest start for row 1.
+
+An ordinary staggered room takes under half a second. The slow plans above can take several times as
+long when they're staggered.
 
 ## How sure it is
 
@@ -60,9 +97,11 @@ The proofs start from the numbers that were read from the plan, and stop at the 
 to the printer. They treat the floor as cells of 0.1 mm by 0.1 mm. Most are claims on
 `Layout.best_for` in src/layout.stet, and their lemmas are in src/proofs.
 
-**Proved, for every plan:**
-- No position of the grid, in steps of 0.1 mm over one repeat each way, would leave a wider
-  narrowest piece than the one that's laid. That's by the pieces that would really be cut.
+**Proved, for every plan, straight or staggered:**
+- No position of the grid or pattern, in steps of 0.1 mm over one repeat each way, would leave a
+  wider narrowest piece than the one that's laid. That's by the pieces that would really be cut.
+- No row drifts. Every tile, whole or cut, is an exact number of repeats from where the grid
+  position and its row's shift put it.
 - A piece's width is the shortest way through it: straight across, straight up, or through a
   diagonal neck.
 - No tile enters a gap or an obstacle, or lies outside the room. That covers the whole tiles, the
@@ -87,13 +126,15 @@ to the printer. They treat the floor as cells of 0.1 mm by 0.1 mm. Most are clai
 - Each edge of an outline starts where the one before it ends. That they always do is only tested.
 
 **Only tested:**
-- Reading the plan, and refusing its other mistakes.
+- Reading the plan, which includes turning a fraction into a shift, and refusing its other mistakes.
 - Which position wins a tie, and that the origin and the order of the corners and obstacles have no
   part in it. The compiler does check that neither time nor chance has one.
 - The order of the pieces, their row and column numbers, and that the first whole tile is the
   leftmost in the lowest row that has one.
+- The row starts.
 - All that's printed, including each piece's place, size and outline.
 
 Random small rooms are compared with a separate model, which cuts the tiles one cell at a time at
-every position. They have alcoves in any wall, negative corners, diagonal necks and pipes. Some are
-written to a file and run through the command, and every word that it prints is checked.
+every position. They have alcoves in any wall, negative corners, diagonal necks, pipes and staggered
+rows. Some are written to a file and run through the command, and every word that it prints is
+checked.
