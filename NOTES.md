@@ -1,7 +1,11 @@
 # Notes
 
 ## Open questions
-None.
+- Should `--short` fold pieces that have the same size, but not the same shape or spacing? Its ticket
+  asks only for "the same size". But a run's line gives one shape and one place to step off from, so
+  it would hide a notch or misplace a piece, against rule 6. For now rule 6 wins, and a run stops at
+  such a piece. That happens with tiles that are notched differently, with equal cuts on the two
+  sides of a post, and with equal cuts that staggered rows shift sideways.
 
 ## Rules that must always hold
 These are as true of a staggered floor as of a straight one.
@@ -13,9 +17,12 @@ These are as true of a staggered floor as of a straight one.
 3. A notched tile counts as only as wide as its thinnest arm.
 4. No tile enters a movement gap or an obstacle, or lies outside the room.
 5. Tiles, grout, gaps and obstacles add up to the whole room, with nothing counted twice.
-6. Every cut piece is listed, with its true shape and place.
+6. Every cut piece is listed, with its true shape and place. With `--short`, each piece of a run has
+   the first one's shape, and lies just one tile and one joint from the one before it.
 7. A mistake in my file is refused, and never turned into a layout.
 8. Every row lies just where my pattern puts it, with no drift from one repeat to the next.
+9. The counts in the short list add up to the number of pieces on the `Tiles` line.
+10. `--short` changes nothing above the list.
 
 ## Other rules
 - The movement gap is left around obstacles too, unless the file sets `obstacle-gap`.
@@ -49,3 +56,6 @@ These are as true of a staggered floor as of a straight one.
 - A fraction needn't be in its lowest terms, may have leading zeros, and may round down to 0.
 - In a staggered tie, stretches of floor are the same if they have the same two ends, at whatever
   heights. Such a stretch counts once, by its shortest cut in any row that crosses any of them.
+- With `--short`, a piece's mirror image, or the piece turned around, is a different shape.
+- In staggered rows, a run up a column goes by the columns' numbers. Equal pieces that lie one above
+  the other aren't folded if their numbers differ.
