@@ -5,7 +5,8 @@
   asks only for "the same size". But a run's line gives one shape and one place to step off from, so
   it would hide a notch or misplace a piece, against rule 6. For now rule 6 wins, and a run stops at
   such a piece. That happens with tiles that are notched differently, with equal cuts on the two
-  sides of a post, and with equal cuts that staggered rows shift sideways.
+  sides of a post, with a floor that's just two cut tiles wide or deep, and with equal cuts that
+  staggered rows shift sideways.
 
 ## Rules that must always hold
 These are as true of a staggered floor as of a straight one.

@@ -50,6 +50,12 @@ pub fn Rect.intersection(self, other: Rect) -> Rect {
 
 pub fn Rect.overlaps(self, other: Rect) -> Bool { not @intersection(other).is_empty() }
 
+// Whether it's the original, moved this far to the right and up.
+pub fn Rect.is_copy(self, original: Rect, right: Int, up: Int) -> Bool {
+  (@left - original.left, @bottom - original.bottom) == (right, up)
+    and (@width(), @height()) == (original.width(), original.height())
+}
+
 pub fn Rect.grown(self, margin: Int) -> Rect {
   Rect {
     left: @left - margin,

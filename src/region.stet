@@ -293,6 +293,20 @@ pub fn upright_strips(region: [Rect]) -> List<Rect> {
   transposed(strips(transposed(region)))
 }
 
+// Whether a region is just the original, moved this far to the right and up.
+pub fn is_copy(region: [Rect], original: [Rect], right: Int, up: Int) -> Bool {
+  proved require is_region(region) and is_region(original)
+
+  (found, wanted) = (strips(region), strips(original))
+  if found.size != wanted.size { return false }
+
+  for at, strip in found {
+    if not strip.is_copy(wanted[at], right, up) { return false }
+  }
+
+  true
+}
+
 // The left and right end of each unbroken run of cells at height y.
 fn runs_at(from_left: [Rect], y: Coordinate) -> List<(Coordinate, Coordinate)> {
   proved require is_region(from_left)

@@ -30,3 +30,10 @@ test "parts that only touch at a corner are separate pieces" {
   pieces = separate(drawn(["#.#..", "###..", "...##"]))
   expect pieces.map(piece => bounds(piece)) == [box(3, 0, 5, 1), box(0, 1, 3, 3)]
 }
+
+test "a copy has the same cells, however they're divided into rectangles" {
+  corner = drawn(["#.", "##"])
+  expect is_copy([box(5, 3, 6, 5), box(6, 3, 7, 4)], corner, 5, 3)
+  expect not is_copy(corner, corner, 1, 0) and not is_copy(corner, corner, 0, 1)
+  expect not is_copy(drawn([each(".#", "##", ".."), "##"]), corner, 0, 0)
+}
