@@ -1,4 +1,4 @@
-// tile-layout [FILE]
+// tile-layout [--short] [FILE]
 import cli
 import io
 import system
@@ -22,7 +22,14 @@ import ./report
 // next row up lies to the right of that first row. It's a length that's less than one tile and one
 // joint, or a fraction of them. So `stagger 1/2` is half bond, and `stagger 1/3 2/3` climbs in
 // thirds.
-data Options { file: cli.FileOrDash? }
+//
+// With --short, pieces of the same size and shape that repeat along a row, or else up a column,
+// share one line of the cut list. It has their count, their rows or columns, and the first one's
+// number and place. Step off the others from there, a tile and a joint at a time.
+data Options {
+  file: cli.FileOrDash?,
+  short: Bool,  // fold each run of equal pieces into one line
+}
 
 Options is cli.Cli { file as "FILE" }
 
@@ -42,7 +49,7 @@ fn main() -> u8 {
     })
   }
 
-  io.with_stdout(add => add(report.text(layout))) catch e {
+  io.with_stdout(add => add(report.text(layout, is_short: options.short))) catch e {
     return complain(3, "the output is incomplete: {e}")
   }
 

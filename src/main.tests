@@ -104,6 +104,17 @@ test "a mistake in the plan exits with 1, and prints no layout" with scenarios {
   })
 }
 
+test "a mistake is reported in the same way with --short" with scenarios {
+  plan = "tile 300 300\njoint three\ngap 8\n"
+    + "corner 0 0\ncorner 6000 0\ncorner 6000 5000\ncorner 0 5000\n"
+  with_tool(() => {
+    run = run_command("--short", input: plan)
+    expect run == run_command("", input: plan)
+    expect (run.exit_code, run.stdout) == (1, "") and run.stderr.contains("line 2:")
+    expect run_command("--short x") == run_command("x")
+  })
+}
+
 test "a shift of a whole pitch is refused with its line" with scenarios {
   settings = "tile 600 300\njoint 3\ngap 8\n"
   room = "corner 0 0\ncorner 1850 0\ncorner 1850 1100\ncorner 0 1100\n"

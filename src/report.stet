@@ -4,10 +4,14 @@ import ./layout { Areas, Layout, Piece }
 import ./millimeters
 import ./outline
 import ./region
+import ./runs
 
-pub fn text(layout: Layout) -> Text {
+pub fn text(layout: Layout, is_short: Bool = false) -> Text {
   var sections: List<Text> = [summary(layout), area_table(layout.areas)]
-  if not layout.pieces.is_empty() { sections.push(cut_list(layout.pieces)) }
+  if not layout.pieces.is_empty() {
+    sections.push(if is_short { short_cut_list(layout) } else { cut_list(layout.pieces) })
+  }
+
   sections.join("\n")
 }
 
@@ -78,19 +82,47 @@ fn area_row(name: Str, area: Int) -> List<Text> {
 fn cut_list(pieces: [Piece]) -> Text {
   var rows: List<List<Text>> = [["Piece", "Row", "Column", "Place", "Size", "Width", "Shape"]]
   for at, piece in pieces {
-    box = region.bounds(piece.parts)
-    rows.push([
-      "{at + 1}",
-      "{piece.row}",
-      "{piece.column}",
-      point(box.left, box.bottom),
-      size(box.width(), box.height()),
-      millimeters.text(piece.width),
-      shape(piece),
-    ])
+    rows.push(piece_row(["{at + 1}", "{piece.row}", "{piece.column}"], piece))
   }
 
   unicode.format_table(rows, [:right, :right, :right, :left, :left, :right, :left])
+}
+
+fn short_cut_list(layout: Layout) -> Text {
+  var rows: List<List<Text>> = [
+    ["Piece", "Count", "Row", "Column", "Place", "Size", "Width", "Shape"],
+  ]
+  for run in runs.of(layout) {
+    first = layout.pieces[run[0]]
+    last = layout.pieces[run[run.size - 1]]
+    rows.push(
+      piece_row(
+        [
+          "{run[0] + 1}",
+          "{run.size}",
+          range(first.row, last.row),
+          range(first.column, last.column),
+        ],
+        first,
+      )
+    )
+  }
+
+  unicode.format_table(rows, [:right, :right, :right, :right, :left, :left, :right, :left])
+}
+
+// Ends a line of either list with the piece's place, size, width and shape.
+fn piece_row(take row: List<Text>, piece: Piece) -> List<Text> {
+  box = region.bounds(piece.parts)
+  row.push(point(box.left, box.bottom))
+  row.push(size(box.width(), box.height()))
+  row.push(millimeters.text(piece.width))
+  row.push(shape(piece))
+  row
+}
+
+fn range(first: Int, last: Int) -> Text {
+  if first == last { "{first}" } else { "{first}-{last}" }
 }
 
 // Its corners are measured from the lower left of the rectangle around it.

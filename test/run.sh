@@ -3,6 +3,7 @@
 set -eu
 examples=$(dirname "$0")/../examples
 staggered=$(dirname "$0")/staggered
+short=$(dirname "$0")/short
 
 # Runs a command, saves what it prints in the files out and err, and checks its exit code.
 expect_exit() {
@@ -27,6 +28,15 @@ for plan in "$examples"/*.txt "$staggered"/*.txt; do
   diff "${plan%.txt}.out" out
 done
 
+for plan in "$short"/*.txt; do
+  expect_exit 0 "$PROGRAM" --short "$plan"
+  diff "${plan%.txt}.out" out
+  expect_exit 0 "$PROGRAM" "$plan" --short
+  diff "${plan%.txt}.out" out
+  expect_exit 0 "$PROGRAM" --short < "$plan"
+  diff "${plan%.txt}.out" out
+done
+
 echo 'tile 300' > short
 expect_exit 1 "$PROGRAM" short
 expect_text err 'line 1: expected'
@@ -37,3 +47,4 @@ expect_text err 'no such file or folder'
 expect_exit 0 "$PROGRAM" --help
 expect_text out 'corner X Y'
 expect_text out 'stagger SHIFT ...'
+expect_text out 'With --short'
