@@ -114,6 +114,7 @@ fn short_cut_list(layout: Layout) -> Text {
 // Ends a line of either list with the piece's place, size, width and shape.
 fn piece_row(take row: List<Text>, piece: Piece) -> List<Text> {
   box = region.bounds(piece.parts)
+  row.reserve(4)  // A row that grew by itself would waste memory, and there can be millions.
   row.push(point(box.left, box.bottom))
   row.push(size(box.width(), box.height()))
   row.push(millimeters.text(piece.width))
