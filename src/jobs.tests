@@ -78,6 +78,27 @@ pub fn with_pipes(seed: u64) -> Job {
   }
 }
 
+// Posts that repeat with the tiles, so that many are notched or split alike. A few are out of line.
+pub fn with_colonnade(seed: u64) -> Job {
+  var rng = random.new(seed)
+  tile = (rng.between(2, 5), rng.between(2, 5))
+  joint = rng.between(0, 1)
+  (width, height) = (rng.between(1, tile.0), rng.between(1, tile.1))
+  var obstacles = List<Rect>()
+  for row in 0..4 {
+    for column in 0..4 {
+      left = column * (tile.0 + joint) + Int(rng.chance(0.1))
+      bottom = row * (tile.1 + joint) + Int(rng.chance(0.1))
+      if rng.chance(0.8) {
+        obstacles.push(box(left, bottom, left + width, bottom + height))
+      }
+    }
+  }
+
+  corners = box(0, 0, 4 * (tile.0 + joint), 4 * (tile.1 + joint)).corners()
+  Job { corners, obstacles, tile, joint, wall_gap: 0, obstacle_gap: 0 }
+}
+
 // A rectangle with parts of its walls pushed in or out, and then parts of the new walls. It may lie
 // on any side of 0, 0, start at any corner and go either way around.
 pub fn with_alcoves(seed: u64) -> Job {

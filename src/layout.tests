@@ -158,6 +158,26 @@ test "staggered rows are laid and printed as the model does it, at any position"
   printout.check(report.text(layout), job, (x, y))
 }
 
+test "the short list is folded as the model does it, at any position" (seed: u64) {
+  set_time_limit(120s)
+  var rng = random.new(seed)
+  var job = if rng.chance(0.5) {
+    jobs.with_colonnade(rng.next())
+  } else {
+    jobs.with_alcoves(rng.next())
+  }
+
+  if rng.chance(0.5) { job.shifts = jobs.random_shifts(job, edit rng) }
+  if job.cells(:tileable).is_empty() { return }
+
+  plan = plan_for(job)
+  (x, y) = (rng.below(job.repeat().0), rng.below(job.repeat().1))
+  layout = lay(Floor.of(plan), search.grid_at(plan, x, y))
+  full = report.text(layout)
+  printout.check(full, job, (x, y))
+  printout.check_short(report.text(layout, is_short: true), full, job, (x, y))
+}
+
 test "a staggered room is measured at each position, and laid, as the model does it" (seed: u64) {
   set_time_limit(120s)
   check_against_model(jobs.staggered(seed))

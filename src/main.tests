@@ -83,11 +83,14 @@ fn check_command(job: Job, edit rng: Rng) {
   with_tool(() => {
     scenarios.write_file("plan", file)
     run = run_command("plan")
+    short = run_command("--short plan")
+    expect (short.exit_code, short.stderr) == (run.exit_code, run.stderr)
     if job.pieces(floor, start).is_empty() {
       expect run == refusal(1, "the gaps, obstacles and joints leave no floor to tile")
     } else {
       expect (run.exit_code, run.stderr) == (0, "")
       printout.check(run.stdout, job, start)
+      printout.check_short(short.stdout, run.stdout, job, start)
     }
   })
 }

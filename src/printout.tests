@@ -181,3 +181,75 @@ pub fn check(printed: Str, job: Job, start: Cell) {
   expect lines.size == head.size + cut.size
   for at, piece in cut { check_piece(lines[head.size + at], at + 1, piece) }
 }
+
+// The runs among these pieces that go one way, which is (1, 0) for across or (0, 1) for up.
+fn runs_along(way: Cell, among: [Int], cut: [Laid], job: Job) -> List<List<Int>> {
+  (right, up) = (way.0 * (job.tile.0 + job.joint), way.1 * (job.tile.1 + job.joint))
+  var runs = List<List<Int>>()
+  for first in among {
+    if runs.any(run => run.has(first)) { continue }
+
+    var run: List<Int> = [first]
+    loop {
+      steps = run.size
+      tile = (cut[first].column + steps * way.0, cut[first].row + steps * way.1)
+      cells = cut[first].cells.map(((x, y)) => (x + steps * right, y + steps * up))
+      next =
+        among.first_where(at => (cut[at].column, cut[at].row) == tile and cut[at].cells == cells)
+      run.push(next else break)
+    }
+
+    if run.size > 1 { runs.push(run) }
+  }
+
+  runs
+}
+
+// The pieces on each line of the short list.
+fn folded(cut: [Laid], job: Job) -> List<List<Int>> {
+  all = List.filled_by(cut.size, at => at)
+  unsplit = all.filter(at => {
+    cut.count(other => (other.row, other.column) == (cut[at].row, cut[at].column)) == 1
+  })
+
+  across = runs_along((1, 0), unsplit, cut, job)
+  runs = across + runs_along((0, 1), left_by(across, unsplit), cut, job)
+  (runs + left_by(runs, all).map(at => List.filled(1, at))).sorted()
+}
+
+fn left_by(runs: [List<Int>], pieces: [Int]) -> List<Int> {
+  pieces.filter(at => not runs.any(run => run.has(at)))
+}
+
+fn range(numbers: [Int]) -> Text {
+  if Set.of(numbers).size == 1 {
+    "{numbers[0]}"
+  } else {
+    "{numbers[0]}-{numbers[0] + numbers.size - 1}"
+  }
+}
+
+// Checks every word that --short prints, given the full printout, which `check` has passed.
+pub fn check_short(printed: Str, full: Str, job: Job, start: Cell) {
+  cut = in_order(job, job.cells(:tileable), start)
+    .filter(piece => piece.cells.size < job.tile.0 * job.tile.1)
+  if cut.is_empty() {
+    expect printed == full
+    return
+  }
+
+  (lines, full_lines) = (printed.lines(), full.lines())
+  above = full_lines.size - cut.size - 1
+  expect lines[..above] == full_lines[..above]
+
+  var expected: List<Text> = ["Piece Count Row Column Place Size Width Shape"]
+  for run in folded(cut, job) {
+    (rows, columns) = (range(run.map(at => cut[at].row)), range(run.map(at => cut[at].column)))
+    words = full_lines[above + 1 + run[0]].words().list()
+    expected.push("{words[0]} {run.size} {rows} {columns} {words[3..].join(" ")}")
+  }
+
+  listed = lines[above..].map(line => line.words().list())
+  expect listed.map(words => words.join(" ")) == expected
+  expect listed[1..].sum(words => words[1].to_int() else panic("a count is a number")) == cut.size
+}

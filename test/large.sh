@@ -10,6 +10,18 @@ expect_line() {
   tr -s ' ' < out | grep -qxF -- "$1" || { echo "expected '$1' in: $(head -n 12 out)"; exit 1; }
 }
 
+# Replaces the full list in out with the short one, which must count as many pieces, and change
+# nothing above them.
+shorten() {
+  mv out full
+  "$PROGRAM" --short plan > out
+  [ "$(sed '/^ *Piece/,$d' out)" = "$(sed '/^ *Piece/,$d' full)" ] ||
+    { echo '--short changed something above the list'; exit 1; }
+  counted=$(sed '1,/^ *Piece/d' out | awk '{ sum += $2 } END { print sum }')
+  [ "$counted" -eq "$(sed '1,/^ *Piece/d' full | wc -l)" ] ||
+    { echo "the counts add up to $counted"; exit 1; }
+}
+
 # The largest room. Its floor is 1,999,980 mm each way, and 1,988 joints and 1,987 whole tiles of
 # 1,003 mm leave 1,055 mm to share between the two ends.
 { printf 'tile 1003 1003\njoint 3\ngap 10\n'; square_room -1000000 1000000; } > plan
@@ -17,6 +29,9 @@ expect_line() {
 expect_line 'Narrowest piece 527.5 mm (piece 1)'
 expect_line 'Tiles 3,948,169 whole, and 7,952 cut to make 7,952 pieces'
 expect_line 'Room 4000000.00 4,000,000,000,000.00'
+shorten
+expect_line ' 2 1987 1 2-1988 -999459.5,-999990 1003 x 527.5 527.5 rectangle'
+expect_line ' 1990 1987 2-1988 1 -999990,-999459.5 527.5 x 1003 527.5 rectangle'
 
 # In half bond, the rows lie a quarter of the pitch, or 251.5 mm, to each side of that.
 echo 'stagger 1/2' >> plan
@@ -27,6 +42,7 @@ expect_line 'Room 4000000.00 4,000,000,000,000.00'
 # Nothing drifts: all 1,989 rows begin with just the cut that's two rows below.
 awk '$NF == "rectangle" && $3 == 1 && $5 == ($2 % 2 ? 276 : 779)' out | wc -l | grep -qw 1989 ||
   { echo 'a row has drifted'; exit 1; }
+shorten
 
 # A hall of 100 m by 100 m, with 400 posts that are a little out of line.
 {
@@ -40,8 +56,10 @@ awk '$NF == "rectangle" && $3 == 1 && $5 == ($2 % 2 ? 276 : 779)' out | wc -l | 
 "$PROGRAM" plan > out
 expect_line 'Obstacles 36.00 36,000,000.00'
 expect_line 'Room 10000.00 10,000,000,000.00'
+shorten
 
 echo 'stagger 1/3 2/3' >> plan
 "$PROGRAM" plan > out
 expect_line 'Obstacles 36.00 36,000,000.00'
 expect_line 'Room 10000.00 10,000,000,000.00'
+shorten
