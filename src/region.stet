@@ -294,13 +294,24 @@ pub fn upright_strips(region: [Rect]) -> List<Rect> {
 }
 
 // Whether a region is just the original, moved this far to the right and up.
+pub spec fn is_moved(region: [Rect], original: [Rect], right: Int, up: Int) -> Bool {
+  opaque
+  every x: Int, y: Int { layers(region, x, y) == layers(original, x - right, y - up) }
+}
+
+// Tests that by their strips, since the same shape can be made of different rectangles.
 pub fn is_copy(region: [Rect], original: [Rect], right: Int, up: Int) -> Bool {
   proved require is_region(region) and is_region(original)
+  claim if result { is_moved(region, original, right, up) }
 
   (found, wanted) = (strips(region), strips(original))
   if found.size != wanted.size { return false }
 
   for at, strip in found {
+    invariant every x: Int, y: Int {
+      layers(found[..at], x, y) == layers(wanted[..at], x - right, y - up)
+    }
+
     if not strip.is_copy(wanted[at], right, up) { return false }
   }
 
