@@ -101,7 +101,6 @@ proof fn total_bounds_each(f: fn(Int, Int) -> Int) {
     every x in -reach..reach { f(x, y) <= total_of_row(f, y, reach) }
   }
 
-  prove every y in -reach..reach { total_of_row(f, y, reach) >= f(0, y) }
   prove every top in -reach..reach + 1 {
     total_below(f, top) >= 0
       and every y in -reach..top { total_of_row(f, y, reach) <= total_below(f, top) }

@@ -284,7 +284,6 @@ fn lay(floor: Floor, grid: Grid) -> Layout {
     for column in first_column..last_column + 1 {
       invariant 0 <= whole_count <= (row - first_row) * 3 * max_index + column - first_column
       invariant whole_count == whole.size and first_whole == whole.first()
-      invariant are_whole(whole, grid) and are_cut(pieces, grid, floor.tileable)
 
       // So are the tiles to the left of this one.
       invariant every x: Int, y: Int {

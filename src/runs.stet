@@ -56,12 +56,13 @@ pub fn of(layout: Layout) -> List<Run> {
       runs.sum(run => run.count(member => member == index)) == Int(0 <= index < at)
     }
 
+    // Each run goes one way or the other, and one that may still grow goes the way of its key.
     invariant every run in runs { goes(run, :across, layout) or goes(run, :up, layout) }
-
     invariant every key, open in latest {
       0 <= open < runs.size and goes(runs[open], key.0, layout)
     }
 
+    // No run has two keys, so none can turn a corner.
     invariant every key, open in latest {
       every other_key, other in latest {
         if other == open { other_key == key }

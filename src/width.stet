@@ -181,7 +181,6 @@ fn cut_across(strip: Rect, grid: Grid) -> Cut? {
   prove every row: Int { span.is_no_shorter_in(grid, row, shortest) } by {
     if grid.rows.length_kept(row, strip.bottom, strip.top) > 0 {
       twin = grid.first_like(row, first)
-      tiles_are_in_order(grid.rows, first, twin, row)
 
       // Any row that crosses the strip has a twin that does too, and that was tried.
       prove twin < end and grid.rows.length_kept(twin, strip.bottom, strip.top) > 0
@@ -384,6 +383,7 @@ fn necks(shape: [Rect], wide_enough: Int) -> List<Span> {
         has_necks_from(found, earlier, all_tips, shape, wide_enough)
       }
 
+      // This tip has its necks to each of the tips that it has been tried with.
       invariant has_necks_from(found, low, all_tips[..at], shape, wide_enough)
 
       if neck_between(low, high, shape, wide_enough) is some(neck) { found.push(neck) }

@@ -153,7 +153,6 @@ pub proof fn measure_is_not_too_low(
     run = Rect { left: x, bottom: y, right: x + 1, top: min(tile.top, strip.top) }
     region.has_all_or_none(piece, tile, floor, run)
     prove region.is_upright_run(piece, x, run.bottom, run.top)
-    unfold Span.up(run).is_through(piece)
 
     // As above, that run is the way through the piece.
     prove Span.up(run).is_through(piece) and cut.length == Span.up(run).length()
@@ -161,7 +160,6 @@ pub proof fn measure_is_not_too_low(
 
   if span is :neck(box, _) {
     neck_of_floor_is_in_piece(box, piece, tile, floor)
-    unfold span.is_through(piece)
 
     // Here it's the neck itself.
     prove span.is_through(piece) and cut.length == span.length()

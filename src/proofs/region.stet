@@ -41,10 +41,6 @@ proof fn stays_closed(part: [Rect], region: [Rect], at: Int) {
     none_is_empty(region),
     not part.any(member => are_joined(member, region[at]))
   claim is_closed_in(part, region[..at + 1])
-
-  prove every x: Int, y: Int, u: Int, v: Int {
-    if are_neighbors(x, y, u, v) and region[at].holds(u, v) { layers(part, x, y) == 0 }
-  }
 }
 
 // A cell beside the rest can't be in a closed part, which would then have a cell of the rest too.
