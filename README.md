@@ -6,6 +6,7 @@ be straight or staggered.
 
     stet build                        # writes tmp/main
     tmp/main examples/cloakroom.txt   # or give it the plan on standard input
+    tmp/main --short examples/cloakroom.txt
 
 It exits with 1 for a mistake in the plan, 2 for a wrong option or a file that can't be read, and 3
 if its output can't be written. If a pipe's reader goes away, it stops quietly with 141.
@@ -57,6 +58,28 @@ obstacles that nearly touch at their corners, make the time grow with the tile's
 for 600 mm, and up to about 20 for slabs of 3 m. Each 40 million tiles add a second, and 1,600
 posts take 7 to 20.
 
+## The short cut list
+
+`--short`, before or after the file or with standard input, folds each run of equal pieces into one
+line. It changes nothing above the list. [A plain room of 6 by 5 m](test/short/plain.txt) has 70
+pieces, which fold into [eight lines](test/short/plain.out). They begin:
+
+    Piece  Count   Row  Column  Place        Size         Width  Shape
+        1      1     1       1  8,8          263.5 x 218    218  rectangle
+        2     18     1    2-19  274.5,8      300 x 218      218  rectangle
+       20      1     1      20  5728.5,8     263.5 x 218    218  rectangle
+       21     15  2-16       1  8,229        263.5 x 300  263.5  rectangle
+
+- Two or more equal pieces in neighboring columns of one row make a run, as long as it goes. Of the
+  pieces that are left, those in neighboring rows of one column make runs likewise.
+- A run's line has its **Count** and its range of rows or columns. The rest is its first piece's,
+  including the number, which orders the lines. Step off the others from that place, a tile and a
+  joint at a time.
+- Pieces are only folded if stepping off gives their true shape and place. So two of the same size
+  stay apart if they're notched differently, or don't lie a tile and a joint from each other, like
+  equal cuts on the two sides of a post, or across a floor that's two cut tiles wide.
+- The pieces of a tile that's cut into several are never folded.
+
 ## Staggered rows
 
 A `stagger` line makes a pattern of two to six rows, which repeats up and down. Its first row is
@@ -93,8 +116,8 @@ long when they're staggered.
 
 ## How sure it is
 
-The proofs start from the numbers that were read from the plan, and stop at the layout that's handed
-to the printer. They treat the floor as cells of 0.1 mm by 0.1 mm. Most are claims on
+The proofs start from the numbers that were read from the plan, and stop at the layout and the runs
+that are handed to the printer. They treat the floor as cells of 0.1 mm by 0.1 mm. Most are claims on
 `Layout.best_for` in src/layout.stet, and their lemmas are in src/proofs.
 
 **Proved, for every plan, straight or staggered:**
@@ -111,6 +134,10 @@ to the printer. They treat the floor as cells of 0.1 mm by 0.1 mm. Most are clai
   is one connected part of the floor that's under it, with none left out.
 - Each of the five areas is the number of cells that have that use, and together they're the number
   of cells inside the walls.
+- Each piece is in exactly one of the short list's runs, counting a lone piece as a run of one, and
+  the runs' counts add up to the number of pieces.
+- Stepping off from a run's first piece, a tile and a joint at a time, gives the exact shape and
+  place of each of the others, in the next column or the next row.
 - An outline is accepted just when it has at least four walls, each horizontal or vertical, that
   meet only their neighbors and don't double back.
 - A plan that was read is only refused if some position would lay no tile at all. So it's never
@@ -132,9 +159,12 @@ to the printer. They treat the floor as cells of 0.1 mm by 0.1 mm. Most are clai
 - The order of the pieces, their row and column numbers, and that the first whole tile is the
   leftmost in the lowest row that has one.
 - The row starts.
+- Which pieces `--short` folds: that runs go as far as they can, that rows come before columns, and
+  that a tile's several pieces stay apart. Also the order of the lines, that folding doesn't crash,
+  and that nothing above the list changes.
 - All that's printed, including each piece's place, size and outline.
 
 Random small rooms are compared with a separate model, which cuts the tiles one cell at a time at
 every position. They have alcoves in any wall, negative corners, diagonal necks, pipes and staggered
 rows. Some are written to a file and run through the command, and every word that it prints is
-checked.
+checked, with and without `--short`.
