@@ -121,48 +121,51 @@ that are handed to the printer. They treat the floor as cells of 0.1 mm by 0.1 m
 `Layout.best_for` in src/layout.stet, and their lemmas are in src/proofs.
 
 **Proved, for every plan, straight or staggered:**
-- No position of the grid or pattern, in steps of 0.1 mm over one repeat each way, would leave a
-  wider narrowest piece than the one that's laid. That's by the pieces that would really be cut.
+- No position of the grid or pattern, in steps of 0.1 mm, would leave a wider narrowest piece than
+  the one that's laid. Another position may still have fewer slivers or fewer cuts.
 - No row drifts. Every tile, whole or cut, is an exact number of repeats from where the grid
   position and its row's shift put it.
 - A piece's width is the shortest way through it: straight across, straight up, or through a
   diagonal neck.
 - No tile enters a gap or an obstacle, or lies outside the room. That covers the whole tiles, the
   first whole tile and the cut pieces.
-- Every other cell of the room has exactly one tile on it, unless it lies in a joint and has none.
+- The rest of the room is covered by tiles and joints, and none of them overlap. A joint may lie
+  along the edge of a gap, so the tiles can stop up to one joint short of it.
 - Each whole tile is counted once. A tile is only cut if it doesn't fit whole, and each of its pieces
   is one connected part of the floor that's under it, with none left out.
-- Each of the five areas is the number of cells that have that use, and together they're the number
-  of cells inside the walls.
+- The areas of whole tiles, cut pieces, grout, gaps and obstacles are each exact, and together they
+  count every cell inside the walls once.
 - Each piece is in exactly one of the short list's runs, counting a lone piece as a run of one, and
   the runs' counts add up to the number of pieces.
 - Stepping off from a run's first piece, a tile and a joint at a time, gives the exact shape and
   place of each of the others, in the next column or the next row.
-- An outline is accepted just when it has at least four walls, each horizontal or vertical, that
-  meet only their neighbors and don't double back.
-- A plan that was read is only refused if some position would lay no tile at all. So it's never
-  refused if the floor that's left to tile has a square that's wider than a joint. A narrower floor
-  may be refused even though another position would tile it.
-- Laying out a plan ends, and doesn't overflow or crash, unless it fails the check below or runs out
-  of memory. How long it takes isn't proved.
+- A room's corners are accepted just when they make at least four walls, each horizontal or
+  vertical, that meet only their neighbors and don't double back.
+- A plan is only refused for having no floor to tile if some position would lay no tile at all. That
+  can't happen if the floor that's left to tile has a square that's wider than a joint. A narrower
+  floor may be refused even though another position would tile it.
+- Laying out a plan ends, and doesn't overflow or crash, unless it fails the check of the areas below
+  or runs out of memory. How long it takes isn't proved.
 
 **Checked on every run,** before anything is printed:
 - The five areas add up to the area that's worked out from the corners alone. That this check always
   passes is only tested.
 - The narrowest piece is as wide as the search expected. This check is proved always to pass.
-- Each edge of an outline starts where the one before it ends. That they always do is only tested.
+- Each edge of a piece's outline starts where the one before it ends. That they always do is only
+  tested.
 
 **Only tested:**
 - Reading the plan, which includes turning a fraction into a shift, and refusing its other mistakes.
 - Which position wins a tie, and that the origin and the order of the corners and obstacles have no
-  part in it. The compiler does check that neither time nor chance has one.
+  part in it. The compiler does check that no clock or random number is used.
 - The order of the pieces, their row and column numbers, and that the first whole tile is the
   leftmost in the lowest row that has one.
 - The row starts.
 - Which pieces `--short` folds: that runs go as far as they can, that rows come before columns, and
-  that a tile's several pieces stay apart. Also the order of the lines, that folding doesn't crash,
-  and that nothing above the list changes.
+  that a tile's several pieces stay apart. Also the order of the lines, and that nothing above the
+  list changes.
 - All that's printed, including each piece's place, size and outline.
+- That reading, folding and printing don't crash.
 
 Random small rooms are compared with a separate model, which cuts the tiles one cell at a time at
 every position. They have alcoves in any wall, negative corners, diagonal necks, pipes and staggered
