@@ -43,3 +43,71 @@ SPEC.md and README.md allow all of these. Unless it says otherwise, each plan ha
      stepping off would then give a wrong place. That's the open question in NOTES.md.
 6. **Should an obstacle's gap stop at a wall?** With `obstacle-gap 150`, a post against a partition of
    70 mm leaves 80 mm bare on the partition's other side, in place of 8. NOTES.md gives this rule.
+
+## 2027-01-06, second review, at bf28e8d
+
+**One bug found.** I saw no wrong layout.
+
+### Bug: a small hall with two slanted walls takes minutes, and over 25 when it's staggered
+**Input.** A hall of 7 m², whose middle part runs at 45 degrees and is about 1 m wide. A plan can't
+have slanted walls, so these are drawn in steps. Steps of 3 mm make 4,004 corners.
+
+    hall() {  # TILE-WIDTH TILE-HEIGHT JOINT STEP
+      printf 'tile %s %s\njoint %s\ngap 8\n' $1 $2 $3
+      awk -v s=$4 'function c(x, y) { print "corner", x, y } BEGIN {
+        c(0, 0); c(1400, 0)
+        for (d = 0; d < 3000; d += s) { c(1400 + d, 1000 + d); c(1400 + d + s, 1000 + d) }
+        c(4400, 5000); c(3000, 5000)
+        for (d = 3000; d > 0; d -= s) { c(d, 1000 + d); c(d - s, 1000 + d) }
+      }'
+    }
+    hall 1000 1000 3 3 | tmp/main
+    { hall 1200 1200 3 3; echo 'stagger 1/3 2/3'; } | tmp/main
+
+**The right answer** is a layout in seconds. For steps no larger than a joint, README.md says that
+the time grows with the tile's area, "about a second for 600 mm, and up to about 20 for slabs of
+3 m", and is several times that when staggered. So a tile of 1200 mm should take about 4 s straight.
+
+**What it did,** in processor time, with up to four runs at once on four cores. The runs that I
+stopped had printed nothing.
+
+| Tile | Joint | Step | Straight | `stagger 1/3 2/3` |
+|-|-|-|-|-|
+| 600 x 600 | 3 | 3 | 1.7 s | |
+| 900 x 900 | 3 | 3 | 3.1 s | **103 s** |
+| 1000 x 1000 | 3 | 3 | **113 s** | |
+| 1200 x 1200 | 3 | 3 | **91 s** | **stopped at 25 minutes** |
+| 3000 x 1500 | 3 | 3 | **stopped at 280 s** | |
+| 1200 x 1200 | 5 | 5 | | **stopped at 280 s** |
+| 1200 x 1200 | 10 | 10 | | **112 s, and stopped at 280 s when mirrored** |
+| 1200 x 1200 | 3 | 5 | | 67 s |
+| 1200 x 1200 | 3 | 10 | | 12 s |
+
+It isn't just this hall. A room of 4.2 by 3.4 m, turned by 45 degrees and drawn in 3 mm steps, with
+`joint 3` and `stagger 1/3 2/3`, took 47 s for `tile 1200 1200`. I stopped it at 280 s for
+`tile 1600 3200`.
+
+### What else I tried
+- 4,000 tiny rooms crowded with obstacles, straight and staggered, with what's printed checked cell
+  by cell. Their 70,000 pieces had 15,000 holes, and 8,000 outlines that touch themselves at a corner.
+  Every place, shape, width, row, column, count and `--short` line matched. Each room gave the same
+  output when redrawn with other overlapping obstacles, and extra corners along its straight walls.
+- Thirty ways to call it: files named `--short`, `true` or with bytes that aren't UTF-8, a folder, a
+  named pipe, slow input, and closed input or output. Also twenty odd spellings of a number. Each was
+  read correctly or refused.
+- Four walls out of square, a bay window, round pipes, and two posts that nearly touch, each under
+  seven kinds of tile from mosaic to slabs. None took over 8 s.
+
+### For the owner to decide
+These go on from the six above, and SPEC.md and README.md allow them too. Each plan has `joint 3` and
+`gap 8`, and is a rectangle that starts at 0,0.
+
+7. **Should a cut be avoided if it takes off almost nothing?** With `tile 300 300`, a room of 1830 by
+   1831 gets 12 tiles that each lose 0.5 mm. Taking 1 mm off six would do, but SPEC.md's rule prefers
+   pieces of 299.5 mm to pieces of 299.
+8. **Should two holes that touch at a corner count as a neck?** Take `tile 600 600` and a room of 1822
+   by 1822, with `obstacle 150 150 50 50` and `obstacle 216 216 50 50`. Both holes go in one tile, so
+   two of its points meet between them, and it's listed as 134 mm wide. With the second post 0.1 mm to
+   the right, a joint is put between the holes. NOTES.md gives this rule.
+9. **Should `stagger 0.5` be refused?** Someone who means half bond gets rows that are shifted by
+   0.5 mm, with no warning, though the `Row starts` line shows it.
