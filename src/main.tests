@@ -131,6 +131,18 @@ test "a shift of a whole pitch is refused with its line" with scenarios {
   })
 }
 
+test "half bond that's written as 0.5 is refused, and not laid as nearly straight rows"
+    with scenarios {
+  settings = "tile 300 300\njoint 3\ngap 8\n"
+  advice = "is under 1 mm; write a part of the pitch as a fraction, such as `1/2`"
+  with_tool(() => {
+    expect run_command("", input: "{settings}stagger 0.5\n" + square_room("2000"))
+      == refusal(1, "line 4: a shift of `0.5` {advice}")
+    expect run_command("", input: "stagger 1/3 .9\n{settings}" + square_room("2000"))
+      == refusal(1, "line 1: a shift of `.9` {advice}")
+  })
+}
+
 test "a file that can't be read, or a wrong option, exits with 2" with scenarios {
   with_tool(() => {
     expect run_command("x") == refusal(2, "\"x\": no such file or folder")
