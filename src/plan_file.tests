@@ -127,6 +127,28 @@ test "any other shift is a mistake" {
       + "with 0 < A < B <= 100, not `{word}`"
 }
 
+type Hundredths = Int where 0 <= it <= 120
+
+test "no part of the pitch that's written as a decimal is taken for millimeters" (
+  hundredths: Hundredths,
+) {
+  (whole, places) = (hundredths / 100, (hundredths % 100).zero_pad(2).trim_suffix("0"))
+  word = each("{whole}", "0{whole}", "{whole}".trim_prefix("0")) + ".{places}"
+  line = each("stagger {word}", "stagger 1/3 {word} 20")
+  mistake = mistake_in(settings + "{line}\n" + outline)
+  if 0 < hundredths < 100 {
+    expect mistake.starts_with("4: ") and mistake.contains("as a fraction, such as `1/2`")
+  } else if hundredths % 10 == 0 {
+    expect shifts_in(line).has(hundredths / 10)
+  }
+}
+
+test "a fraction is a good shift, however small it comes out" {
+  (tile, numerator) = (each(1..=30), each(1, 7, 99))
+  plan = read("tile {tile} 5\njoint 0\ngap 0\nstagger {numerator}/100\n" + outline)
+  expect plan.shifts == [tile * numerator / 10]
+}
+
 test "a plan has one `stagger` line at most, with one to five shifts" {
   expect mistake_in(settings + outline + each("stagger", "stagger # 1/2", "stagger 1 2 3 4 5 6"))
     == "8: expected `stagger SHIFT ...`, with 1 to 5 shifts"
