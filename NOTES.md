@@ -54,6 +54,8 @@ These are as true of a staggered floor as of a straight one.
 - Any `stagger` line brings the staggered rule for ties and the `Row starts` line, even `stagger 0`.
 - A pattern is taken as it's written. Shifts may be equal, and `stagger 1/2 0 1/2` has four rows.
 - A shift that's a length is limited by the pitch alone, even if that's over 1,000,000.
+- Any number between 0 and 1 that's given as a shift gets the advice to write a fraction, even one
+  like 0.25 that has too many decimals to be a length.
 - A fraction needn't be in its lowest terms, may have leading zeros, and may round down to 0.
 - In a staggered tie, stretches of floor are the same if they have the same two ends, at whatever
   heights. Such a stretch counts once, by its shortest cut in any row that crosses any of them.

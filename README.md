@@ -87,7 +87,8 @@ unshifted, and each shift says how far the next row up lies to the right of that
 `stagger 1/2` is half bond, `stagger 1/3 2/3` climbs in thirds, and `stagger 1/3` alternates.
 
 The pitch is the tile's width plus one joint. A shift is a length from 0 to less than the pitch, or a
-fraction `A/B` of the pitch, with 0 < A < B <= 100, which is rounded down to 0.1 mm.
+fraction `A/B` of the pitch, with 0 < A < B <= 100, which is rounded down to 0.1 mm. A length over
+0 and under 1 mm is refused, since `stagger 0.5` is likely to mean `stagger 1/2`.
 
 The whole pattern slides across one pitch and up one whole repeat, so any of its rows may come
 lowest. [examples/hall.txt](examples/hall.txt) has `tile 1200 200` and `stagger 1/3 2/3`, and gives

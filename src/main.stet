@@ -21,7 +21,7 @@ import ./report
 // With stagger, the rows repeat a pattern whose first row is unshifted. Each SHIFT is how far the
 // next row up lies to the right of that first row. It's a length that's less than one tile and one
 // joint, or a fraction of them. So `stagger 1/2` is half bond, and `stagger 1/3 2/3` climbs in
-// thirds.
+// thirds. A length between 0 and 1, such as 0.5, is refused.
 //
 // With --short, pieces of the same size and shape that repeat along a row, or else up a column,
 // share one line of the cut list. It has their count, their rows or columns, and the first one's

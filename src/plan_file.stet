@@ -130,6 +130,14 @@ fn read_shifts(entry: Entry, pitch: Int) -> Shifts {
     }
   }
 
+  // Whoever writes 0.5 or 0.33 means that part of the pitch, and not rows that look straight.
+  for word in words {
+    if word.to_float() is some(length) and 0.0 < length < 1.0 {
+      advice = "write a part of the pitch as a fraction, such as `1/2`"
+      fail Mistake { line, message: "a shift of `{word}` is under 1 mm; {advice}" }
+    }
+  }
+
   words.map(word => read_shift(word, pitch) else {
     length = "millimeters from 0 to {millimeters.text(pitch - 1)}, with at most one decimal"
     fraction = "a fraction A/B with 0 < A < B <= {max_denominator}"

@@ -88,7 +88,7 @@ fn shifts_in(line: Str) -> List<Int> {
 
 test "a shift is a length, or a fraction of the pitch that's rounded down" {
   expect shifts_in("# stagger 1/2") == []
-  expect shifts_in("stagger 0 301.4 1.50 .5 0") == [0, 3014, 15, 5, 0]
+  expect shifts_in("stagger 0 301.4 1.50 1 0") == [0, 3014, 15, 10, 0]
   expect shifts_in("stagger 1/2 2/4 01/03 99/100 6/7") == [1507, 1507, 1005, 2984, 2584]
   expect read("tile 0.1 5\njoint 0\ngap 0\nstagger 1/2\n" + outline).shifts == [0]
 }
@@ -97,7 +97,7 @@ test "any other shift is a mistake" {
   word = each(
     "301.5",
     "-0.1",
-    "0.25",
+    "1.25",
     "1.200",
     "1e2",
     "half",

@@ -13,6 +13,11 @@ fn length(cells: Int) -> Text {
 
 fn place(cell: Cell) -> Text { "{length(cell.0)},{length(cell.1)}" }
 
+// A shift of under 1 mm can only be written as a fraction.
+fn shift_in(job: Job, cells: Int) -> Text {
+  if 0 < cells < 10 { "{cells}/{job.repeat().0}" } else { length(cells) }
+}
+
 // The job as a file, with its other lines scattered among the corners.
 pub fn file_for(job: Job, edit rng: Rng) -> Text {
   var lines = job.corners.map(corner => "corner {length(corner.x)} {length(corner.y)}")
@@ -27,7 +32,7 @@ pub fn file_for(job: Job, edit rng: Rng) -> Text {
   others.push("gap {length(job.wall_gap)}")
   if job.obstacle_gap != job.wall_gap { others.push("obstacle-gap {length(job.obstacle_gap)}") }
   if not job.shifts.is_empty() {
-    others.push("stagger " + job.shifts.map(shift => length(shift)).join(" "))
+    others.push("stagger " + job.shifts.map(shift => shift_in(job, shift)).join(" "))
   }
 
   for line in others { lines.insert(rng.between(0, lines.size), line) }
