@@ -143,6 +143,18 @@ test "half bond that's written as 0.5 is refused, and not laid as nearly straigh
   })
 }
 
+test "a post that follows a comment and an odd line break isn't tiled over" with scenarios {
+  (settings, post) = ("tile 300 300\njoint 3\ngap 8\n", "obstacle 900 900 100 100\n")
+  rule = "isn't allowed; end each line with a line feed, or a carriage return and line feed"
+  with_tool(() => {
+    expect run_command("", input: settings + square_room("2000") + "# post\r{post}")
+      == refusal(1, "line 8: a lone carriage return (U+000D) {rule}")
+    plan = "{settings}# post\u{2028}{post}" + square_room("2000")
+    expect run_command("", input: plan.replace("\n", "\r\n"))
+      == refusal(1, "line 4: a line separator (U+2028) {rule}")
+  })
+}
+
 test "a file that can't be read, or a wrong option, exits with 2" with scenarios {
   with_tool(() => {
     expect run_command("x") == refusal(2, "\"x\": no such file or folder")
