@@ -17,6 +17,38 @@ test "a file may have comments, blank lines, a byte-order mark and CR LF" {
   expect plan.obstacles == [box(-100, 200, 200, 605)]
 }
 
+// Besides the line feed, these are the characters that Unicode says must start a new line.
+const shown_as_new_lines = ["000B", "000C", "000D", "0085", "2028", "2029"]
+
+test "whatever character comes after a comment, no line that an editor shows is lost" {
+  for code in 0..0x3000 {
+    character = Char.of(u32(code)) else panic("the surrogates come later")
+    text = settings + outline + "# post{character}obstacle 400 300 100 100\n"
+    name = code.hex(4).upper_ascii()
+    if shown_as_new_lines.has(name) {
+      expect mistake_in(text).starts_with("8: ") and mistake_in(text).contains("U+{name}")
+    } else {
+      expect read(text).obstacles.size == Int(character == '\n')
+    }
+  }
+}
+
+test "an odd line break is refused with its line, wherever it is" (position: u8) {
+  name = each(shown_as_new_lines)
+  character = Char.of(u32(name.parse_digits(16) else 0)) else panic("it's a character")
+  text = (settings + "\n# Hall\n" + outline + "# end").replace("\n", each("\n", "\r\n"))
+  at = Int(position) % (text.size + 1)
+  (before, after) = (text[..at], text[at..])
+  mistake = mistake_in("{before}{character}{after}")
+  if character == '\r' and after.starts_with("\n") and not before.ends_with("\r") {
+    expect mistake == "none"
+  } else {
+    // One that's put inside a CR LF leaves that carriage return alone, and it comes first.
+    first = if before.ends_with("\r") { "000D" } else { name }
+    expect mistake.starts_with("{before.count("\n") + 1}: ") and mistake.contains("U+{first}")
+  }
+}
+
 test "obstacles get the walls' gap, unless they're given their own" {
   expect read(settings + outline).obstacle_gap == 80
   expect read(settings + outline + "obstacle-gap 0").obstacle_gap == 0
