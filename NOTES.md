@@ -24,6 +24,7 @@ These are as true of a staggered floor as of a straight one.
 8. Every row lies just where my pattern puts it, with no drift from one repeat to the next.
 9. The counts in the short list add up to the number of pieces on the `Tiles` line.
 10. `--short` changes nothing above the list.
+11. No line of my plan is silently lost in a comment.
 
 ## Other rules
 - The movement gap is left around obstacles too, unless the file sets `obstacle-gap`.
@@ -47,6 +48,7 @@ These are as true of a staggered floor as of a straight one.
   beyond the walls isn't counted.
 - A length may have a 0 as its second decimal place, as in 1.50. A third place is refused even if
   it's 0, since 1.200 may mean 1200, and so is an exponent.
+- The first odd line break is reported ahead of any other mistake, even one on an earlier line.
 - `tile`, `joint` and `gap` must each be given once. They have no defaults.
 - An outline is refused if its walls slant, cross, touch or double back. Its last corner may repeat
   the first.

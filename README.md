@@ -16,6 +16,10 @@ if its output can't be written. If a pipe's reader goes away, it stops quietly w
 Lengths are in millimeters, with at most one decimal place, up to 1,000,000. X runs to the right
 and Y runs up, from any origin. Anything after a `#` is a comment.
 
+A line ends with a line feed, a carriage return and line feed, or the file's end. Any other carriage
+return is refused, even in a comment, and so is a vertical tab, a form feed, U+0085, U+2028 or U+2029.
+Since the last line needs no line feed, a file that's cut short can't always be noticed.
+
 | Line | Meaning |
 |-|-|
 | `tile WIDTH HEIGHT` | The tile's size along X and Y. Swap them to try it the other way. |

@@ -32,6 +32,7 @@ table minimum(keyword: Keyword, operand: Str) -> Int {
 data Entry { line: Int, keyword: Keyword, numbers: List<Int> = [], words: List<Text> = [] }
 
 pub fn read(text: Str) -> Plan {
+  refuse_odd_breaks(text)
   entries = read_entries(text)
   tile = required(entries, :tile)
   joint = required(entries, :joint)[0]
@@ -57,6 +58,27 @@ pub fn read(text: Str) -> Plan {
     } else {
       []
     },
+  }
+}
+
+// Some editors show these as a new line, so a comment would seem to end at one.
+table odd_break(character: Char) -> Str? {
+  '\r'       => "a lone carriage return (U+000D)"
+  '\u{b}'    => "a vertical tab (U+000B)"
+  '\u{c}'    => "a form feed (U+000C)"
+  '\u{85}'   => "a next-line character (U+0085)"
+  '\u{2028}' => "a line separator (U+2028)"
+  '\u{2029}' => "a paragraph separator (U+2029)"
+  else       => none
+}
+
+fn refuse_odd_breaks(text: Str) {
+  var line = 1
+  for character in text.replace("\r\n", "\n").chars {
+    if character == '\n' { line += 1 }
+    name = odd_break(character) else continue
+    advice = "end each line with a line feed, or a carriage return and line feed"
+    fail Mistake { line, message: "{name} isn't allowed; {advice}" }
   }
 }
 
