@@ -209,6 +209,9 @@ pub fn Grid.is_staggered(self) -> Bool { not @shifts.is_empty() }
 // How many rows its pattern has.
 pub fn Grid.pattern_size(self) -> Int { @shifts.size + 1 }
 
+// The height of those rows and their joints.
+pub fn Grid.repeat_height(self) -> Offset { @pattern_size() * @rows.pitch() }
+
 // Which row of the pattern this is, counting from 0.
 pub fn Grid.place_in_pattern(self, row: Int) -> Int {
   claim result == row.floor_mod(@shifts.size + 1)

@@ -53,6 +53,24 @@ pub fn plain_plan(width: Int, height: Int) -> Plan {
   plan_of([(0, 0), (width, 0), (width, height), (0, height)])
 }
 
+type SmallSide = Int where 1 <= it <= 7
+type SmallJoint = Int where 0 <= it <= 3
+type Share = Int where 0 <= it <= 9
+type Shares = List<Share> where it.size <= 5
+
+// Tiles for a punched square. Each shift is a number of tenths of the pitch.
+pub data SmallGrid { width: SmallSide, height: SmallSide, joint: SmallJoint, shares: Shares }
+
+pub fn SmallGrid.plan(self) -> Plan {
+  Plan {
+    ..plain_plan(10, 10),
+    tile_width: @width,
+    tile_height: @height,
+    joint: @joint,
+    shifts: @shares.map(share => share * (@width + @joint) / 10),
+  }
+}
+
 // How many times these corners go counterclockwise around the cell at x, y.
 pub fn winding(corners: [Point], x: Int, y: Int) -> Int {
   var turns = 0
