@@ -1,5 +1,5 @@
 import ./floor { Floor }
-import ./shapes { Hole, box, plain_plan, punched }
+import ./shapes { Hole, SmallGrid, box, plain_plan, punched }
 
 // The best grid's offsets, and the width of its narrowest piece.
 fn searched(plan: Plan) -> (Int, Int, Int) {
@@ -24,28 +24,6 @@ test "a narrow piece that can't be avoided doesn't excuse others" {
   expect searched(Plan { ..plain_plan(46, 34), obstacles: [box(2, 17, 8, 27)] }) == (8, 7, 2)
 }
 
-type SmallSide = Int where 1 <= it <= 7
-type SmallJoint = Int where 0 <= it <= 3
-
-test "it picks what trying every position in order would" (
-  holes: List<Hole>,
-  tile_width: SmallSide,
-  tile_height: SmallSide,
-  joint: SmallJoint,
-) {
-  plan = Plan { ..plain_plan(10, 10), tile_width, tile_height, joint }
-  floor = width.spans(punched(holes), min(tile_width, tile_height))
-  var grids = List<Grid>()
-  for column in slides(floor, :across, tile_width, joint) {
-    for row in slides(floor, :up, tile_height, joint) {
-      grids.push(Grid { columns: column.axis, rows: row.axis })
-    }
-  }
-
-  widest = grids.map(grid => narrowest_cut(floor, grid)).max()
-  expect grids.first_where(grid => narrowest_cut(floor, grid) == widest) == best_grid(plan, floor)
-}
-
 test "a pattern's best position isn't the best straight one" {
   plan = plain_plan(31, 20)
   expect searched(plan) == (5, 0, 5)
@@ -60,30 +38,49 @@ test "a later row of the pattern comes lowest if that leaves a wider piece" {
   expect searched(Plan { ..plain_plan(30, 20), shifts: [1, 1] }) == (9, 20, 10)
 }
 
-type Share = Int where 0 <= it <= 9
-type Shares = List<Share> where 1 <= it.size <= 5
+// README.md's rules, in order, as a key that's greatest for the position that wins.
+fn rank(floor: [Span], grid: Grid) -> (Int, List<Int>, Int, List<Int>, Int, Int) {
+  var across = Map<(Int, Int), Int>(), up = Map<(Int, Int), Int>()
+  for span in floor {
+    Rect { left, bottom, right, top } = span.box()
+    if span is :up(_) {
+      up[(bottom, top)] = grid.rows.shortest_cut(bottom, top) else grid.rows.tile
+    } else if span is :across(_) {
+      cut = if grid.is_staggered() {
+        span.cut_width(grid)
+      } else {
+        grid.columns.shortest_cut(left, right)
+      }
 
-test "no position that a staggered search jumps over is better" (
-  holes: List<Hole>,
-  tile_width: SmallSide,
-  tile_height: SmallSide,
-  joint: SmallJoint,
-  shares: Shares,
-) {
-  (pitch, repeat) = (tile_width + joint, (shares.size + 1) * (tile_height + joint))
-  plan = Plan {
-    ..plain_plan(10, 10),
-    tile_width,
-    tile_height,
-    joint,
-    shifts: shares.map(share => share * pitch / 10),
+      edit shortest = across.get_or_insert((left, right), grid.columns.tile)
+      shortest = min(shortest, cut else shortest)
+    }
   }
 
-  floor = width.spans(punched(holes), min(tile_width, tile_height))
-  var suspects = List.filled(pitch, 0)
-  for y in 0..repeat {
-    widest = List.filled_by(pitch, x => narrowest_cut(floor, grid_at(plan, x, y))).max()
-    expect widest_at(plan, floor, y, 0, edit suspects).map(grid => narrowest_cut(floor, grid))
-      == widest
+  (columns, rows) = (across.values().sorted(), up.values().sorted())
+  left = floor.map(span => span.box().left).min() else 0
+  bottom = floor.map(span => span.box().bottom).min() else 0
+  row_1 = grid.rows.first_after(bottom)
+  (x, y) = (grid.columns_in(row_1).start_from(left), grid.rows.start_from(bottom))
+  narrowest = narrowest_cut(floor, grid)
+  if grid.is_staggered() {
+    (narrowest, rows, -y, columns, -grid.place_in_pattern(row_1), -x)
+  } else {
+    (narrowest, columns, -x, rows, -y, 0)
   }
+}
+
+fn check_against_every_position(plan: Plan, floor: [Span]) {
+  origin = grid_at(plan, 0, 0)
+  var grids = List<Grid>()
+  for y in 0..origin.repeat_height() {
+    for x in 0..origin.columns.pitch() { grids.push(grid_at(plan, x, y)) }
+  }
+
+  expect grids.max_by(grid => rank(floor, grid)) == best_grid(plan, floor)
+}
+
+test "it picks what ranking every position would" (holes: List<Hole>, small: SmallGrid) {
+  plan = Plan { ..small.plan(), shifts: each([], small.plan().shifts) }
+  check_against_every_position(plan, width.spans(punched(holes), min(small.width, small.height)))
 }

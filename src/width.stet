@@ -12,9 +12,9 @@ part proofs/width, proofs/cuts
 
 // A way through a shape, from edge to edge.
 pub type Span =
-  | across(Rect)     // from this strip's left to its right
-  | up(Rect)         // from this strip's bottom to its top
-  | neck(Rect, Int)  // between the two corner cells of this box that aren't in the shape
+  | across(Rect)      // from this strip's left to its right
+  | up(Rect)          // from this strip's bottom to its top
+  | neck(Rect, Size)  // between the two corner cells of this box that aren't in the shape
 
 // Whether it really is a way through this shape.
 pub spec fn Span.is_through(self, shape: [Rect]) -> Bool {

@@ -1,0 +1,101 @@
+// Chooses among the positions whose narrowest piece is widest, by README.md's rules for ties.
+part of search
+
+// All of the strips that have the same two ends. Those that go up are turned to go across.
+data Stretch { from: Coordinate, to: Coordinate, strips: List<Rect> }
+
+// The positions that tie are those in no trap. The last rules go by the floor's own left and bottom
+// edges, so the plan's origin has no part in them.
+data Tie { traps: Traps, across: List<Stretch>, up: List<Stretch>, edge: Point }
+
+fn settle_tie(plan: Plan, floor: [Span], widest: Grid) -> Grid {
+  across = stretches(floor.filter(span => span is :across(_)).map(span => span.box()))
+  up = stretches(floor.filter(span => span is :up(_)).map(span => span.box().transposed()))
+  left = across.map(stretch => stretch.from).min() else return widest
+  bottom = up.map(stretch => stretch.from).min() else return widest
+  traps = Traps.narrower_than(narrowest_cut(floor, widest), plan, floor)
+  tie = Tie { traps, across, up, edge: Point { x: left, y: bottom } }
+  if widest.is_staggered() {
+    best_staggered(plan, tie, widest)
+  } else {
+    best_straight(plan, tie, widest)
+  }
+}
+
+fn stretches(strips: [Rect]) -> List<Stretch> {
+  strips
+    .group_by(strip => (strip.left, strip.right))
+    .map(((from, to), alike) => Stretch { from, to, strips: alike })
+}
+
+// The shortest cut in each stretch, from the shortest up, so the greater of two lists is the
+// better. A stretch that lies in a joint is as good as a whole tile.
+fn cuts(axis: Axis, stretches: [Stretch]) -> List<Int> {
+  ascending(stretches.map(stretch => axis.shortest_cut(stretch.from, stretch.to) else axis.tile))
+}
+
+fn ascending(take lengths: List<Int>) -> List<Int> {
+  lengths.sort_by_int(length => length)
+  lengths
+}
+
+// A key that's greatest for the best cuts, and then for the first start from the floor's edge.
+fn preference(axis: Axis, stretches: [Stretch], edge: Coordinate) -> (List<Int>, Int) {
+  (cuts(axis, stretches), -axis.start_from(edge))
+}
+
+// The rows that could win, from the most preferred down. Only the best of each band can.
+fn heights(plan: Plan, tie: Tie) -> List<Axis> {
+  var found = List<Axis>()
+  for band in bands(plan, tie) {
+    lowest = grid_at(plan, 0, band.from)
+    ys = List.filled_by(lowest.pattern_size(), row => lowest.rows.start(row))
+    if ys.all(y => tie.traps.openings_at(y).free.is_empty()) { continue }
+
+    choices = List.filled_by(band.to - band.from, up => grid_at(plan, 0, band.from + up).rows)
+    best = choices.max_by(rows => preference(rows, tie.up, tie.edge.y)) else continue
+    found.push(best)
+  }
+
+  found.sorted_by(rows => preference(rows, tie.up, tie.edge.y)).reversed()
+}
+
+// Divides the rows' offsets wherever a trap starts or ends, or a row meets or leaves a strip.
+// Within a band, the columns have the same choices, and make the same cuts.
+fn bands(plan: Plan, tie: Tie) -> List<Range> {
+  rise = plan.tile_height + plan.joint
+  crossings = tie.across
+    .flat_map(stretch => stretch.strips)
+    .map(strip => touching(strip.bottom, strip.top, plan.tile_height))
+  var edges: List<Int> = [0, rise]
+  for ys in crossings + tie.traps.all.map(trap => trap.ys) {
+    edges.extend([ys.from.floor_mod(rise), ys.to.floor_mod(rise)])
+  }
+
+  edges.sort()
+  edges.dedup()
+  List.filled_by(edges.size - 1, at => Range { from: edges[at], to: edges[at + 1] })
+}
+
+// Straight columns make the same cuts at any height, so each is only tried with the best rows that
+// it can have.
+fn best_straight(plan: Plan, tie: Tie, widest: Grid) -> Grid {
+  var best = widest, best_rank = (List<Int>(), 0)
+  var is_tried = List.filled(plan.tile_width + plan.joint, false)
+  for rows in heights(plan, tie) {
+    for xs in tie.traps.openings_at(rows.offset).free {
+      for x in xs.from..xs.to {
+        if replace(edit is_tried[x], true) { continue }
+
+        grid = grid_at(plan, x, rows.offset)
+        rank = preference(grid.columns, tie.across, tie.edge.x)
+        if rank > best_rank {
+          best = grid
+          best_rank = rank
+        }
+      }
+    }
+  }
+
+  best
+}
