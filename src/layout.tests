@@ -85,7 +85,7 @@ test "a floor that's a little wider than a joint gets a tile" {
 // Checks that the search would measure each position as the model does, and returns the widths.
 fn checked_widths(job: Job, floor: [Cell]) -> Map<Cell, Int> {
   plan = plan_for(job)
-  spans = width.spans(Floor.of(plan).tileable, min(job.tile.0, job.tile.1))
+  spans = shapes.spans(Floor.of(plan).tileable, min(job.tile.0, job.tile.1))
   widths = job.narrowest_by_start(floor)
   for (x, y), narrowest in widths {
     expect width.narrowest_cut(spans, search.grid_at(plan, x, y)) == narrowest

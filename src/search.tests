@@ -3,7 +3,7 @@ import ./shapes { Hole, SmallGrid, box, plain_plan, punched }
 
 // The best grid's offsets, and the width of its narrowest piece.
 fn searched(plan: Plan) -> (Int, Int, Int) {
-  floor = width.spans(Floor.of(plan).tileable, min(plan.tile_width, plan.tile_height))
+  floor = shapes.spans(Floor.of(plan).tileable, min(plan.tile_width, plan.tile_height))
   best = best_grid(plan, floor)
   (best.columns.offset, best.rows.offset, narrowest_cut(floor, best))
 }
@@ -82,5 +82,5 @@ fn check_against_every_position(plan: Plan, floor: [Span]) {
 
 test "it picks what ranking every position would" (holes: List<Hole>, small: SmallGrid) {
   plan = Plan { ..small.plan(), shifts: each([], small.plan().shifts) }
-  check_against_every_position(plan, width.spans(punched(holes), min(small.width, small.height)))
+  check_against_every_position(plan, shapes.spans(punched(holes), min(small.width, small.height)))
 }

@@ -3,6 +3,7 @@ import ./plan { Plan }
 import ./rect { Point, Rect }
 import ./region
 import ./room { Room }
+import ./width
 
 pub fn box(left: Int, bottom: Int, right: Int, top: Int) -> Rect {
   Rect { left, bottom, right, top }
@@ -34,6 +35,11 @@ pub fn punched(holes: [Hole]) -> List<Rect> {
   var square: List<Rect> = [box(0, 0, 10, 10)]
   for hole in holes { square = region.without(square, hole.rect()) }
   square
+}
+
+// A shape's spans, apart from necks that are at least `wide_enough`.
+pub fn spans(shape: [Rect], wide_enough: Int) -> List<width.Span> {
+  width.with_necks(width.straight_spans(shape), shape, wide_enough)
 }
 
 // A plan with tiles of 10 by 10, and no joints, gaps or obstacles.

@@ -3,7 +3,7 @@ import ./width { narrowest_cut }
 
 test "a floor of 32 leaves no piece under 5 at three offsets of a tile of 10" {
   plan = shapes.plain_plan(32, 20)
-  traps = Traps.narrower_than(5, plan, width.spans([box(0, 0, 32, 20)], 10))
+  traps = Traps.narrower_than(5, plan, shapes.spans([box(0, 0, 32, 20)], 10))
   expect traps.openings_at(0).free == [Range { from: 5, to: 8 }]
   expect traps.openings_at(1) == Openings { free: [], until: 5 }
 }
@@ -15,7 +15,7 @@ test "a position is trapped just when it leaves a narrower piece" (
   plan = small.plan()
   origin = grid_at(plan, 0, 0)
   whole = min(plan.tile_width, plan.tile_height)
-  floor = width.spans(punched(holes), whole)
+  floor = shapes.spans(punched(holes), whole)
   wanted = each(0..=whole)
   traps = Traps.narrower_than(wanted, plan, floor)
   for y in 0..origin.repeat_height() {

@@ -267,11 +267,12 @@ pub fn of_piece(piece: [Rect]) -> Int {
     if region.is_within(piece, outer) { result <= min(outer.width(), outer.height()) }
   }
 
-  box = region.bounds(piece)
-  found = spans(piece, min(box.width(), box.height()))
+  straight = straight_spans(piece)
   prove layers(piece, piece[0].left, piece[0].bottom) > 0
+  arm = straight.min_by(span => span.width()) else panic("a piece has a span")
+  found = with_necks(straight, piece, arm.width())
   thinnest = found.min_by(span => span.width()) else panic("a piece has a span")
-  proof shortest_span_is_thinnest(found, piece, box, thinnest)
+  proof shortest_span_is_thinnest(found, piece, region.bounds(piece), arm.length(), thinnest)
   prove every rect in piece {
     layers(piece, rect.left, rect.bottom) > 0 and layers(piece, rect.right - 1, rect.top - 1) > 0
   }
@@ -279,20 +280,27 @@ pub fn of_piece(piece: [Rect]) -> Int {
   thinnest.width()
 }
 
-// All of a shape's spans, apart from necks that are at least `wide_enough`.
-pub fn spans(shape: [Rect], wide_enough: Int) -> List<Span> {
+// All of a shape's spans but its necks.
+pub fn straight_spans(shape: [Rect]) -> List<Span> {
   proved require is_region(shape)
-  claim are_spans_of(result, shape, wide_enough)
+  claim are_spans_of(result, shape, 0)
 
   across = region.strips(shape)
   up = region.upright_strips(shape)
-  diagonal = necks(shape, wide_enough)
-  spec first = diagonal
-  found = diagonal + across.map(strip => Span.across(strip)) + up.map(strip => Span.up(strip))
-  prove every at, strip in across { found[first.size + at] == :across(strip) }
-  prove every at, strip in up { found[first.size + across.size + at] == :up(strip) }
-  prove every at, neck in first { found[at] == neck }
+  found = across.map(strip => Span.across(strip)) + up.map(strip => Span.up(strip))
+  prove every at, strip in across { found[at] == :across(strip) }
+  prove every at, strip in up { found[across.size + at] == :up(strip) }
   found
+}
+
+// Those spans, and the necks that aren't `wide_enough`. Two stepped walls that face each other have
+// a neck for nearly every pair of steps, so ask for no more than can matter.
+pub fn with_necks(straight: [Span], shape: [Rect], wide_enough: Int) -> List<Span> {
+  proved require is_region(shape) and are_spans_of(straight, shape, 0)
+  claim are_spans_of(result, shape, wide_enough)
+  claim every span in straight { result.has(span) }
+
+  straight + necks(shape, wide_enough)
 }
 
 // A cell outside a shape that juts into it as a corner. It points left or right, and up or down.

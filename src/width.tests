@@ -1,5 +1,5 @@
 import ./grid { Axis }
-import ./shapes { box, drawn }
+import ./shapes { box, drawn, spans }
 
 // A tile of 300 by 300, with these notches or holes.
 fn notched(notches: [Rect]) -> List<Rect> {

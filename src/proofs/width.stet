@@ -95,10 +95,15 @@ proof fn is_matched(way: Span, found: [Span], shape: [Rect], wide_enough: Int) {
   }
 }
 
-// The wide necks don't matter, since some strip is no longer than the box is.
-proof fn shortest_span_is_thinnest(found: [Span], shape: [Rect], box: Rect, shortest: Span) {
-  spec wide_enough = min(box.right - box.left, box.top - box.bottom)
-
+// The wide necks don't matter, since some span is no longer than they are.
+proof fn shortest_span_is_thinnest(
+  found: [Span],
+  shape: [Rect],
+  box: Rect,
+  wide_enough: Int,
+  shortest: Span,
+) {
+  require shortest.length() <= wide_enough
   require shape.size > 0, is_region(shape), are_spans_of(found, shape, wide_enough)
   require every x: Int, y: Int {
     if layers(shape, x, y) > 0 { box.holds(x, y) }
@@ -107,7 +112,7 @@ proof fn shortest_span_is_thinnest(found: [Span], shape: [Rect], box: Rect, shor
   require found.has(shortest), every span in found { shortest.length() <= span.length() }
 
   claim is_thinnest(shortest.length(), shape)
-  claim shortest.length() <= wide_enough
+  claim shortest.length() <= min(box.right - box.left, box.top - box.bottom)
 
   (x, y) = (shape[0].left, shape[0].bottom)
   prove layers(shape, x, y) > 0
@@ -122,7 +127,7 @@ proof fn shortest_span_is_thinnest(found: [Span], shape: [Rect], box: Rect, shor
     prove layers(shape, x, strip.bottom) > 0 and layers(shape, x, strip.top - 1) > 0
   }
 
-  prove shortest.length() <= wide_enough
+  prove shortest.length() <= min(box.right - box.left, box.top - box.bottom)
   prove every way: Span {
     if way.is_through(shape) { shortest.length() <= way.length() }
   } by {
