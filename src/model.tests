@@ -152,11 +152,12 @@ pub fn Job.best_start(self, floor: [Cell], narrowest_by_start: Map<Cell, Int>) -
   ranks = narrowest_by_start.map(((x, y), narrowest) => {
     from_left = first_start(floor, x, @tile.0 + @joint)
     from_bottom = first_start(turned, y, @tile.1 + @joint)
-    (narrowest, across[x], -from_left, up[y], -from_bottom, (x, y))
+    all = (across[x] + up[y]).sorted()
+    (narrowest, all, across[x], -from_left, up[y], -from_bottom, (x, y))
   })
 
   best = ranks.max() else panic("there's a position")
-  best.5
+  best.6
 }
 
 fn Job.best_staggered_start(self, floor: [Cell], narrowest_by_start: Map<Cell, Int>) -> Cell {
@@ -169,11 +170,12 @@ fn Job.best_staggered_start(self, floor: [Cell], narrowest_by_start: Map<Cell, I
       from_bottom = first_start(turned, start.1, @tile.1 + @joint)
       columns = @staggered_cuts_across(floor, start)
       first_row = @pattern_row(start, @height_of_row_1(floor, start))
-      (rows, -from_bottom, columns, -first_row, -@row_starts(floor, start)[0], start)
+      all = (columns + rows).sorted()
+      (all, rows, -from_bottom, columns, -first_row, -@row_starts(floor, start)[0], start)
     })
 
   best = ranks.max() else panic("there's a position")
-  best.5
+  best.6
 }
 
 // The lowest height, from the floor's bottom edge up, that isn't in a joint.

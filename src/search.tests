@@ -1,4 +1,6 @@
+import random
 import ./floor { Floor }
+import ./region
 import ./shapes { Hole, SmallGrid, box, plain_plan, punched }
 
 // The best grid's offsets, and the width of its narrowest piece.
@@ -39,7 +41,7 @@ test "a later row of the pattern comes lowest if that leaves a wider piece" {
 }
 
 // README.md's rules, in order, as a key that's greatest for the position that wins.
-fn rank(floor: [Span], grid: Grid) -> (Int, List<Int>, Int, List<Int>, Int, Int) {
+fn rank(floor: [Span], grid: Grid) -> (Int, List<Int>, List<Int>, Int, List<Int>, Int, Int) {
   var across = Map<(Int, Int), Int>(), up = Map<(Int, Int), Int>()
   for span in floor {
     Rect { left, bottom, right, top } = span.box()
@@ -62,11 +64,11 @@ fn rank(floor: [Span], grid: Grid) -> (Int, List<Int>, Int, List<Int>, Int, Int)
   bottom = floor.map(span => span.box().bottom).min() else 0
   row_1 = grid.rows.first_after(bottom)
   (x, y) = (grid.columns_in(row_1).start_from(left), grid.rows.start_from(bottom))
-  narrowest = narrowest_cut(floor, grid)
+  (narrowest, all) = (narrowest_cut(floor, grid), (columns + rows).sorted())
   if grid.is_staggered() {
-    (narrowest, rows, -y, columns, -grid.place_in_pattern(row_1), -x)
+    (narrowest, all, rows, -y, columns, -grid.place_in_pattern(row_1), -x)
   } else {
-    (narrowest, columns, -x, rows, -y, 0)
+    (narrowest, all, columns, -x, rows, -y, 0)
   }
 }
 
@@ -83,4 +85,53 @@ fn check_against_every_position(plan: Plan, floor: [Span]) {
 test "it picks what ranking every position would" (holes: List<Hole>, small: SmallGrid) {
   plan = Plan { ..small.plan(), shifts: each([], small.plan().shifts) }
   check_against_every_position(plan, shapes.spans(punched(holes), min(small.width, small.height)))
+}
+
+// A floor of a few tiles each way. A pipe by a wall leaves a narrow piece that can't be avoided, so
+// many positions tie. Posts that nearly touch need a joint between them, going either way, and so
+// may the steps of a slanted corner. That makes the rows and the columns depend on each other.
+fn crowded(seed: u64) -> (Plan, List<Rect>) {
+  var rng = random.new(seed)
+  (right, top) = (rng.between(20, 70), rng.between(20, 70))
+  (x, y) = (rng.below(right), rng.below(top))
+  var posts: List<Rect> = [if rng.chance(0.5) { box(3, y, 5, y + 2) } else { box(x, 3, x + 2, 5) }]
+  for _ in 0..rng.between(1, 2) {
+    (left, bottom) = (rng.between(4, right - 13), rng.between(4, top - 13))
+    post = box(left, bottom, left + 4, bottom + 4)
+    posts.extend([post, box(post.right + 1, post.top + 1, post.right + 5, post.top + 5)])
+  }
+
+  (steps, across, up) = (rng.between(-8, 8), rng.between(1, 4), rng.between(1, 4))
+  for step in 0..steps {
+    posts.push(box(0, top - (steps - step) * up, (step + 1) * across, top))
+  }
+
+  var floor: List<Rect> = [box(0, 0, right, top)]
+  for post in posts { floor = region.without(floor, post) }
+  (tile_width, tile_height, joint) = (rng.between(6, 24), rng.between(6, 24), rng.between(0, 3))
+  (Plan { ..plain_plan(right, top), tile_width, tile_height, joint }, floor)
+}
+
+test "in a crowded room, no position that ties has a better list of cuts" (seed: u64) {
+  set_time_limit(120s)
+  var rng = random.new(seed)
+  (plan, floor) = crowded(rng.next())
+  count = each(0, rng.between(1, 5))
+  shifts = List.filled_by(count, _ => rng.below(plan.tile_width + plan.joint))
+  check_against_every_position(
+    Plan { ..plan, shifts: shifts.map(shift => shift) },
+    shapes.spans(floor, 24),
+  )
+}
+
+// Whichever position wins, neither direction may be favored.
+test "a straight room's cuts are just as good with X and Y swapped" (seed: u64) {
+  (plan, floor) = crowded(seed)
+  swapped = Plan { ..plan, tile_width: plan.tile_height, tile_height: plan.tile_width }
+  expect best_cuts(plan, floor) == best_cuts(swapped, floor.map(rect => rect.transposed()))
+}
+
+fn best_cuts(plan: Plan, floor: [Rect]) -> List<Int> {
+  spans = shapes.spans(floor, 24)
+  rank(spans, best_grid(plan, spans)).1
 }
