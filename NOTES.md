@@ -1,18 +1,13 @@
 # Notes
 
 ## Open questions
-- Should `--short` fold pieces that have the same size, but not the same shape or spacing? Its ticket
-  asks only for "the same size". But a run's line gives one shape and one place to step off from, so
-  it would hide a notch or misplace a piece, against rule 6. For now rule 6 wins, and a run stops at
-  such a piece. That happens with tiles that are notched differently, with equal cuts on the two
-  sides of a post, with a floor that's just two cut tiles wide or deep, and with equal cuts that
-  staggered rows shift sideways.
+None.
 
 ## Rules that must always hold
 These are as true of a staggered floor as of a straight one.
 
 1. No other position of the grid, or of my pattern, has a wider narrowest piece than the one I'm
-   given.
+   given, and none that ties with it has a better list of cuts.
 2. The same room always gives me the same layout, even when positions tie, and wherever I measure
    it from.
 3. A notched tile counts as only as wide as its thinnest arm.
@@ -34,9 +29,11 @@ These are as true of a staggered floor as of a straight one.
 - A position that lays no tile is as good as whole tiles in a tie, and the plan is refused if it
   wins. With `tile 5 2`, `joint 3` and `gap 0`, a room of 3 by 2 mm is refused, though one piece
   would cover it.
-- Ties don't go to the fewest slivers or the fewest cuts, and neither is counted. So beside a 5 mm
-  piece that can't be avoided, there may be 7 mm pieces along a whole wall to break a neck. And rows
-  that fit the room exactly may all be cut, to add 3 mm to a piece that isn't the narrowest.
+- The list of cuts has one entry for each stretch, however many tiles are cut along it, and none for
+  a neck. So ties don't go to the fewest cuts: rows that fit the room exactly may all be cut, to add
+  3 mm to a piece that isn't the narrowest.
+- A stretch's cut is in the list even if a joint that runs along the stretch hides it. The exception
+  is a left-to-right stretch under staggered rows.
 - A whole tile counts as being as wide as its shorter side, so no cut piece is wider than that.
 - Parts of a tile that only touch at a corner are separate pieces, and each has its own width.
 - A neck's width is rounded down to 0.1 mm.

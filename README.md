@@ -49,13 +49,16 @@ Since the last line needs no line feed, a file that's cut short can't always be 
 - **Width** is the piece's thinnest arm, or the diagonal neck between two notches if that's less.
 - A table of areas shows how tiles, grout, gaps and obstacles add up to the room.
 
-**Ties, for straight rows.**
-Among positions with the same narrowest piece, it prefers the best columns. It takes the
-shortest cut in each different left-to-right stretch of floor, and makes the shortest of those as
-long as it can, then the next, and so on. If that ties too, it slides a tile to the right from the
-floor's left edge, and takes the first of those positions. Then it chooses the rows in the same way,
-from the bottom. So one sliver that can't be avoided seldom excuses others along the walls. It can
-if the rows have to put a joint through a neck that the best columns leave whole.
+**Ties.** Among positions with the same narrowest piece, it prefers the best list of cuts. That has
+the shortest cut in each different left-to-right stretch of floor, and in each bottom-to-top one. The
+best list has the longest shortest cut, then the longest next one, and so on. So one sliver that
+can't be avoided doesn't excuse others along the walls. A stretch with no tile on it counts as a
+whole tile.
+
+If the whole lists tie, straight rows go by:
+1. The best columns, by the list of the left-to-right stretches alone.
+2. The first of those, as a tile slides to the right from the floor's left edge.
+3. The rows, chosen in the same two ways, from the bottom.
 
 An ordinary room takes well under a second. A wall that's drawn in steps no larger than a joint, or
 obstacles that nearly touch at their corners, make the time grow with the tile's area: about a second
@@ -110,9 +113,9 @@ lowest. [examples/hall.txt](examples/hall.txt) has `tile 1200 200` and `stagger 
 - In each row, column 1 is the first tile that reaches past the floor's left edge.
 
 **Ties** are settled in this order:
-1. The height of the rows, as for straight rows.
-2. The best columns, by each stretch's shortest cut in the rows that really cross it. A stretch with
-   no tile on it counts as the tile's full width.
+1. The best list of cuts, as for straight rows. But a left-to-right stretch is only cut by the rows
+   that really cross it.
+2. The height of the rows, as for straight rows.
 3. The earliest row of the pattern as row 1.
 4. The smallest start for row 1.
 

@@ -4,20 +4,22 @@ part of search
 // It goes through the positions in the order of the last rules, so the first with the best list of
 // cuts wins.
 fn best_staggered(plan: Plan, tie: Tie, widest: Grid) -> Grid {
-  rows = heights(plan, tie).first() else return widest
   var best = widest, best_cuts: List<Int> = [0]
-  for place in 0..widest.pattern_size() {
-    // This is where the pattern starts if the floor's lowest row has that place in it.
-    y = rows.start((rows.first_after(tie.edge.y) - place).floor_mod(widest.pattern_size()))
-    columns = grid_at(plan, 0, y).columns_in(place)
-    first_x = (tie.edge.x - columns.offset).floor_mod(columns.pitch())
-    for xs in starting_at(first_x, tie.traps.openings_at(y).free) {
-      for x in xs.from..xs.to {
-        grid = grid_at(plan, x, y)
-        column_cuts = staggered_cuts(grid, tie.across)
-        if column_cuts > best_cuts {
-          best = grid
-          best_cuts = column_cuts
+  for rows in heights(plan, tie) {
+    row_cuts = cuts(rows, tie.up)
+    for place in 0..widest.pattern_size() {
+      // This is where the pattern starts if the floor's lowest row has that place in it.
+      y = rows.start((rows.first_after(tie.edge.y) - place).floor_mod(widest.pattern_size()))
+      columns = grid_at(plan, 0, y).columns_in(place)
+      first_x = (tie.edge.x - columns.offset).floor_mod(columns.pitch())
+      for xs in starting_at(first_x, tie.traps.openings_at(y).free) {
+        for x in xs.from..xs.to {
+          grid = grid_at(plan, x, y)
+          all_cuts = ascending(staggered_cuts(grid, tie.across) + row_cuts)
+          if all_cuts > best_cuts {
+            best = grid
+            best_cuts = all_cuts
+          }
         }
       }
     }

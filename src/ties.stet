@@ -1,4 +1,8 @@
 // Chooses among the positions whose narrowest piece is widest, by README.md's rules for ties.
+//
+// The best has the best list of cuts, across and up together. Without that, one narrow piece that
+// no position avoids would excuse others as narrow along a whole wall. Making either direction's
+// list better always makes the whole list better, which is why most positions needn't be tried.
 part of search
 
 // All of the strips that have the same two ends. Those that go up are turned to go across.
@@ -80,15 +84,17 @@ fn bands(plan: Plan, tie: Tie) -> List<Range> {
 // Straight columns make the same cuts at any height, so each is only tried with the best rows that
 // it can have.
 fn best_straight(plan: Plan, tie: Tie, widest: Grid) -> Grid {
-  var best = widest, best_rank = (List<Int>(), 0)
+  var best = widest, best_rank = (List<Int>(), (List<Int>(), 0))
   var is_tried = List.filled(plan.tile_width + plan.joint, false)
   for rows in heights(plan, tie) {
+    row_cuts = cuts(rows, tie.up)
     for xs in tie.traps.openings_at(rows.offset).free {
       for x in xs.from..xs.to {
         if replace(edit is_tried[x], true) { continue }
 
         grid = grid_at(plan, x, rows.offset)
-        rank = preference(grid.columns, tie.across, tie.edge.x)
+        columns = preference(grid.columns, tie.across, tie.edge.x)
+        rank = (ascending(columns.0 + row_cuts), columns)
         if rank > best_rank {
           best = grid
           best_rank = rank
