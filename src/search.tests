@@ -135,3 +135,30 @@ fn best_cuts(plan: Plan, floor: [Rect]) -> List<Int> {
   spans = shapes.spans(floor, 24)
   rank(spans, best_grid(plan, spans)).1
 }
+
+test "the ends tell just when columns win, and skip none that do" (seed: u64) {
+  var rng = random.new(seed)
+  (straight, floor) = crowded(rng.next())
+  pitch = straight.tile_width + straight.joint
+  plan = Plan { ..straight, shifts: List.filled_by(rng.between(1, 5), _ => rng.below(pitch)) }
+  across = stretches(region.strips(floor))
+  y = rng.below(grid_at(plan, 0, 0).repeat_height())
+  lists = List.filled_by(pitch, x => staggered_cuts(grid_at(plan, x, y), across))
+  to_beat = lists[rng.below(pitch)].first_items(rng.between(0, across.size + 5))
+  wins = lists.map(list => list.first_items(to_beat.size) > to_beat)
+  var ends = Ends.of(across, grid_at(plan, 0, y))
+  for x in 0..pitch {
+    distance = ends.loses_for(x, to_beat)
+    expect (distance is none) == wins[x]
+    expect not wins[x..min(x + (distance else 0), pitch)].has(true)
+  }
+}
+
+// The lists are 5, 7, 9 and 5, 7, 10.
+test "columns that only equal what's left of the best list win if the rows' last cut is longer" {
+  expect left_to_beat([5, 7, 9], [5, 10]) == [7, 9]
+  plan = Plan { ..plain_plan(7, 10), shifts: [0] }
+  var ends = Ends.of(stretches([box(0, 0, 7, 10)]), grid_at(plan, 0, 0))
+  expect ends.loses_for(0, [7, 9]) is none
+  expect ends.loses_for(9, [7]) is not none
+}

@@ -10,17 +10,49 @@ fn best_staggered(plan: Plan, tie: Tie, widest: Grid) -> Grid {
     for place in 0..widest.pattern_size() {
       // This is where the pattern starts if the floor's lowest row has that place in it.
       y = rows.start((rows.first_after(tie.edge.y) - place).floor_mod(widest.pattern_size()))
-      columns = grid_at(plan, 0, y).columns_in(place)
-      first_x = (tie.edge.x - columns.offset).floor_mod(columns.pitch())
-      for xs in starting_at(first_x, tie.traps.openings_at(y).free) {
-        for x in xs.from..xs.to {
-          grid = grid_at(plan, x, y)
-          all_cuts = ascending(staggered_cuts(grid, tie.across) + row_cuts)
-          if all_cuts > best_cuts {
-            best = grid
-            best_cuts = all_cuts
-          }
-        }
+      grid = best_columns(plan, tie, y, left_to_beat(best_cuts, row_cuts)) else continue
+      best = grid
+      best_cuts = ascending(staggered_cuts(grid, tie.across) + row_cuts)
+    }
+  }
+
+  best
+}
+
+// The best list, with these rows' cuts crossed off. It stops at the first of them that isn't there,
+// since the columns have to be ahead by then.
+fn left_to_beat(best_cuts: [Int], row_cuts: [Int]) -> List<Int> {
+  var left = List<Int>(), crossed_off = 0
+  for length in best_cuts {
+    match row_cuts.get(crossed_off) {
+      some(cut) if cut < length => break
+      some(cut) if cut == length => crossed_off += 1
+      else => left.push(length)
+    }
+  }
+
+  left
+}
+
+// The position at this Y that has the best cuts across, and then the least start for row 1. It's
+// none unless those cuts beat the list.
+fn best_columns(plan: Plan, tie: Tie, y: Offset, take to_beat: List<Int>) -> Grid? {
+  free = tie.traps.openings_at(y).free
+  if free.is_empty() { return none }
+
+  origin = grid_at(plan, 0, y)
+  row_1 = origin.columns_in(origin.rows.first_after(tie.edge.y))
+  var ends = Ends.of(tie.across, origin), best: Grid? = none
+  for xs in starting_at((tie.edge.x - row_1.offset).floor_mod(row_1.pitch()), free) {
+    var x: Int = xs.from
+    while x < xs.to {
+      if ends.loses_for(x, to_beat) is some(distance) {
+        x += distance
+      } else {
+        grid = grid_at(plan, x, y)
+        best = grid
+        to_beat = staggered_cuts(grid, tie.across)
+        x += 1
       }
     }
   }

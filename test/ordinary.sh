@@ -1,9 +1,9 @@
 #!/bin/sh
-# An ordinary staggered room takes two seconds at most.
+# An ordinary room takes a second at most, even if a pipe makes nearly every position tie.
 set -eu
 
-# Each run takes under a fifth of a second. This counts processor time.
-ulimit -t 2
+# Each run takes under a tenth of a second. This counts processor time.
+ulimit -t 1
 
 # It's 6 m by 5 m, with alcoves, posts and pipes.
 cat > room <<END
@@ -29,10 +29,13 @@ obstacle 110 2460 22 22
 obstacle 5850 900 15 15
 END
 
-for tile in '200 100' '600 300' '1200 200' '1200 600'; do
-  for shifts in '1/2' '1/3 2/3' '1/6 4/6 2/6 5/6 3/6'; do
-    printf 'tile %s\njoint 3\ngap 8\nstagger %s\n' "$tile" "$shifts" | cat - room > plan
-    "$PROGRAM" plan > out || { echo "tile $tile, stagger $shifts: stopped with $?"; exit 1; }
-    grep -q '^Row starts' out
+for pipe in '' 'obstacle 21 1250 20 20'; do
+  for tile in '200 100' '600 300' '1200 200' '1200 600' '1200 1200'; do
+    for shifts in '' '1/2' '1/3 2/3' '1/6 4/6 2/6 5/6 3/6'; do
+      printf 'tile %s\njoint 3\ngap 8\n%s\n%s\n' "$tile" "${shifts:+stagger $shifts}" "$pipe" |
+        cat - room > plan
+      "$PROGRAM" plan > out || { echo "tile $tile, stagger $shifts, $pipe: stopped with $?"; exit 1; }
+      grep -q "^${shifts:+Row starts}" out
+    done
   done
 done
