@@ -9,13 +9,13 @@ part of search
 type Jump = Int where 1 <= it <= 1_000_000_000
 
 // One end of a stretch, in a row that crosses it. With the pattern at X, the piece there is 0 long.
-data End { stretch: Size, length: Place, x: Place }
+data End { stretch: Size, length: Place, x: Coordinate }
 
 // Sliding the pattern to the right makes a piece at a left end longer. Any other piece gets no
 // longer, for as far as it lasts.
 type Trend = grows | lasts(Jump)
 
-data EndCut { length: Int, trend: Trend }
+data EndCut { length: Place, trend: Trend }
 
 type Ends {
   columns: Axis,
@@ -26,15 +26,40 @@ type Ends {
   // For each stretch, the X at which it last gave its shortest cut.
   counted_at: List<Int>,
 }
+  claim every end in @lefts + @rights + @shorts { end.stretch < @counted_at.size }
+  claim are_from_left(@rights)
+
+spec fn are_from_left(ends: [End]) -> Bool {
+  every j in 0..ends.size {
+    every i in 0..j { ends[i].x <= ends[j].x }
+  }
+}
 
 // The X that's being measured, and the first end in each list that hasn't been.
-data Walk { x: Place, left: Size, right: Size, short: Size }
+data Walk { x: Coordinate, left: Size, right: Size, short: Size }
+
+// The right ends that are still to come are all ahead of it.
+spec fn Ends.are_ahead_of(self, walk: Walk) -> Bool {
+  every at in walk.right..@rights.size { @rights[at].x > walk.x }
+}
+
+spec fn Ends.left_for(self, walk: Walk) -> Int {
+  max(@lefts.size - walk.left, 0)
+    + max(@rights.size - walk.right, 0)
+    + max(@shorts.size - walk.short, 0)
+}
 
 // `origin` has the height, and an X of 0.
 fn Ends.of(stretches: [Stretch], origin: Grid) -> Ends {
+  claim never panics
+
   Grid { columns, rows, .. } = origin
   var lefts = List<End>(), rights = List<End>()
   for stretch, Stretch { from, to, strips } in stretches {
+    invariant every end in lefts + rights {
+      end.stretch < stretches.size and 0 <= end.x < columns.pitch()
+    }
+
     for strip in strips {
       first = rows.first_between(strip.bottom, strip.top) else continue
       for row in first..min(rows.last_before(strip.top) + 1, first + origin.pattern_size()) {
@@ -66,7 +91,10 @@ fn Ends.of(stretches: [Stretch], origin: Grid) -> Ends {
 // Returns none if the cuts at this X get ahead of the list, or match it and run out first.
 // Otherwise, it's how far the pattern has to slide to the right before they might. Ask only once
 // for each X.
-fn Ends.loses_for(edit self, x: Place, to_beat: [Int]) -> Jump? {
+fn Ends.loses_for(edit self, x: Coordinate, to_beat: [Length]) -> Jump? {
+  claim never panics
+  claim terminates
+
   var walk = Walk {
     x,
     left: @lefts.partition_point(end => end.x >= x),
@@ -76,6 +104,8 @@ fn Ends.loses_for(edit self, x: Place, to_beat: [Int]) -> Jump? {
 
   var distance: Jump = @columns.pitch()
   for at, wanted in to_beat {
+    invariant @are_ahead_of(walk)
+
     if at == @counted_at.size { return none }
 
     cut = @next_cut(edit walk)
@@ -94,7 +124,14 @@ fn Ends.loses_for(edit self, x: Place, to_beat: [Int]) -> Jump? {
 
 // The shortest cut in any stretch that hasn't given one yet.
 fn Ends.next_cut(edit self, edit walk: Walk) -> EndCut {
+  proved require @are_ahead_of(walk)
+  claim never panics
+  claim @are_ahead_of(walk)
+
   while @next_piece(edit walk) is some((stretch, cut)) {
+    invariant @are_ahead_of(walk)
+    decreases @left_for(walk)
+
     if replace(edit @counted_at[stretch], walk.x) != walk.x { return cut }
   }
 
@@ -104,6 +141,13 @@ fn Ends.next_cut(edit self, edit walk: Walk) -> EndCut {
 // The next shortest piece, and its stretch, or none if the rest are whole. A stretch that lies in
 // one tile comes up again later, with the distance from an end to a joint that it doesn't reach.
 fn Ends.next_piece(self, edit walk: Walk) -> (Size, EndCut)? {
+  proved require @are_ahead_of(walk)
+  claim never panics
+  claim @are_ahead_of(walk)
+  claim if result is some((stretch, _)) {
+    stretch < @counted_at.size and @left_for(walk) < @left_for(old walk)
+  }
+
   tile = @columns.tile
   at_left = if @lefts.get(walk.left) is some(end) { walk.x - end.x } else { tile }
   at_right = if @rights.get(walk.right) is some(end) { end.x - walk.x } else { tile }

@@ -218,6 +218,9 @@ pub fn Layout.best_for(plan: Plan) -> Layout uses nothing {
   proof is_bare_if_it_misses_the_floor(plan, floor.tileable, layout)
   if layout.whole_count == 0 and layout.pieces.is_empty() { fail NothingToTile {} }
 
+  prove width.narrowest_cut(spans, layout.grid)
+    <= width.narrowest_cut(straight, layout.grid)
+    <= limit
   proof no_row_drifts(plan, layout.grid)
   proof whole_tiles_are_on_the_floor(layout, floor.tileable)
   proof no_layout_is_wider(plan, floor.tileable, spans, layout)

@@ -3,7 +3,7 @@
 // The grid repeats, so sliding it by one repeat of its pattern in each direction covers every
 // position. That's 36 million positions for a tile of 600 mm, so they're ruled out in blocks.
 import ./grid { Axis, Grid, Offset }
-import ./plan { Plan }
+import ./plan { Length, Plan }
 import ./rect { Coordinate, Point, Rect }
 import ./traps { Place, Range, Traps, touching }
 import ./width { Span, narrowest_cut }
@@ -66,10 +66,28 @@ pub fn any_widest(plan: Plan, floor: [Span]) -> Grid {
   best
 }
 
+spec fn is_free(plan: Plan, traps: Traps, grid: Grid) -> Bool {
+  is_slid(plan, grid) and not traps.hold(grid.columns.offset, grid.rows.offset)
+}
+
+spec fn are_trapped_below(top: Int, plan: Plan, traps: Traps) -> Bool {
+  every x in 0..plan.tile_width + plan.joint {
+    every y in 0..top { traps.hold(x, y) }
+  }
+}
+
 // The lowest position that's in no trap.
 fn first_free(plan: Plan, traps: Traps) -> Grid? {
+  proved require traps.fit(plan)
+  claim match result {
+    some(grid) => is_free(plan, traps, grid)
+    none => are_trapped_below(plan.repeat_height(), plan, traps)
+  }
+
   var y = 0
   while y < grid_at(plan, 0, 0).repeat_height() {
+    invariant y >= 0 and are_trapped_below(y, plan, traps)
+
     openings = traps.openings_at(y)
     if openings.free.first() is some(xs) { return grid_at(plan, xs.from, y) }
 

@@ -4,7 +4,11 @@ part of search
 // It goes through the positions in the order of the last rules, so the first with the best list of
 // cuts wins.
 fn best_staggered(plan: Plan, tie: Tie, widest: Grid) -> Grid {
-  var best = widest, best_cuts: List<Int> = [0]
+  proved require tie.traps.fit(plan) and is_slid(plan, widest)
+  claim never panics
+  claim result == widest or is_free(plan, tie.traps, result)
+
+  var best = widest, best_cuts: List<Length> = [0]
   for rows in heights(plan, tie) {
     row_cuts = cuts(rows, tie.up)
     for place in 0..widest.pattern_size() {
@@ -21,8 +25,8 @@ fn best_staggered(plan: Plan, tie: Tie, widest: Grid) -> Grid {
 
 // The best list, with these rows' cuts crossed off. It stops at the first of them that isn't there,
 // since the columns have to be ahead by then.
-fn left_to_beat(best_cuts: [Int], row_cuts: [Int]) -> List<Int> {
-  var left = List<Int>(), crossed_off = 0
+fn left_to_beat(best_cuts: [Length], row_cuts: [Length]) -> List<Length> {
+  var left = List<Length>(), crossed_off = 0
   for length in best_cuts {
     match row_cuts.get(crossed_off) {
       some(cut) if cut < length => break
@@ -36,7 +40,12 @@ fn left_to_beat(best_cuts: [Int], row_cuts: [Int]) -> List<Int> {
 
 // The position at this Y that has the best cuts across, and then the least start for row 1. It's
 // none unless those cuts beat the list.
-fn best_columns(plan: Plan, tie: Tie, y: Offset, take to_beat: List<Int>) -> Grid? {
+fn best_columns(plan: Plan, tie: Tie, y: Offset, take to_beat: List<Length>) -> Grid? {
+  proved require tie.traps.fit(plan) and y < plan.repeat_height()
+  claim never panics
+  claim terminates
+  claim if result is some(grid) { is_free(plan, tie.traps, grid) }
+
   free = tie.traps.openings_at(y).free
   if free.is_empty() { return none }
 
@@ -62,12 +71,18 @@ fn best_columns(plan: Plan, tie: Tie, y: Offset, take to_beat: List<Int>) -> Gri
 
 // The same Xs, from `first` up, and then around from 0. Some of the ranges are empty.
 fn starting_at(first: Place, ranges: [Range]) -> List<Range> {
+  claim every part in result {
+    any xs in ranges { xs.from <= part.from and part.to <= xs.to }
+  }
+
   ranges.map(xs => Range { ..xs, from: max(xs.from, first) })
     + ranges.map(xs => Range { ..xs, to: min(xs.to, first) })
 }
 
 // Like `cuts`, but a stretch is only cut by the rows that cross it.
-fn staggered_cuts(grid: Grid, stretches: [Stretch]) -> List<Int> {
+fn staggered_cuts(grid: Grid, stretches: [Stretch]) -> List<Length> {
+  claim never panics
+
   ascending(stretches.map(stretch => {
     lengths = stretch.strips.filter_map(strip => Span.across(strip).cut_width(grid))
     lengths.min() else grid.columns.tile

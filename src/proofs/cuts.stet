@@ -12,7 +12,7 @@ pub proof fn measure_is_not_too_high(
   tiles: Grid,
 ) {
   require tiles.is_tile(tile), is_part_of(piece, tile, floor), way.is_through(piece)
-  require are_spans_of(found, floor, tiles.whole_width())
+  require are_spans_of(found, floor, narrowest_cut(found, tiles))
   claim narrowest_cut(found, tiles) <= way.length()
 
   unfold way.is_through(piece)
@@ -61,7 +61,9 @@ pub proof fn measure_is_not_too_high(
   if way is :neck(box, width) {
     neck_of_piece_is_in_floor(box, piece, tile, floor)
     prove way.length_in(tiles, column, row) == width
-    if width < tiles.whole_width() { no_tile_is_cut_shorter(found, way, tiles, column, row) }
+    if width < narrowest_cut(found, tiles) {
+      no_tile_is_cut_shorter(found, way, tiles, column, row)
+    }
   }
 }
 

@@ -84,7 +84,7 @@ proof fn uses_add_up(plan: Plan, floor: [Rect], layout: Layout) {
 // At any position of the grid, the search's measure is the width of the narrowest real piece.
 pub proof fn measure_is_true(layout: Layout, floor: [Rect], spans: [width.Span]) {
   require is_region(floor), layout.is_laid_on(floor)
-  require width.are_spans_of(spans, floor, layout.grid.whole_width())
+  require width.are_spans_of(spans, floor, width.narrowest_cut(spans, layout.grid))
   claim layout.narrowest() == width.narrowest_cut(spans, layout.grid)
 
   measure = width.narrowest_cut(spans, layout.grid)
@@ -202,14 +202,8 @@ proof fn whole_tiles_are_on_the_floor(layout: Layout, floor: [Rect]) {
 // What the search proves by its measure is true of the real pieces.
 proof fn no_layout_is_wider(plan: Plan, floor: [Rect], spans: [width.Span], layout: Layout) {
   require is_region(floor), layout.is_laid_on(floor), is_position(plan, layout.grid)
-  require width.are_spans_of(spans, floor, layout.grid.whole_width())
-  require every x in 0..plan.tile_width + plan.joint {
-    every y in 0..plan.repeat_height() {
-      width.narrowest_cut(spans, search.grid_at(plan, x, y))
-        <= width.narrowest_cut(spans, layout.grid)
-    }
-  }
-
+  require width.are_spans_of(spans, floor, width.narrowest_cut(spans, layout.grid))
+  require search.is_limit(width.narrowest_cut(spans, layout.grid), plan, spans)
   claim every other: Layout {
     if other.is_laid_on(floor) and is_position(plan, other.grid) {
       other.narrowest() <= layout.narrowest()
@@ -225,7 +219,7 @@ proof fn no_layout_is_wider(plan: Plan, floor: [Rect], spans: [width.Span], layo
 // So the check of the narrowest piece at run time always passes.
 proof fn narrowest_is_as_measured(layout: Layout, floor: [Rect], spans: [width.Span]) {
   require is_region(floor), layout.is_laid_on(floor)
-  require width.are_spans_of(spans, floor, layout.grid.whole_width())
+  require width.are_spans_of(spans, floor, width.narrowest_cut(spans, layout.grid))
   claim layout.narrowest() == width.narrowest_cut(spans, layout.grid)
   claim every piece in layout.pieces { piece.width <= layout.grid.whole_width() } by {
     piece_is_no_wider_than_its_tile(piece, layout.grid, floor)

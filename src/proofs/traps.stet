@@ -1,0 +1,173 @@
+// Terms and lemmas for the claims in traps.stet.
+part of traps
+
+// A tile whose lower left corner is at x, y has some of the span, and less than `width` of it.
+spec fn is_short_at(span: Span, plan: Plan, width: Int, x: Int, y: Int) -> Bool {
+  box = span.box()
+  across = min(x + plan.tile_width, box.right) - max(x, box.left)
+  up = min(y + plan.tile_height, box.top) - max(y, box.bottom)
+  across > 0 and up > 0 and match span {
+    :across(_) => across < width
+    :up(_) => up < width
+    :neck(_, length) =>
+      length < width and across == box.right - box.left and up == box.top - box.bottom
+  }
+}
+
+// The range holds this place, or one that's a whole number of repeats from it.
+spec fn Range.recurs_at(self, at: Int, repeat: Int) -> Bool {
+  repeat > 0 and (at - @from).floor_mod(repeat) < @to - @from
+}
+
+proof fn remainder_is(distance: Int, repeat: Int, times: Int, rest: Int) {
+  require distance == times * repeat + rest, 0 <= rest < repeat
+  claim distance.floor_mod(repeat) == rest
+}
+
+proof fn remainder_of_difference(at: Int, from: Int, repeat: Int) {
+  spec rest = from.floor_mod(repeat)
+
+  require 0 <= at < repeat
+
+  claim (at - from).floor_mod(repeat) == if rest <= at { at - rest } else { at - rest + repeat }
+
+  if rest <= at {
+    remainder_is(at - from, repeat, -from.floor_div(repeat), at - rest)
+  } else {
+    remainder_is(at - from, repeat, -from.floor_div(repeat) - 1, at - rest + repeat)
+  }
+}
+
+proof fn recurs_if_held(range: Range, at: Int, repeat: Int, times: Int) {
+  require repeat > 0, range.holds(at + times * repeat)
+  claim range.recurs_at(at, repeat)
+
+  past = at + times * repeat - range.from
+  remainder_is(at - range.from, repeat, past.floor_div(repeat) - times, past.floor_mod(repeat))
+}
+
+// How many repeats from this place the range holds one.
+spec fn Range.repeats_from(self, at: Int, repeat: Int) -> Int {
+  opaque
+
+  require @recurs_at(at, repeat)
+  claim @holds(at + result * repeat)
+
+  -(at - @from).floor_div(repeat)
+}
+
+// With the grid at x, y, this row of the pattern has a tile in the trap, in one of its repeats.
+spec fn Trap.catches_row(self, plan: Plan, row: Int, x: Int, y: Int) -> Bool {
+  opaque
+  origin = grid_at(plan, 0, 0)
+  @xs.recurs_at(x + origin.course(row).offset, plan.tile_width + plan.joint)
+    and @ys.recurs_at(y + origin.rows.edge(row), plan.repeat_height())
+}
+
+spec fn Trap.catches(self, plan: Plan, x: Int, y: Int) -> Bool {
+  any row in 0..plan.shifts.size + 1 { @catches_row(plan, row, x, y) }
+}
+
+// Each tile is some repeats away from the first one in its row of the pattern.
+proof fn tile_recurs(plan: Plan, x: Offset, y: Offset, place: Int, column: Int, repeats: Int) {
+  spec (grid, origin) = (grid_at(plan, x, y), grid_at(plan, 0, 0))
+  spec row = place + repeats * (plan.shifts.size + 1)
+
+  require x < plan.tile_width + plan.joint, 0 <= place <= plan.shifts.size
+
+  claim grid.course(row).edge(column)
+    == x + origin.course(place).offset + column * (plan.tile_width + plan.joint)
+  claim grid.rows.edge(row) == y + origin.rows.edge(place) + repeats * plan.repeat_height()
+
+  remainder_is(row, plan.shifts.size + 1, repeats, place)
+  remainder_is(place, plan.shifts.size + 1, 0, place)
+  unfold grid.course(row)
+  unfold origin.course(place)
+}
+
+proof fn short_cut_is_caught(
+  span: Span,
+  traps: [Trap],
+  plan: Plan,
+  width: Int,
+  x: Offset,
+  y: Offset,
+) {
+  spec grid = grid_at(plan, x, y)
+
+  require x < plan.tile_width + plan.joint
+  require every u: Int, v: Int {
+    is_trapped(traps, u, v) == is_short_at(span, plan, width, u, v)
+  }
+
+  claim if is_cut_short(span, grid, width) {
+    any trap in traps { trap.catches(plan, x, y) }
+  }
+
+  if span.shortest_cut(grid) is some(cut) and cut.length < width {
+    (left, bottom) = (grid.course(cut.row).edge(cut.column), grid.rows.edge(cut.row))
+    prove is_short_at(span, plan, width, left, bottom)
+    prove is_trapped(traps, left, bottom)
+    if traps.first_where(trap => trap.xs.holds(left) and trap.ys.holds(bottom)) is some(trap) {
+      (count, origin) = (plan.shifts.size + 1, grid_at(plan, 0, 0))
+      (place, repeats) = (cut.row.floor_mod(count), cut.row.floor_div(count))
+      tile_recurs(plan, x, y, place, cut.column, repeats)
+      recurs_if_held(
+        trap.xs,
+        x + origin.course(place).offset,
+        plan.tile_width + plan.joint,
+        cut.column,
+      )
+      recurs_if_held(trap.ys, y + origin.rows.edge(place), plan.repeat_height(), repeats)
+      prove trap.catches_row(plan, place, x, y)
+    }
+  }
+}
+
+proof fn catch_is_cut_short(
+  span: Span,
+  traps: [Trap],
+  plan: Plan,
+  width: Int,
+  x: Offset,
+  y: Offset,
+) {
+  spec grid = grid_at(plan, x, y)
+
+  require x < plan.tile_width + plan.joint, width <= min(plan.tile_width, plan.tile_height)
+  require every u: Int, v: Int {
+    is_trapped(traps, u, v) == is_short_at(span, plan, width, u, v)
+  }
+
+  claim every trap in traps {
+    every place in 0..plan.shifts.size + 1 {
+      if trap.catches_row(plan, place, x, y) { is_cut_short(span, grid, width) }
+    }
+  } by {
+    if trap.catches_row(plan, place, x, y) {
+      unfold trap.catches_row(plan, place, x, y)
+      origin = grid_at(plan, 0, 0)
+      column = trap.xs.repeats_from(x + origin.course(place).offset, plan.tile_width + plan.joint)
+      repeats = trap.ys.repeats_from(y + origin.rows.edge(place), plan.repeat_height())
+      row = place + repeats * (plan.shifts.size + 1)
+      tile_recurs(plan, x, y, place, column, repeats)
+      prove is_trapped(traps, grid.course(row).edge(column), grid.rows.edge(row))
+      prove span.length_in(grid, column, row) is some(length) and length < width
+    }
+  }
+}
+
+spec fn Trap.is_within(self, pitch: Int) -> Bool { 0 <= @xs.from < @xs.to <= pitch }
+
+spec fn is_from_left(traps: [Trap]) -> Bool {
+  every j in 0..traps.size {
+    every i in 0..j { traps[i].xs.from <= traps[j].xs.from }
+  }
+}
+
+// It has just the traps that reach between these heights.
+spec fn is_shelf(some_traps: [Trap], all: [Trap], bottom: Int, top: Int) -> Bool {
+  is_from_left(some_traps) and (every trap in some_traps { all.has(trap) }) and every trap in all {
+    if trap.ys.from < top and bottom < trap.ys.to { some_traps.has(trap) }
+  }
+}
