@@ -104,8 +104,6 @@ fn Ends.loses_for(edit self, x: Coordinate, to_beat: [Length]) -> Jump? {
 
   var distance: Jump = @columns.pitch()
   for at, wanted in to_beat {
-    invariant @are_ahead_of(walk)
-
     if at == @counted_at.size { return none }
 
     cut = @next_cut(edit walk)
@@ -129,7 +127,6 @@ fn Ends.next_cut(edit self, edit walk: Walk) -> EndCut {
   claim @are_ahead_of(walk)
 
   while @next_piece(edit walk) is some((stretch, cut)) {
-    invariant @are_ahead_of(walk)
     decreases @left_for(walk)
 
     if replace(edit @counted_at[stretch], walk.x) != walk.x { return cut }

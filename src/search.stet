@@ -86,6 +86,7 @@ fn first_free(plan: Plan, traps: Traps) -> Grid? {
 
   var y = 0
   while y < grid_at(plan, 0, 0).repeat_height() {
+    // Jumping is safe: every position that it has passed is in a trap.
     invariant y >= 0 and are_trapped_below(y, plan, traps)
 
     openings = traps.openings_at(y)

@@ -72,8 +72,6 @@ fn wrapped(starts: Range, shift: Offset, repeat: Offset) -> List<Range> {
   claim every range in result { 0 <= range.from < range.to <= repeat }
   claim every at in 0..repeat {
     (any range in result { range.holds(at) }) == starts.recurs_at(at + shift, repeat)
-  } by {
-    remainder_of_difference(at, starts.from - shift, repeat)
   }
 
   from = (starts.from - shift).floor_mod(repeat)
@@ -108,8 +106,6 @@ fn grid_traps(trap: Trap, plan: Plan) -> List<Trap> {
       every y in 0..plan.repeat_height() {
         is_trapped(added, x, y) == trap.catches_row(plan, row, x, y)
       }
-    } by {
-      unfold trap.catches_row(plan, row, x, y)
     }
 
     found.append(added)
@@ -165,7 +161,6 @@ pub fn Traps.narrower_than(width: Length, plan: Plan, floor: [Span]) -> Traps {
 
   var all = List<Trap>()
   for done, span in floor {
-    invariant every trap in all { trap.is_within(plan.tile_width + plan.joint) }
     invariant every x in 0..plan.tile_width + plan.joint {
       every y in 0..plan.repeat_height() {
         is_trapped(all, x, y)
@@ -200,7 +195,6 @@ fn span_traps(span: Span, plan: Plan, width: Length) -> List<Trap> {
   for_tile = tile_traps(span, plan, width)
   var found = List<Trap>()
   for done, trap in for_tile {
-    invariant every block in found { block.is_within(plan.tile_width + plan.joint) }
     invariant every x in 0..plan.tile_width + plan.joint {
       every y in 0..plan.repeat_height() {
         is_trapped(found, x, y) == any earlier in for_tile[..done] { earlier.catches(plan, x, y) }

@@ -19,31 +19,9 @@ spec fn Range.recurs_at(self, at: Int, repeat: Int) -> Bool {
   repeat > 0 and (at - @from).floor_mod(repeat) < @to - @from
 }
 
-proof fn remainder_is(distance: Int, repeat: Int, times: Int, rest: Int) {
-  require distance == times * repeat + rest, 0 <= rest < repeat
-  claim distance.floor_mod(repeat) == rest
-}
-
-proof fn remainder_of_difference(at: Int, from: Int, repeat: Int) {
-  spec rest = from.floor_mod(repeat)
-
-  require 0 <= at < repeat
-
-  claim (at - from).floor_mod(repeat) == if rest <= at { at - rest } else { at - rest + repeat }
-
-  if rest <= at {
-    remainder_is(at - from, repeat, -from.floor_div(repeat), at - rest)
-  } else {
-    remainder_is(at - from, repeat, -from.floor_div(repeat) - 1, at - rest + repeat)
-  }
-}
-
 proof fn recurs_if_held(range: Range, at: Int, repeat: Int, times: Int) {
   require repeat > 0, range.holds(at + times * repeat)
   claim range.recurs_at(at, repeat)
-
-  past = at + times * repeat - range.from
-  remainder_is(at - range.from, repeat, past.floor_div(repeat) - times, past.floor_mod(repeat))
 }
 
 // How many repeats from this place the range holds one.
@@ -78,11 +56,6 @@ proof fn tile_recurs(plan: Plan, x: Offset, y: Offset, place: Int, column: Int, 
   claim grid.course(row).edge(column)
     == x + origin.course(place).offset + column * (plan.tile_width + plan.joint)
   claim grid.rows.edge(row) == y + origin.rows.edge(place) + repeats * plan.repeat_height()
-
-  remainder_is(row, plan.shifts.size + 1, repeats, place)
-  remainder_is(place, plan.shifts.size + 1, 0, place)
-  unfold grid.course(row)
-  unfold origin.course(place)
 }
 
 proof fn short_cut_is_caught(
@@ -107,11 +80,9 @@ proof fn short_cut_is_caught(
   if span.shortest_cut(grid) is some(cut) and cut.length < width {
     (left, bottom) = (grid.course(cut.row).edge(cut.column), grid.rows.edge(cut.row))
     prove is_short_at(span, plan, width, left, bottom)
-    prove is_trapped(traps, left, bottom)
     if traps.first_where(trap => trap.xs.holds(left) and trap.ys.holds(bottom)) is some(trap) {
       (count, origin) = (plan.shifts.size + 1, grid_at(plan, 0, 0))
       (place, repeats) = (cut.row.floor_mod(count), cut.row.floor_div(count))
-      tile_recurs(plan, x, y, place, cut.column, repeats)
       recurs_if_held(
         trap.xs,
         x + origin.course(place).offset,
@@ -145,13 +116,11 @@ proof fn catch_is_cut_short(
     }
   } by {
     if trap.catches_row(plan, place, x, y) {
-      unfold trap.catches_row(plan, place, x, y)
       origin = grid_at(plan, 0, 0)
       column = trap.xs.repeats_from(x + origin.course(place).offset, plan.tile_width + plan.joint)
       repeats = trap.ys.repeats_from(y + origin.rows.edge(place), plan.repeat_height())
       row = place + repeats * (plan.shifts.size + 1)
       tile_recurs(plan, x, y, place, column, repeats)
-      prove is_trapped(traps, grid.course(row).edge(column), grid.rows.edge(row))
       prove span.length_in(grid, column, row) is some(length) and length < width
     }
   }

@@ -127,7 +127,6 @@ proof fn shortest_span_is_thinnest(
     prove layers(shape, x, strip.bottom) > 0 and layers(shape, x, strip.top - 1) > 0
   }
 
-  prove shortest.length() <= min(box.right - box.left, box.top - box.bottom)
   prove every way: Span {
     if way.is_through(shape) { shortest.length() <= way.length() }
   } by {
