@@ -60,10 +60,19 @@ If the whole lists tie, straight rows go by:
 2. The first of those, as a tile slides to the right from the floor's left edge.
 3. The rows, chosen in the same two ways, from the bottom.
 
-An ordinary room takes well under a second. A wall that's drawn in steps no larger than a joint, or
-obstacles that nearly touch at their corners, make the time grow with the tile's area: about a second
-for 600 mm, and up to about 20 for slabs of 3 m. Each 40 million tiles add a second, and 1,600
-posts take 7 to 20.
+**Time.** An ordinary room takes well under a second, straight or staggered. Walls that are drawn in
+small steps take longer. These times are for a hall with two walls at 45 degrees, each 4 m long,
+whichever way they slant:
+
+| Steps | Tile | Straight | Staggered, in up to six rows |
+|-|-|-|-|
+| 10 mm | up to 1200 mm | under 1 s | under 1 s |
+| 3 mm | up to 1200 mm, or slabs of 3 m | up to 3 s | up to 5 s |
+| 1 mm | 1200 mm | about 3 s | about 15 s |
+
+It's slowest if a single slab covers two such walls that face each other. With 700 to 1,000 steps in
+each, that takes about 10 s straight and 30 s staggered, and more steps take far longer.
+Each 40 million tiles add a second or two, and 1,600 posts take about 20.
 
 ## The short cut list
 
@@ -119,9 +128,6 @@ lowest. [examples/hall.txt](examples/hall.txt) has `tile 1200 200` and `stagger 
 3. The earliest row of the pattern as row 1.
 4. The smallest start for row 1.
 
-An ordinary staggered room takes under half a second. The slow plans above can take several times as
-long when they're staggered.
-
 ## How sure it is
 
 The proofs start from the numbers that were read from the plan, and stop at the layout and the runs
@@ -163,9 +169,11 @@ that are handed to the printer. They treat the floor as cells of 0.1 mm by 0.1 m
   tested.
 
 **Only tested:**
-- Reading the plan, which includes turning a fraction into a shift, and refusing its other mistakes.
-- Which position wins a tie, and that the origin and the order of the corners and obstacles have no
-  part in it. The compiler does check that no clock or random number is used.
+- Reading the plan, which includes turning a fraction into a shift, and refusing its other mistakes,
+  such as a line break that a comment would hide.
+- Which position wins a tie, including that none has a better list of cuts, and that the origin and
+  the order of the corners and obstacles have no part in it. The compiler does check that no clock or
+  random number is used.
 - The order of the pieces, their row and column numbers, and that the first whole tile is the
   leftmost in the lowest row that has one.
 - The row starts.
@@ -178,4 +186,5 @@ that are handed to the printer. They treat the floor as cells of 0.1 mm by 0.1 m
 Random small rooms are compared with a separate model, which cuts the tiles one cell at a time at
 every position. They have alcoves in any wall, negative corners, diagonal necks, pipes and staggered
 rows. Some are written to a file and run through the command, and every word that it prints is
-checked, with and without `--short`.
+checked, with and without `--short`. In larger rooms, crowded so that many positions tie, the choice
+is compared with a ranking of every position. test/slanted.sh times rooms with stepped walls.
