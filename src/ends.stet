@@ -29,25 +29,8 @@ type Ends {
   claim every end in @lefts + @rights + @shorts { end.stretch < @counted_at.size }
   claim are_from_left(@rights)
 
-spec fn are_from_left(ends: [End]) -> Bool {
-  every j in 0..ends.size {
-    every i in 0..j { ends[i].x <= ends[j].x }
-  }
-}
-
 // The X that's being measured, and the first end in each list that hasn't been.
 data Walk { x: Coordinate, left: Size, right: Size, short: Size }
-
-// The right ends that are still to come are all ahead of it.
-spec fn Ends.are_ahead_of(self, walk: Walk) -> Bool {
-  every at in walk.right..@rights.size { @rights[at].x > walk.x }
-}
-
-spec fn Ends.left_for(self, walk: Walk) -> Int {
-  max(@lefts.size - walk.left, 0)
-    + max(@rights.size - walk.right, 0)
-    + max(@shorts.size - walk.short, 0)
-}
 
 // `origin` has the height, and an X of 0.
 fn Ends.of(stretches: [Stretch], origin: Grid) -> Ends {

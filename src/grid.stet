@@ -56,14 +56,6 @@ pub spec fn Grid.is_tile(self, rect: Rect) -> Bool {
   @course_at(rect.bottom).is_tile(rect.left, rect.right) and @rows.is_tile(rect.bottom, rect.top)
 }
 
-// It's the other grid, or that one slid to the right by less than `distance`.
-pub spec fn Grid.is_just_past(self, other: Grid, distance: Int) -> Bool {
-  @rows == other.rows
-    and @shifts == other.shifts
-    and @columns == Axis { ..other.columns, offset: @columns.offset }
-    and 0 <= @columns.offset - other.columns.offset < distance
-}
-
 // A whole tile is as wide as its shorter side.
 pub spec fn Grid.whole_width(self) -> Int { min(@columns.tile, @rows.tile) }
 

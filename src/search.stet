@@ -8,7 +8,7 @@ import ./rect { Coordinate, Point, Rect }
 import ./traps { Place, Range, Traps, touching }
 import ./width { Span, narrowest_cut }
 
-part ties, staggered, ends
+part ties, staggered, ends, proofs/ends
 
 pub fn grid_at(plan: Plan, x: Offset, y: Offset) -> Grid {
   Grid {

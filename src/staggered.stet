@@ -8,6 +8,7 @@ fn best_staggered(plan: Plan, tie: Tie, widest: Grid) -> Grid {
   claim never panics
   claim result == widest or is_free(plan, tie.traps, result)
 
+  // Any real list beats this one.
   var best = widest, best_cuts: List<Length> = [0]
   for rows in heights(plan, tie) {
     row_cuts = cuts(rows, tie.up)

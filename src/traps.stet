@@ -114,6 +114,7 @@ fn grid_traps(trap: Trap, plan: Plan) -> List<Trap> {
   found
 }
 
+// Each range across, with each range up.
 fn blocks(across: [Range], up: [Range]) -> List<Trap> {
   claim every trap: Trap {
     result.has(trap) == (across.has(trap.xs) and up.has(trap.ys))
@@ -179,10 +180,7 @@ pub fn Traps.narrower_than(width: Length, plan: Plan, floor: [Span]) -> Traps {
   Traps { all, shelves, shelf_height, pitch: origin.columns.pitch() }
 }
 
-spec fn is_cut_short(span: Span, grid: Grid, width: Int) -> Bool {
-  span.cut_width(grid) is some(length) and length < width
-}
-
+// The positions that cut this span shorter than `width`.
 fn span_traps(span: Span, plan: Plan, width: Length) -> List<Trap> {
   proved require width <= min(plan.tile_width, plan.tile_height)
   claim every trap in result { trap.is_within(plan.tile_width + plan.joint) }

@@ -67,13 +67,7 @@ pub proof fn measure_is_not_too_high(
   }
 }
 
-pub proof fn no_tile_is_cut_shorter(
-  found: [Span],
-  span: Span,
-  tiles: Grid,
-  column: Index,
-  row: Index,
-) {
+proof fn no_tile_is_cut_shorter(found: [Span], span: Span, tiles: Grid, column: Index, row: Index) {
   require found.has(span)
   claim if span.length_in(tiles, column, row) is some(length) {
     narrowest_cut(found, tiles) <= length

@@ -18,12 +18,6 @@ pub proof fn one_row(grid: Grid, row: Index) {
   }
 }
 
-pub proof fn rows_slide_together(grid: Grid, slid: Grid, row: Int) {
-  require slid.shifts == grid.shifts
-  claim slid.course(row).offset - grid.course(row).offset
-    == slid.columns.offset - grid.columns.offset
-}
-
 // The first row, from `lowest` up, that has the same place in the pattern as this one.
 pub spec fn Grid.first_like(self, row: Int, lowest: Int) -> Int {
   opaque

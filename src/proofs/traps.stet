@@ -1,6 +1,10 @@
 // Terms and lemmas for the claims in traps.stet.
 part of traps
 
+spec fn is_cut_short(span: Span, grid: Grid, width: Int) -> Bool {
+  span.cut_width(grid) is some(length) and length < width
+}
+
 // A tile whose lower left corner is at x, y has some of the span, and less than `width` of it.
 spec fn is_short_at(span: Span, plan: Plan, width: Int, x: Int, y: Int) -> Bool {
   box = span.box()
