@@ -78,7 +78,7 @@ Each 40 million tiles add a second or two, and 1,600 posts take about 20.
 
 `--short`, before or after the file or with standard input, folds each run of equal pieces into one
 line. It changes nothing above the list. [A plain room of 6 by 5 m](test/short/plain.txt) has 70
-pieces, which fold into [eight lines](test/short/plain.out). They begin:
+pieces, which fold into [eight lines](test/short/plain.short). They begin:
 
     Piece  Count   Row  Column  Place        Size         Width  Shape
         1      1     1       1  8,8          263.5 x 218    218  rectangle

@@ -1,9 +1,7 @@
 #!/bin/sh
 # Tests the output and exit codes of the built program, $PROGRAM. It runs in an empty folder.
 set -eu
-examples=$(dirname "$0")/../examples
-staggered=$(dirname "$0")/staggered
-short=$(dirname "$0")/short
+tests=$(dirname "$0")
 
 # Runs a command, saves what it prints in the files out and err, and checks its exit code.
 expect_exit() {
@@ -21,20 +19,24 @@ expect_text() {
   grep -qF -- "$2" "$1" || { echo "expected '$2' in $1, but got: $(cat "$1")"; exit 1; }
 }
 
-for plan in "$examples"/*.txt "$staggered"/*.txt; do
+# Each NAME.out is what NAME.txt prints.
+for expected in "$tests"/../examples/*.out "$tests"/*/*.out; do
+  plan=${expected%.out}.txt
   expect_exit 0 "$PROGRAM" "$plan"
-  diff "${plan%.txt}.out" out
+  diff "$expected" out
   expect_exit 0 "$PROGRAM" < "$plan"
-  diff "${plan%.txt}.out" out
+  diff "$expected" out
 done
 
-for plan in "$short"/*.txt; do
+# Each NAME.short is what it prints with --short.
+for expected in "$tests"/*/*.short; do
+  plan=${expected%.short}.txt
   expect_exit 0 "$PROGRAM" --short "$plan"
-  diff "${plan%.txt}.out" out
+  diff "$expected" out
   expect_exit 0 "$PROGRAM" "$plan" --short
-  diff "${plan%.txt}.out" out
+  diff "$expected" out
   expect_exit 0 "$PROGRAM" --short < "$plan"
-  diff "${plan%.txt}.out" out
+  diff "$expected" out
 done
 
 echo 'tile 300' > short

@@ -1,3 +1,4 @@
+# The room of pipe-and-neck.txt, with X and Y swapped, and in half bond.
 tile 300 300
 joint 3
 gap 8

@@ -1,3 +1,4 @@
+# An ordinary room, where the list of cuts overrules the best rows.
 tile 300 300
 joint 3
 gap 8

@@ -1,3 +1,4 @@
+# The pipe leaves one piece of 5 mm. That mustn't excuse slivers of 8 mm along the top wall.
 tile 300 300
 joint 3
 gap 8
