@@ -143,6 +143,22 @@ test "half bond that's written as 0.5 is refused, and not laid as nearly straigh
   })
 }
 
+test "the advice to write a fraction comes ahead of an earlier shift that's too long"
+    with scenarios {
+  plan = "tile 300 300\njoint 3\ngap 8\nstagger 700 0.25\n" + square_room("2000")
+  advice = "is under 1 mm; write a part of the pitch as a fraction, such as `1/2`"
+  with_tool(() => {
+    expect run_command("", input: plan) == refusal(1, "line 4: a shift of `0.25` {advice}")
+  })
+}
+
+test "an obstacle that only touches the outside of a wall is refused" with scenarios {
+  plan = "tile 300 300\njoint 3\ngap 8\n" + square_room("2000") + "obstacle 2000 500 100 100\n"
+  with_tool(() => {
+    expect run_command("", input: plan) == refusal(1, "line 8: this obstacle is outside the room")
+  })
+}
+
 test "a post that follows a comment and an odd line break isn't tiled over" with scenarios {
   (settings, post) = ("tile 300 300\njoint 3\ngap 8\n", "obstacle 900 900 100 100\n")
   rule = "isn't allowed; end each line with a line feed, or a carriage return and line feed"
@@ -158,6 +174,7 @@ test "a post that follows a comment and an odd line break isn't tiled over" with
 test "a file that can't be read, or a wrong option, exits with 2" with scenarios {
   with_tool(() => {
     expect run_command("x") == refusal(2, "\"x\": no such file or folder")
+    expect run_command("missing.txt") == refusal(2, "\"missing.txt\": no such file or folder")
     expect run_command("--wrong").exit_code == 2
   })
 }

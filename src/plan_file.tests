@@ -188,6 +188,16 @@ test "a plan has one `stagger` line at most, with one to five shifts" {
     == "9: `stagger` was already given on line 1"
 }
 
+test "a line's own mistakes come first, then what's missing, the room, the obstacles and shifts" {
+  (shifts, post) = (each("stagger\n", "stagger 0.5\n", "stagger x\n"), "obstacle 900 0 50 50\n")
+  expect mistake_in(shifts + "gap 1\ngap x").starts_with("3: WIDTH must be")
+  expect mistake_in(shifts + "stagger y") == "2: `stagger` was already given on line 1"
+  expect mistake_in(shifts + post) == "0: there's no line `tile WIDTH HEIGHT`"
+  expect mistake_in(shifts + post + settings).starts_with("0: a room needs")
+  expect mistake_in(shifts + post + settings + outline) == "2: this obstacle is outside the room"
+  expect mistake_in("stagger 0.5 x 1 2 3 4\n" + settings + outline).starts_with("1: expected")
+}
+
 test "a shift may be nearly as long as the largest pitch" {
   plan = read("tile 1000000 1\njoint 1000000\ngap 0\nstagger 1999999.9 99/100\n" + outline)
   expect plan.shifts == [19_999_999, 19_800_000]

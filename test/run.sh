@@ -26,6 +26,8 @@ for expected in "$tests"/../examples/*.out "$tests"/*/*.out; do
   diff "$expected" out
   expect_exit 0 "$PROGRAM" < "$plan"
   diff "$expected" out
+  expect_exit 0 "$PROGRAM" - < "$plan"
+  diff "$expected" out
 done
 
 # Each NAME.short is what it prints with --short.
