@@ -201,7 +201,9 @@ pub fn Grid.is_staggered(self) -> Bool { not @shifts.is_empty() }
 // How many rows its pattern has.
 pub fn Grid.pattern_size(self) -> Int { @shifts.size + 1 }
 
-// The height of those rows and their joints.
+// How far apart the repeats of its pattern are, across and up.
+pub fn Grid.repeat_width(self) -> Offset { @columns.pitch() }
+
 pub fn Grid.repeat_height(self) -> Offset { @pattern_size() * @rows.pitch() }
 
 // Which row of the pattern this is, counting from 0.

@@ -112,7 +112,7 @@ pub spec fn is_in_pattern(tile: Rect, plan: Plan, x: Int, y: Int) -> Bool {
   opaque
   any at, shift in [0] + plan.shifts {
     (tile.bottom - y).floor_mod(plan.repeat_height()) == at * (plan.tile_height + plan.joint)
-      and (tile.left - x - shift).floor_mod(plan.tile_width + plan.joint) == 0
+      and (tile.left - x - shift).floor_mod(plan.repeat_width()) == 0
   }
 }
 

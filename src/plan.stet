@@ -27,7 +27,10 @@ pub data Plan {
   shifts: Shifts = [],
 } where room.walls.all(wall => is_on_site(wall)) and obstacles.all(post => is_on_site(post))
 
-// The height of all the rows and joints in its pattern.
+// Its pattern repeats after one tile and one joint across, and after all of its rows and their
+// joints up. These are for claims, and the code asks a Grid.
+pub spec fn Plan.repeat_width(self) -> Int { @tile_width + @joint }
+
 pub spec fn Plan.repeat_height(self) -> Int { (@shifts.size + 1) * (@tile_height + @joint) }
 
 // An obstacle may start at the limit, and be as large as the limit.

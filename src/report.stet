@@ -18,7 +18,7 @@ pub fn text(layout: Layout, is_short: Bool = false) -> Text {
 fn summary(layout: Layout) -> Text {
   (columns, rows) = (layout.grid.columns, layout.grid.rows)
   position = point(columns.offset, rows.offset)
-  repeat = size(columns.pitch(), layout.grid.pattern_size() * rows.pitch())
+  repeat = size(layout.grid.repeat_width(), layout.grid.repeat_height())
   start = if layout.first_whole is some(tile) {
     "lower left corner at {point(tile.left, tile.bottom)}"
   } else {

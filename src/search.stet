@@ -21,13 +21,13 @@ pub fn grid_at(plan: Plan, x: Offset, y: Offset) -> Grid {
 // It's the plan's grid, slid by less than one repeat of its pattern.
 pub spec fn is_slid(plan: Plan, grid: Grid) -> Bool {
   grid == grid_at(plan, grid.columns.offset, grid.rows.offset)
-    and grid.columns.offset < plan.tile_width + plan.joint
+    and grid.columns.offset < plan.repeat_width()
     and grid.rows.offset < plan.repeat_height()
 }
 
 // No position leaves a narrowest piece that's wider than this.
 pub spec fn is_limit(width: Int, plan: Plan, floor: [Span]) -> Bool {
-  every x in 0..plan.tile_width + plan.joint {
+  every x in 0..plan.repeat_width() {
     every y in 0..plan.repeat_height() { narrowest_cut(floor, grid_at(plan, x, y)) <= width }
   }
 }
@@ -71,7 +71,7 @@ spec fn is_free(plan: Plan, traps: Traps, grid: Grid) -> Bool {
 }
 
 spec fn are_trapped_below(top: Int, plan: Plan, traps: Traps) -> Bool {
-  every x in 0..plan.tile_width + plan.joint {
+  every x in 0..plan.repeat_width() {
     every y in 0..top { traps.hold(x, y) }
   }
 }

@@ -76,7 +76,7 @@ fn check_against_every_position(plan: Plan, floor: [Span]) {
   origin = grid_at(plan, 0, 0)
   var grids = List<Grid>()
   for y in 0..origin.repeat_height() {
-    for x in 0..origin.columns.pitch() { grids.push(grid_at(plan, x, y)) }
+    for x in 0..origin.repeat_width() { grids.push(grid_at(plan, x, y)) }
   }
 
   expect grids.max_by(grid => rank(floor, grid)) == best_grid(plan, floor)
@@ -117,7 +117,7 @@ test "in a crowded room, no position that ties has a better list of cuts" (seed:
   var rng = random.new(seed)
   (plan, floor) = crowded(rng.next())
   count = each(0, rng.between(1, 5))
-  shifts = List.filled_by(count, _ => rng.below(plan.tile_width + plan.joint))
+  shifts = List.filled_by(count, _ => rng.below(grid_at(plan, 0, 0).repeat_width()))
   check_against_every_position(
     Plan { ..plan, shifts: shifts.map(shift => shift) },
     shapes.spans(floor, 24),
@@ -139,7 +139,7 @@ fn best_cuts(plan: Plan, floor: [Rect]) -> List<Int> {
 test "the ends tell just when columns win, and skip none that do" (seed: u64) {
   var rng = random.new(seed)
   (straight, floor) = crowded(rng.next())
-  pitch = straight.tile_width + straight.joint
+  pitch = grid_at(straight, 0, 0).repeat_width()
   plan = Plan { ..straight, shifts: List.filled_by(rng.between(1, 5), _ => rng.below(pitch)) }
   across = stretches(region.strips(floor))
   y = rng.below(grid_at(plan, 0, 0).repeat_height())

@@ -112,7 +112,7 @@ fn best_straight(plan: Plan, tie: Tie, widest: Grid) -> Grid {
   claim result == widest or is_free(plan, tie.traps, result)
 
   var best = widest, best_rank = (List<Length>(), (List<Length>(), 0))
-  var is_tried = List.filled(plan.tile_width + plan.joint, false)
+  var is_tried = List.filled(grid_at(plan, 0, 0).repeat_width(), false)
   for rows in heights(plan, tie) {
     row_cuts = cuts(rows, tie.up)
     for xs in tie.traps.openings_at(rows.offset).free {

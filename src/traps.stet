@@ -84,25 +84,25 @@ fn wrapped(starts: Range, shift: Offset, repeat: Offset) -> List<Range> {
 
 // The positions that put a tile, from any row of the pattern, in the trap.
 fn grid_traps(trap: Trap, plan: Plan) -> List<Trap> {
-  claim every found in result { found.is_within(plan.tile_width + plan.joint) }
-  claim every x in 0..plan.tile_width + plan.joint {
+  claim every found in result { found.is_within(plan.repeat_width()) }
+  claim every x in 0..plan.repeat_width() {
     every y in 0..plan.repeat_height() { is_trapped(result, x, y) == trap.catches(plan, x, y) }
   }
 
   origin = grid_at(plan, 0, 0)
   var found = List<Trap>()
   for row in 0..origin.pattern_size() {
-    invariant every block in found { block.is_within(plan.tile_width + plan.joint) }
-    invariant every x in 0..plan.tile_width + plan.joint {
+    invariant every block in found { block.is_within(plan.repeat_width()) }
+    invariant every x in 0..plan.repeat_width() {
       every y in 0..plan.repeat_height() {
         is_trapped(found, x, y) == any done in 0..row { trap.catches_row(plan, done, x, y) }
       }
     }
 
-    across = wrapped(trap.xs, origin.columns_in(row).offset, origin.columns.pitch())
+    across = wrapped(trap.xs, origin.columns_in(row).offset, origin.repeat_width())
     up = wrapped(trap.ys, origin.rows.start(row), origin.repeat_height())
     added = blocks(across, up)
-    prove every x in 0..plan.tile_width + plan.joint {
+    prove every x in 0..plan.repeat_width() {
       every y in 0..plan.repeat_height() {
         is_trapped(added, x, y) == trap.catches_row(plan, row, x, y)
       }
@@ -136,9 +136,9 @@ pub type Traps {
   pub readonly all: List<Trap>,
   shelves: List<List<Trap>>,
   shelf_height: Offset,
-  pitch: Offset,
+  repeat_width: Offset,
 }
-  claim @shelves.size == shelf_count and every trap in @all { trap.is_within(@pitch) }
+  claim @shelves.size == shelf_count and every trap in @all { trap.is_within(@repeat_width) }
   claim every at, shelf in @shelves {
     is_shelf(shelf, @all, at * @shelf_height, (at + 1) * @shelf_height)
   }
@@ -147,14 +147,14 @@ pub spec fn Traps.hold(self, x: Int, y: Int) -> Bool { is_trapped(@all, x, y) }
 
 // They're the size of this plan's repeat.
 pub spec fn Traps.fit(self, plan: Plan) -> Bool {
-  @pitch == plan.tile_width + plan.joint and plan.repeat_height() <= shelf_count * @shelf_height
+  @repeat_width == plan.repeat_width() and plan.repeat_height() <= shelf_count * @shelf_height
 }
 
 pub fn Traps.narrower_than(width: Length, plan: Plan, floor: [Span]) -> Traps {
   proved require width <= min(plan.tile_width, plan.tile_height)
   claim never panics
   claim result.fit(plan)
-  claim every x in 0..plan.tile_width + plan.joint {
+  claim every x in 0..plan.repeat_width() {
     every y in 0..plan.repeat_height() {
       result.hold(x, y) == (narrowest_cut(floor, grid_at(plan, x, y)) < width)
     }
@@ -162,7 +162,7 @@ pub fn Traps.narrower_than(width: Length, plan: Plan, floor: [Span]) -> Traps {
 
   var all = List<Trap>()
   for done, span in floor {
-    invariant every x in 0..plan.tile_width + plan.joint {
+    invariant every x in 0..plan.repeat_width() {
       every y in 0..plan.repeat_height() {
         is_trapped(all, x, y)
           == any earlier in floor[..done] { is_cut_short(earlier, grid_at(plan, x, y), width) }
@@ -177,14 +177,14 @@ pub fn Traps.narrower_than(width: Length, plan: Plan, floor: [Span]) -> Traps {
   shelf_height = origin.repeat_height().ceil_div(shelf_count)
   shelves =
     List.filled_by(shelf_count, at => shelf(all, at * shelf_height, (at + 1) * shelf_height))
-  Traps { all, shelves, shelf_height, pitch: origin.columns.pitch() }
+  Traps { all, shelves, shelf_height, repeat_width: origin.repeat_width() }
 }
 
 // The positions that cut this span shorter than `width`.
 fn span_traps(span: Span, plan: Plan, width: Length) -> List<Trap> {
   proved require width <= min(plan.tile_width, plan.tile_height)
-  claim every trap in result { trap.is_within(plan.tile_width + plan.joint) }
-  claim every x in 0..plan.tile_width + plan.joint {
+  claim every trap in result { trap.is_within(plan.repeat_width()) }
+  claim every x in 0..plan.repeat_width() {
     every y in 0..plan.repeat_height() {
       is_trapped(result, x, y) == is_cut_short(span, grid_at(plan, x, y), width)
     }
@@ -193,7 +193,7 @@ fn span_traps(span: Span, plan: Plan, width: Length) -> List<Trap> {
   for_tile = tile_traps(span, plan, width)
   var found = List<Trap>()
   for done, trap in for_tile {
-    invariant every x in 0..plan.tile_width + plan.joint {
+    invariant every x in 0..plan.repeat_width() {
       every y in 0..plan.repeat_height() {
         is_trapped(found, x, y) == any earlier in for_tile[..done] { earlier.catches(plan, x, y) }
       }
@@ -202,7 +202,7 @@ fn span_traps(span: Span, plan: Plan, width: Length) -> List<Trap> {
     found.append(grid_traps(trap, plan))
   }
 
-  prove every x in 0..plan.tile_width + plan.joint {
+  prove every x in 0..plan.repeat_width() {
     every y in 0..plan.repeat_height() {
       is_trapped(found, x, y) == is_cut_short(span, grid_at(plan, x, y), width)
     }
@@ -231,7 +231,7 @@ pub fn Traps.openings_at(self, y: Offset) -> Openings {
   claim result.until > y
   claim every xs in result.free { @are_clear_of(xs, y) }
   claim if result.free.is_empty() {
-    every x in 0..@pitch {
+    every x in 0..@repeat_width {
       every above in y..result.until { @hold(x, above) }
     }
   }
@@ -243,7 +243,7 @@ pub fn Traps.openings_at(self, y: Offset) -> Openings {
 
   var free = List<Range>(), until = Int.max_value(), x = 0
   for done, trap in nearby {
-    invariant until > y and 0 <= x <= @pitch
+    invariant until > y and 0 <= x <= @repeat_width
     invariant every xs in free { @are_clear_of(xs, y) }
     invariant every earlier in nearby[..done] {
       if earlier.ys.holds(y) { earlier.xs.to <= x }
@@ -262,10 +262,10 @@ pub fn Traps.openings_at(self, y: Offset) -> Openings {
     until = min(until, trap.ys.to)
   }
 
-  if x < @pitch { free.push(Range { from: x, to: @pitch }) }
+  if x < @repeat_width { free.push(Range { from: x, to: @repeat_width }) }
   Openings { free, until }
 }
 
 pub spec fn Traps.are_clear_of(self, xs: Range, y: Int) -> Bool {
-  0 <= xs.from < xs.to <= @pitch and every x in xs.from..xs.to { not @hold(x, y) }
+  0 <= xs.from < xs.to <= @repeat_width and every x in xs.from..xs.to { not @hold(x, y) }
 }

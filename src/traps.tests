@@ -21,7 +21,7 @@ test "a position is trapped just when it leaves a narrower piece" (
   for y in 0..origin.repeat_height() {
     Openings { free, until } = traps.openings_at(y)
     last = min(until, origin.repeat_height()) - 1
-    for x in 0..origin.columns.pitch() {
+    for x in 0..origin.repeat_width() {
       is_free = free.any(xs => xs.has(x))
       expect is_free == (narrowest_cut(floor, grid_at(plan, x, y)) >= wanted)
       expect is_free or narrowest_cut(floor, grid_at(plan, x, last)) < wanted

@@ -42,7 +42,7 @@ spec fn Range.repeats_from(self, at: Int, repeat: Int) -> Int {
 spec fn Trap.catches_row(self, plan: Plan, row: Int, x: Int, y: Int) -> Bool {
   opaque
   origin = grid_at(plan, 0, 0)
-  @xs.recurs_at(x + origin.course(row).offset, plan.tile_width + plan.joint)
+  @xs.recurs_at(x + origin.course(row).offset, plan.repeat_width())
     and @ys.recurs_at(y + origin.rows.edge(row), plan.repeat_height())
 }
 
@@ -55,10 +55,10 @@ proof fn tile_recurs(plan: Plan, x: Offset, y: Offset, place: Int, column: Int, 
   spec (grid, origin) = (grid_at(plan, x, y), grid_at(plan, 0, 0))
   spec row = place + repeats * (plan.shifts.size + 1)
 
-  require x < plan.tile_width + plan.joint, 0 <= place <= plan.shifts.size
+  require x < plan.repeat_width(), 0 <= place <= plan.shifts.size
 
   claim grid.course(row).edge(column)
-    == x + origin.course(place).offset + column * (plan.tile_width + plan.joint)
+    == x + origin.course(place).offset + column * plan.repeat_width()
   claim grid.rows.edge(row) == y + origin.rows.edge(place) + repeats * plan.repeat_height()
 }
 
@@ -72,7 +72,7 @@ proof fn short_cut_is_caught(
 ) {
   spec grid = grid_at(plan, x, y)
 
-  require x < plan.tile_width + plan.joint
+  require x < plan.repeat_width()
   require every u: Int, v: Int {
     is_trapped(traps, u, v) == is_short_at(span, plan, width, u, v)
   }
@@ -87,12 +87,7 @@ proof fn short_cut_is_caught(
     if traps.first_where(trap => trap.xs.holds(left) and trap.ys.holds(bottom)) is some(trap) {
       (count, origin) = (plan.shifts.size + 1, grid_at(plan, 0, 0))
       (place, repeats) = (cut.row.floor_mod(count), cut.row.floor_div(count))
-      recurs_if_held(
-        trap.xs,
-        x + origin.course(place).offset,
-        plan.tile_width + plan.joint,
-        cut.column,
-      )
+      recurs_if_held(trap.xs, x + origin.course(place).offset, plan.repeat_width(), cut.column)
       recurs_if_held(trap.ys, y + origin.rows.edge(place), plan.repeat_height(), repeats)
       prove trap.catches_row(plan, place, x, y)
     }
@@ -109,7 +104,7 @@ proof fn catch_is_cut_short(
 ) {
   spec grid = grid_at(plan, x, y)
 
-  require x < plan.tile_width + plan.joint, width <= min(plan.tile_width, plan.tile_height)
+  require x < plan.repeat_width(), width <= min(plan.tile_width, plan.tile_height)
   require every u: Int, v: Int {
     is_trapped(traps, u, v) == is_short_at(span, plan, width, u, v)
   }
@@ -121,7 +116,7 @@ proof fn catch_is_cut_short(
   } by {
     if trap.catches_row(plan, place, x, y) {
       origin = grid_at(plan, 0, 0)
-      column = trap.xs.repeats_from(x + origin.course(place).offset, plan.tile_width + plan.joint)
+      column = trap.xs.repeats_from(x + origin.course(place).offset, plan.repeat_width())
       repeats = trap.ys.repeats_from(y + origin.rows.edge(place), plan.repeat_height())
       row = place + repeats * (plan.shifts.size + 1)
       tile_recurs(plan, x, y, place, column, repeats)
@@ -130,7 +125,7 @@ proof fn catch_is_cut_short(
   }
 }
 
-spec fn Trap.is_within(self, pitch: Int) -> Bool { 0 <= @xs.from < @xs.to <= pitch }
+spec fn Trap.is_within(self, width: Int) -> Bool { 0 <= @xs.from < @xs.to <= width }
 
 spec fn is_from_left(traps: [Trap]) -> Bool {
   every j in 0..traps.size {
