@@ -1,6 +1,6 @@
 // An endless grid of tiles and joints, whose rows may be staggered.
 import ./cells
-import ./plan { Length, Shift, Shifts, Side, max_length, max_shifts }
+import ./plan { Length, Plan, Shift, Shifts, Side, max_length, max_shifts }
 import ./rect { Coordinate, Rect }
 
 part proofs/grid
@@ -14,6 +14,15 @@ pub data Axis { tile: Side, joint: Length, offset: Offset }
 // Row 0 is the first of the pattern, and `columns` are that row's.
 pub data Grid { columns: Axis, rows: Axis, shifts: Shifts = [] }
   where columns.offset <= 2 * max_length
+
+// The plan's grid, with a tile of its pattern's first row at x, y.
+pub fn grid_at(plan: Plan, x: Offset, y: Offset) -> Grid {
+  Grid {
+    columns: Axis { tile: plan.tile_width, joint: plan.joint, offset: x },
+    rows: Axis { tile: plan.tile_height, joint: plan.joint, offset: y },
+    shifts: plan.shifts,
+  }
+}
 
 // No tile that's within the range of a Coordinate is further than this from tile 0.
 pub const max_index = 300_000_000

@@ -1,7 +1,7 @@
 // Lays the tiles at the best position of the grid, and accounts for the whole room.
 import ./cells
 import ./floor { Floor }
-import ./grid { Grid, max_index, one_repeat, one_row, tiles_are_in_order }
+import ./grid { Grid, grid_at, max_index, one_repeat, one_row, tiles_are_in_order }
 import ./plan { Plan, is_on_site, max_length }
 import ./rect { Coordinate, Rect }
 import ./region {
@@ -207,7 +207,7 @@ pub fn Layout.best_for(plan: Plan) -> Layout uses nothing {
 
   floor = Floor.of(plan)
   proof every_grid_meets_a_real_floor(plan)
-  prove is_position(plan, search.grid_at(plan, 0, 0))
+  prove is_position(plan, grid_at(plan, 0, 0))
   if floor.tileable.is_empty() { fail NothingToTile {} }
 
   // No position does better than the best one would without necks, so wider necks don't matter.

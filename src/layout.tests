@@ -88,7 +88,7 @@ fn checked_widths(job: Job, floor: [Cell]) -> Map<Cell, Int> {
   spans = shapes.spans(Floor.of(plan).tileable, min(job.tile.0, job.tile.1))
   widths = job.narrowest_by_start(floor)
   for (x, y), narrowest in widths {
-    expect width.narrowest_cut(spans, search.grid_at(plan, x, y)) == narrowest
+    expect width.narrowest_cut(spans, grid_at(plan, x, y)) == narrowest
   }
 
   widths
@@ -153,7 +153,7 @@ test "staggered rows are laid and printed as the model does it, at any position"
 
   plan = plan_for(job)
   (x, y) = (rng.below(job.repeat().0), rng.below(job.repeat().1))
-  layout = lay(Floor.of(plan), search.grid_at(plan, x, y))
+  layout = lay(Floor.of(plan), grid_at(plan, x, y))
   check_laid_at((x, y), layout, job, floor)
   printout.check(report.text(layout), job, (x, y))
 }
@@ -172,7 +172,7 @@ test "the short list is folded as the model does it, at any position" (seed: u64
 
   plan = plan_for(job)
   (x, y) = (rng.below(job.repeat().0), rng.below(job.repeat().1))
-  layout = lay(Floor.of(plan), search.grid_at(plan, x, y))
+  layout = lay(Floor.of(plan), grid_at(plan, x, y))
   full = report.text(layout)
   printout.check(full, job, (x, y))
   printout.check_short(report.text(layout, is_short: true), full, job, (x, y))

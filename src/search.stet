@@ -2,21 +2,13 @@
 //
 // The grid repeats, so sliding it by one repeat of its pattern in each direction covers every
 // position. That's 36 million positions for a tile of 600 mm, so they're ruled out in blocks.
-import ./grid { Axis, Grid, Offset }
+import ./grid { Axis, Grid, Offset, grid_at }
 import ./plan { Length, Plan }
 import ./rect { Coordinate, Point, Rect }
 import ./traps { Place, Range, Traps, touching }
 import ./width { Span, narrowest_cut }
 
 part ties, staggered, ends, proofs/ends
-
-pub fn grid_at(plan: Plan, x: Offset, y: Offset) -> Grid {
-  Grid {
-    columns: Axis { tile: plan.tile_width, joint: plan.joint, offset: x },
-    rows: Axis { tile: plan.tile_height, joint: plan.joint, offset: y },
-    shifts: plan.shifts,
-  }
-}
 
 // It's the plan's grid, slid by less than one repeat of its pattern.
 pub spec fn is_slid(plan: Plan, grid: Grid) -> Bool {

@@ -2,10 +2,9 @@
 //
 // Whether a tile cuts a span short depends on its X and on its Y, each by itself. So the places
 // where it does are rectangles, and so are the positions of the grid that put some tile there.
-import ./grid { Grid, Offset }
+import ./grid { Grid, Offset, grid_at }
 import ./plan { Length, Plan, Side }
 import ./rect { Coordinate, Rect }
-import ./search { grid_at }
 import ./width { Span, narrowest_cut }
 
 part proofs/traps

@@ -33,7 +33,7 @@ test "two tips make no neck if something else is between them" {
   expect necks(shape, 99) == [:neck(box(0, 0, 3, 3), 1), :neck(box(2, 2, 5, 5), 1)]
 }
 
-fn grid_at(x: Int, y: Int) -> Grid {
+fn tiles_at(x: Int, y: Int) -> Grid {
   Grid {
     columns: Axis { tile: 200, joint: 4, offset: x },
     rows: Axis { tile: 200, joint: 4, offset: y },
@@ -42,18 +42,18 @@ fn grid_at(x: Int, y: Int) -> Grid {
 
 test "a neck only counts while it's inside one tile" {
   floor = spans(notched([box(0, 0, 148, 148), box(152, 152, 300, 300)]), 200)
-  expect narrowest_cut(floor, grid_at(50, 50)) == 5
-  expect narrowest_cut(floor, grid_at(152, 152)) == 148
+  expect narrowest_cut(floor, tiles_at(50, 50)) == 5
+  expect narrowest_cut(floor, tiles_at(152, 152)) == 148
 }
 
 test "a sliver of floor that lies in a joint needs no tile" {
   floor = spans([box(0, 0, 200, 200), box(200, 50, 203, 53)], 200)
-  expect narrowest_cut(floor, grid_at(0, 0)) == 200
-  expect narrowest_cut(floor, grid_at(3, 0)) == 3
+  expect narrowest_cut(floor, tiles_at(0, 0)) == 200
+  expect narrowest_cut(floor, tiles_at(3, 0)) == 3
 }
 
 test "a stretch is only cut by the staggered rows that cross it" {
-  tiles = Grid { ..grid_at(0, 0), shifts: [194] }
+  tiles = Grid { ..tiles_at(0, 0), shifts: [194] }
   expect narrowest_cut(spans([box(0, 0, 200, 200)], 200), tiles) == 200
   expect narrowest_cut(spans([box(0, 0, 200, 404)], 200), tiles) == 6
   expect narrowest_cut(spans([box(0, 0, 200, 200), box(0, 200, 190, 404)], 200), tiles) == 190
@@ -61,6 +61,6 @@ test "a stretch is only cut by the staggered rows that cross it" {
 
 test "a strip may lie in a joint of one row, and be cut short in another" {
   strip = Span.up(box(200, 190, 204, 250))
-  expect strip.cut_width(Grid { ..grid_at(0, 0), shifts: [100] }) == 46
-  expect strip.cut_width(Grid { ..grid_at(100, 0), shifts: [104] }) == 10
+  expect strip.cut_width(Grid { ..tiles_at(0, 0), shifts: [100] }) == 46
+  expect strip.cut_width(Grid { ..tiles_at(100, 0), shifts: [104] }) == 10
 }
