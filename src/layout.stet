@@ -210,29 +210,21 @@ pub fn Layout.best_for(plan: Plan) -> Layout uses nothing {
   prove is_position(plan, grid_at(plan, 0, 0))
   if floor.tileable.is_empty() { fail NothingToTile {} }
 
-  // No position does better than the best one would without necks, so wider necks don't matter.
-  straight = width.straight_spans(floor.tileable)
-  limit = width.narrowest_cut(straight, search.any_widest(plan, straight))
-  spans = width.with_necks(straight, floor.tileable, limit)
-  layout = lay(floor, search.best_grid(plan, spans))
+  choice = search.best_position(plan, floor.tileable)
+  layout = lay(floor, choice.grid)
   proof is_bare_if_it_misses_the_floor(plan, floor.tileable, layout)
   if layout.whole_count == 0 and layout.pieces.is_empty() { fail NothingToTile {} }
 
-  prove width.narrowest_cut(spans, layout.grid)
-    <= width.narrowest_cut(straight, layout.grid)
-    <= limit
   proof no_row_drifts(plan, layout.grid)
   proof whole_tiles_are_on_the_floor(layout, floor.tileable)
-  proof no_layout_is_wider(plan, floor.tileable, spans, layout)
-  proof narrowest_is_as_measured(layout, floor.tileable, spans)
+  proof no_layout_is_wider(plan, floor.tileable, choice.spans, layout)
+  proof narrowest_is_as_measured(layout, floor.tileable, choice.spans)
   proof uses_add_up(plan, floor.tileable, layout)
 
   // Each side of these is worked out without the other, so a bug stops here and not on site.
   whole_width: Int = min(plan.tile_width, plan.tile_height)
   narrowest = layout.pieces.map(piece => piece.width).min() else whole_width
-  if narrowest != width.narrowest_cut(spans, layout.grid) {
-    panic("the narrowest piece isn't what the search expected")
-  }
+  if narrowest != choice.narrowest { panic("the narrowest piece isn't what the search expected") }
 
   if layout.areas.total() != plan.room.area { areas_disagree() }
 

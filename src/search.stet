@@ -5,8 +5,9 @@
 import ./grid { Axis, Grid, Offset, grid_at }
 import ./plan { Length, Plan }
 import ./rect { Coordinate, Point, Rect }
+import ./region { is_region }
 import ./traps { Place, Range, Traps, touching }
-import ./width { Span, narrowest_cut }
+import ./width { Span, are_spans_of, narrowest_cut }
 
 part ties, staggered, ends, proofs/ends
 
@@ -24,16 +25,36 @@ pub spec fn is_limit(width: Int, plan: Plan, floor: [Span]) -> Bool {
   }
 }
 
-pub fn best_grid(plan: Plan, floor: [Span]) -> Grid {
-  claim is_slid(plan, result)
-  claim is_limit(narrowest_cut(floor, result), plan, floor)
-
-  settle_tie(plan, floor, any_widest(plan, floor))
+// The position that the search chose, and how wide it expects the narrowest piece to be there.
+pub data Choice {
+  grid: Grid,
+  narrowest: Int,
+  spans: ProofOnly<List<Span>>,  // What it measured the floor by.
 }
 
-// One of the positions whose narrowest piece is widest. It halves the widths that are left in
-// doubt.
-pub fn any_widest(plan: Plan, floor: [Span]) -> Grid {
+// The one way in to the search.
+pub fn best_position(plan: Plan, tileable: [Rect]) -> Choice {
+  proved require is_region(tileable)
+  claim is_slid(plan, result.grid)
+  claim are_spans_of(result.spans, tileable, result.narrowest)
+  claim result.narrowest == narrowest_cut(result.spans, result.grid)
+  claim is_limit(result.narrowest, plan, result.spans)
+
+  // Stepped walls have far too many necks to find them all. So it first searches without any. Necks
+  // can only make a position worse, so one that's as wide as that search's best can't matter.
+  straight = width.straight_spans(tileable)
+  limit = narrowest_cut(straight, any_widest(plan, straight))
+  spans = width.with_necks(straight, tileable, limit)
+
+  grid = settle_tie(plan, spans, any_widest(plan, spans))
+  narrowest = narrowest_cut(spans, grid)
+  prove narrowest <= narrowest_cut(straight, grid) <= limit
+  Choice { grid, narrowest, spans: proof_only(spans) }
+}
+
+// One of the positions whose narrowest piece is widest. It halves the range of widths that are
+// still in doubt.
+fn any_widest(plan: Plan, floor: [Span]) -> Grid {
   claim never panics
   claim terminates
   claim is_slid(plan, result)

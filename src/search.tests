@@ -5,9 +5,8 @@ import ./shapes { Hole, SmallGrid, box, plain_plan, punched }
 
 // The best grid's offsets, and the width of its narrowest piece.
 fn searched(plan: Plan) -> (Int, Int, Int) {
-  floor = shapes.spans(Floor.of(plan).tileable, min(plan.tile_width, plan.tile_height))
-  best = best_grid(plan, floor)
-  (best.columns.offset, best.rows.offset, narrowest_cut(floor, best))
+  Choice { grid, narrowest, .. } = best_position(plan, Floor.of(plan).tileable)
+  (grid.columns.offset, grid.rows.offset, narrowest)
 }
 
 test "a room that the tiles fit exactly needs no cuts" {
@@ -72,19 +71,26 @@ fn rank(floor: [Span], grid: Grid) -> (Int, List<Int>, List<Int>, Int, List<Int>
   }
 }
 
-fn check_against_every_position(plan: Plan, floor: [Span]) {
+// Every span that could be the shortest way through a piece, whichever necks the search skips. No
+// piece is wider than a whole tile.
+fn spans_for(plan: Plan, tileable: [Rect]) -> List<Span> {
+  shapes.spans(tileable, min(plan.tile_width, plan.tile_height))
+}
+
+fn check_against_every_position(plan: Plan, tileable: [Rect]) {
+  spans = spans_for(plan, tileable)
   origin = grid_at(plan, 0, 0)
   var grids = List<Grid>()
   for y in 0..origin.repeat_height() {
     for x in 0..origin.repeat_width() { grids.push(grid_at(plan, x, y)) }
   }
 
-  expect grids.max_by(grid => rank(floor, grid)) == best_grid(plan, floor)
+  expect grids.max_by(grid => rank(spans, grid)) == best_position(plan, tileable).grid
 }
 
 test "it picks what ranking every position would" (holes: List<Hole>, small: SmallGrid) {
   plan = Plan { ..small.plan(), shifts: each([], small.plan().shifts) }
-  check_against_every_position(plan, shapes.spans(punched(holes), min(small.width, small.height)))
+  check_against_every_position(plan, punched(holes))
 }
 
 // A floor of a few tiles each way. A pipe by a wall leaves a narrow piece that can't be avoided, so
@@ -118,10 +124,7 @@ test "in a crowded room, no position that ties has a better list of cuts" (seed:
   (plan, floor) = crowded(rng.next())
   count = each(0, rng.between(1, 5))
   shifts = List.filled_by(count, _ => rng.below(grid_at(plan, 0, 0).repeat_width()))
-  check_against_every_position(
-    Plan { ..plan, shifts: shifts.map(shift => shift) },
-    shapes.spans(floor, 24),
-  )
+  check_against_every_position(Plan { ..plan, shifts: shifts.map(shift => shift) }, floor)
 }
 
 // Whichever position wins, neither direction may be favored.
@@ -132,8 +135,7 @@ test "a straight room's cuts are just as good with X and Y swapped" (seed: u64) 
 }
 
 fn best_cuts(plan: Plan, floor: [Rect]) -> List<Int> {
-  spans = shapes.spans(floor, 24)
-  rank(spans, best_grid(plan, spans)).1
+  rank(spans_for(plan, floor), best_position(plan, floor).grid).1
 }
 
 test "the ends tell just when columns win, and skip none that do" (seed: u64) {
