@@ -4,6 +4,7 @@ import ./plan { Length, Plan, is_clear_of, is_on_site, max_length }
 import ./rect { Rect }
 import ./region { cell_count, is_region, layers }
 
+// `tileable` is the region that's left to tile, and it goes by that name in the other modules too.
 pub data Floor { tileable: List<Rect>, gap_area: Int, obstacle_area: Int }
 
 pub fn Floor.of(plan: Plan) -> Floor {
@@ -48,27 +49,28 @@ pub fn Floor.of(plan: Plan) -> Floor {
 }
 
 // Removes the things, and a gap around each, and returns the area that it removed.
-fn keep_clear(edit floor: List<Rect>, things: [Rect], gap: Length) -> Int {
-  proved require is_region(floor) and every thing in things { is_on_site(thing) }
+fn keep_clear(edit tileable: List<Rect>, things: [Rect], gap: Length) -> Int {
+  proved require is_region(tileable) and every thing in things { is_on_site(thing) }
   claim never panics
-  claim result == cell_count(old floor) - cell_count(floor)
-  claim is_region(floor)
+  claim result == cell_count(old tileable) - cell_count(tileable)
+  claim is_region(tileable)
   claim every x: Int, y: Int {
-    layers(floor, x, y) == if is_clear_of(things, gap, x, y) { layers(old floor, x, y) } else { 0 }
+    layers(tileable, x, y)
+      == if is_clear_of(things, gap, x, y) { layers(old tileable, x, y) } else { 0 }
   }
 
   var removed = 0
   for thing in things {
-    invariant removed == cell_count(old floor) - cell_count(floor)
+    invariant removed == cell_count(old tileable) - cell_count(tileable)
 
-    spec before = floor
+    spec before = tileable
     hole = thing.grown(gap)
-    taken = region.within(floor, hole)
+    taken = region.within(tileable, hole)
     removed += region.area(taken)
-    floor = region.without(floor, hole)
+    tileable = region.without(tileable, hole)
     proof cells.totals_add(
       (x, y) => layers(taken, x, y),
-      (x, y) => layers(floor, x, y),
+      (x, y) => layers(tileable, x, y),
       (x, y) => layers(before, x, y),
     )
   }

@@ -71,9 +71,9 @@ pub spec fn Layout.narrowest(self) -> Int {
 }
 
 // Whether these are the tiles that its grid makes of the floor.
-pub spec fn Layout.is_laid_on(self, floor: [Rect]) -> Bool {
-  are_whole(@whole, @grid) and are_cut(@pieces, @grid, floor) and every x: Int, y: Int {
-    @tiles_on(x, y) == if @grid.is_tiled(x, y) { layers(floor, x, y) } else { 0 }
+pub spec fn Layout.is_laid_on(self, tileable: [Rect]) -> Bool {
+  are_whole(@whole, @grid) and are_cut(@pieces, @grid, tileable) and every x: Int, y: Int {
+    @tiles_on(x, y) == if @grid.is_tiled(x, y) { layers(tileable, x, y) } else { 0 }
   }
 }
 
@@ -81,17 +81,17 @@ spec fn are_whole(tiles: [Rect], grid: Grid) -> Bool {
   every tile in tiles { grid.is_tile(tile) }
 }
 
-spec fn are_cut(pieces: [Piece], grid: Grid, floor: [Rect]) -> Bool {
+spec fn are_cut(pieces: [Piece], grid: Grid, tileable: [Rect]) -> Bool {
   every piece in pieces {
-    grid.is_tile(piece.tile) and is_cut_from(piece.parts, piece.tile, floor)
+    grid.is_tile(piece.tile) and is_cut_from(piece.parts, piece.tile, tileable)
   }
 }
 
 // The tile doesn't fit whole, and the parts are a piece of it that can't be made any larger.
-spec fn is_cut_from(parts: [Rect], tile: Rect, floor: [Rect]) -> Bool {
+spec fn is_cut_from(parts: [Rect], tile: Rect, tileable: [Rect]) -> Bool {
   opaque
-  (any x: Int, y: Int { tile.holds(x, y) and layers(floor, x, y) == 0 })
-    and is_part_of(parts, tile, floor)
+  (any x: Int, y: Int { tile.holds(x, y) and layers(tileable, x, y) == 0 })
+    and is_part_of(parts, tile, tileable)
 }
 
 // A grid of the plan's tiles, joints and pattern, slid by less than one repeat.
@@ -277,8 +277,7 @@ fn lay(floor: Floor, grid: Grid) -> Layout {
     columns = grid.columns_in(row)
     (first_column, last_column) = (columns.first_after(box.left), columns.last_before(box.right))
     course = grid.tile(first_column, row)
-    row_floor =
-      region.within(floor.tileable, Rect { ..box, bottom: course.bottom, top: course.top })
+    in_row = region.within(floor.tileable, Rect { ..box, bottom: course.bottom, top: course.top })
     for column in first_column..last_column + 1 {
       invariant 0 <= whole_count <= (row - first_row) * 3 * max_index + column - first_column
       invariant whole_count == whole.size and first_whole == whole.first()
@@ -293,7 +292,7 @@ fn lay(floor: Floor, grid: Grid) -> Layout {
       proof one_repeat(columns, column)
       proof tiles_are_in_order(columns, first_column, column, last_column)
       tile = grid.tile(column, row)
-      match fit(tile, row_floor, proof_only(floor.tileable)) {
+      match fit(tile, in_row, proof_only(floor.tileable)) {
         :whole => {
           whole_count += 1
           if first_whole is none { first_whole = tile }
@@ -336,17 +335,18 @@ fn cut_area(pieces: [Piece]) -> Int {
   pieces.sum(piece => region.area(piece.parts))
 }
 
-fn grout_area(floor: [Rect], grid: Grid) -> Int {
-  proved require is_region(floor)
+fn grout_area(tileable: [Rect], grid: Grid) -> Int {
+  proved require is_region(tileable)
   claim never panics
-  claim result == cells.total((x, y) => grout_on(floor, grid, x, y)) and 0 <= result <= cells.most
+  claim result == cells.total((x, y) => grout_on(tileable, grid, x, y))
+    and 0 <= result <= cells.most
 
-  proof grout_counts_cells(floor, grid)
-  proof cells.count_is_bounded((x, y) => grout_on(floor, grid, x, y))
+  proof grout_counts_cells(tileable, grid)
+  proof cells.count_is_bounded((x, y) => grout_on(tileable, grid, x, y))
 
   var area = 0
-  for at, rect in floor {
-    invariant area == floor[..at].sum(done => grid.grout_cells(done))
+  for at, rect in tileable {
+    invariant area == tileable[..at].sum(done => grid.grout_cells(done))
 
     area += grid.grout_in(rect)
   }
@@ -374,35 +374,35 @@ fn numbered(shapes: [List<Rect>], tile: Rect, row: Int, column: Int) -> List<Pie
 type Fit = whole | cut(List<List<Rect>>)
 
 // `nearby` has all of the floor that's under the tile.
-fn fit(tile: Rect, nearby: [Rect], floor: ProofOnly<List<Rect>>) -> Fit {
-  proved require is_region(floor) and not tile.is_empty()
+fn fit(tile: Rect, nearby: [Rect], tileable: ProofOnly<List<Rect>>) -> Fit {
+  proved require is_region(tileable) and not tile.is_empty()
   proved require every x: Int, y: Int {
-    if tile.has(x, y) { layers(nearby, x, y) == layers(floor, x, y) }
+    if tile.has(x, y) { layers(nearby, x, y) == layers(tileable, x, y) }
   }
 
   // A tile is only left whole if there's floor under all of it.
   claim if result is :whole {
     every x: Int, y: Int {
-      if tile.has(x, y) { layers(floor, x, y) == 1 }
+      if tile.has(x, y) { layers(tileable, x, y) == 1 }
     }
   }
 
   // Otherwise, its pieces cover just the floor that's under it.
   claim if result is :cut(shapes) {
     every x: Int, y: Int {
-      all_layers(shapes, x, y) == if tile.has(x, y) { layers(floor, x, y) } else { 0 }
+      all_layers(shapes, x, y) == if tile.has(x, y) { layers(tileable, x, y) } else { 0 }
     }
   }
 
   claim if result is :cut(shapes) {
-    every shape in shapes { is_cut_from(shape, tile, floor) and is_one_piece(shape) }
+    every shape in shapes { is_cut_from(shape, tile, tileable) and is_one_piece(shape) }
   }
 
   parts = region.within(nearby, tile)
   if region.covers(parts, tile) { return :whole }
 
   shapes = region.separate(parts)
-  prove every shape in shapes { is_part_of(shape, tile, floor) } by {
+  prove every shape in shapes { is_part_of(shape, tile, tileable) } by {
     prove every x: Int, y: Int { layers(shape, x, y) <= all_layers(shapes, x, y) }
     unfold region.is_closed_in(shape, parts)
   }
@@ -410,6 +410,6 @@ fn fit(tile: Rect, nearby: [Rect], floor: ProofOnly<List<Rect>>) -> Fit {
   :cut(shapes)
 }
 
-spec fn grout_on(floor: [Rect], grid: Grid, x: Int, y: Int) -> Int {
-  if grid.is_tiled(x, y) { 0 } else { layers(floor, x, y) }
+spec fn grout_on(tileable: [Rect], grid: Grid, x: Int, y: Int) -> Int {
+  if grid.is_tiled(x, y) { 0 } else { layers(tileable, x, y) }
 }

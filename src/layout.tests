@@ -83,10 +83,10 @@ test "a floor that's a little wider than a joint gets a tile" {
 }
 
 // Checks that the search would measure each position as the model does, and returns the widths.
-fn checked_widths(job: Job, floor: [Cell]) -> Map<Cell, Int> {
+fn checked_widths(job: Job, floor_cells: [Cell]) -> Map<Cell, Int> {
   plan = plan_for(job)
   spans = shapes.spans(Floor.of(plan).tileable, min(job.tile.0, job.tile.1))
-  widths = job.narrowest_by_start(floor)
+  widths = job.narrowest_by_start(floor_cells)
   for (x, y), narrowest in widths {
     expect width.narrowest_cut(spans, grid_at(plan, x, y)) == narrowest
   }
@@ -103,18 +103,18 @@ fn enclosed(job: Job, piece: Piece) -> List<Cell> {
 }
 
 fn check_against_model(job: Job) {
-  floor = job.cells(:tileable)
-  start = job.best_start(floor, checked_widths(job, floor))
-  if job.pieces(floor, start).is_empty() {
+  floor_cells = job.cells(:tileable)
+  start = job.best_start(floor_cells, checked_widths(job, floor_cells))
+  if job.pieces(floor_cells, start).is_empty() {
     expect Layout.best_for(plan_for(job)) fails NothingToTile {}
     return
   }
 
-  check_laid_at(start, Layout.best_for(plan_for(job)), job, floor)
+  check_laid_at(start, Layout.best_for(plan_for(job)), job, floor_cells)
 }
 
-fn check_laid_at(start: Cell, layout: Layout, job: Job, floor: [Cell]) {
-  laid = job.pieces(floor, start)
+fn check_laid_at(start: Cell, layout: Layout, job: Job, floor_cells: [Cell]) {
+  laid = job.pieces(floor_cells, start)
   tile_area = job.tile.0 * job.tile.1
   cut = laid.filter(piece => piece.size < tile_area)
   expect (layout.grid.columns.offset, layout.grid.rows.offset) == start
@@ -124,7 +124,7 @@ fn check_laid_at(start: Cell, layout: Layout, job: Job, floor: [Cell]) {
   expect layout.areas == Areas {
     whole_tiles: (laid.size - cut.size) * tile_area,
     cut_pieces: cut.sum(piece => piece.size),
-    grout: floor.size - laid.sum(piece => piece.size),
+    grout: floor_cells.size - laid.sum(piece => piece.size),
     gaps: job.cells(:gap).size,
     obstacles: job.cells(:obstacle).size,
   }
@@ -148,13 +148,13 @@ test "a room with alcoves on any side of it and of 0, 0 is laid as the model lay
 test "staggered rows are laid and printed as the model does it, at any position" (seed: u64) {
   var rng = random.new(seed)
   job = jobs.staggered(rng.next())
-  floor = job.cells(:tileable)
-  if floor.is_empty() { return }
+  floor_cells = job.cells(:tileable)
+  if floor_cells.is_empty() { return }
 
   plan = plan_for(job)
   (x, y) = (rng.below(job.repeat().0), rng.below(job.repeat().1))
   layout = lay(Floor.of(plan), grid_at(plan, x, y))
-  check_laid_at((x, y), layout, job, floor)
+  check_laid_at((x, y), layout, job, floor_cells)
   printout.check(report.text(layout), job, (x, y))
 }
 

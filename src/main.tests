@@ -78,14 +78,14 @@ test "so is a random staggered room" (seed: u64) with scenarios {
 
 fn check_command(job: Job, edit rng: Rng) {
   file = printout.file_for(job, edit rng)
-  floor = job.cells(:tileable)
-  start = job.best_start(floor, job.narrowest_by_start(floor))
+  floor_cells = job.cells(:tileable)
+  start = job.best_start(floor_cells, job.narrowest_by_start(floor_cells))
   with_tool(() => {
     scenarios.write_file("plan", file)
     run = run_command("plan")
     short = run_command("--short plan")
     expect (short.exit_code, short.stderr) == (run.exit_code, run.stderr)
-    if job.pieces(floor, start).is_empty() {
+    if job.pieces(floor_cells, start).is_empty() {
       expect run == refusal(1, "the gaps, obstacles and joints leave no floor to tile")
     } else {
       expect (run.exit_code, run.stderr) == (0, "")

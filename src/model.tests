@@ -67,9 +67,9 @@ pub fn is_sound_outline(corners: [Point]) -> Bool {
 
 // Every whole tile and cut piece when a tile of the pattern's first row has its corner at `start`,
 // each as its sorted cells.
-pub fn Job.pieces(self, floor: [Cell], start: Cell) -> List<List<Cell>> {
+pub fn Job.pieces(self, floor_cells: [Cell], start: Cell) -> List<List<Cell>> {
   var tiles = Map<Cell, Set<Cell>>()
-  for (x, y) in floor {
+  for (x, y) in floor_cells {
     column = tile_at(x - @corner_in_row(start, y), @tile.0, @joint) else continue
     row = tile_at(y - start.1, @tile.1, @joint) else continue
     tiles.get_or_insert((column, row), Set()).add((x, y))
@@ -136,21 +136,26 @@ pub fn width_of(piece: [Cell]) -> Int {
 }
 
 // The width of the narrowest piece, for each position of the grid.
-pub fn Job.narrowest_by_start(self, floor: [Cell]) -> Map<Cell, Int> {
+pub fn Job.narrowest_by_start(self, floor_cells: [Cell]) -> Map<Cell, Int> {
   starts = cells_between((0, 0), (@repeat().0 - 1, @repeat().1 - 1))
   Map.of(starts, start => {
-    (start, @pieces(floor, start).map(piece => width_of(piece)).min() else min(@tile.0, @tile.1))
+    (
+      start,
+      @pieces(floor_cells, start).map(piece => width_of(piece)).min() else min(@tile.0, @tile.1),
+    )
   })
 }
 
-pub fn Job.best_start(self, floor: [Cell], narrowest_by_start: Map<Cell, Int>) -> Cell {
-  if not @shifts.is_empty() { return @best_staggered_start(floor, narrowest_by_start) }
+pub fn Job.best_start(self, floor_cells: [Cell], narrowest_by_start: Map<Cell, Int>) -> Cell {
+  if not @shifts.is_empty() {
+    return @best_staggered_start(floor_cells, narrowest_by_start)
+  }
 
-  turned = floor.map(((x, y)) => (y, x))
-  across = List.filled_by(@tile.0 + @joint, x => cuts_across(floor, x, @tile.0, @joint))
+  turned = floor_cells.map(((x, y)) => (y, x))
+  across = List.filled_by(@tile.0 + @joint, x => cuts_across(floor_cells, x, @tile.0, @joint))
   up = List.filled_by(@tile.1 + @joint, y => cuts_across(turned, y, @tile.1, @joint))
   ranks = narrowest_by_start.map(((x, y), narrowest) => {
-    from_left = first_start(floor, x, @tile.0 + @joint)
+    from_left = first_start(floor_cells, x, @tile.0 + @joint)
     from_bottom = first_start(turned, y, @tile.1 + @joint)
     all = (across[x] + up[y]).sorted()
     (narrowest, all, across[x], -from_left, up[y], -from_bottom, (x, y))
@@ -160,18 +165,18 @@ pub fn Job.best_start(self, floor: [Cell], narrowest_by_start: Map<Cell, Int>) -
   best.6
 }
 
-fn Job.best_staggered_start(self, floor: [Cell], narrowest_by_start: Map<Cell, Int>) -> Cell {
-  turned = floor.map(((x, y)) => (y, x))
+fn Job.best_staggered_start(self, floor_cells: [Cell], narrowest_by_start: Map<Cell, Int>) -> Cell {
+  turned = floor_cells.map(((x, y)) => (y, x))
   widest = narrowest_by_start.values().max()
   ranks = narrowest_by_start.keys()
     .filter(start => narrowest_by_start[start] == widest)
     .map(start => {
       rows = cuts_across(turned, start.1, @tile.1, @joint)
       from_bottom = first_start(turned, start.1, @tile.1 + @joint)
-      columns = @staggered_cuts_across(floor, start)
-      first_row = @pattern_row(start, @height_of_row_1(floor, start))
+      columns = @staggered_cuts_across(floor_cells, start)
+      first_row = @pattern_row(start, @height_of_row_1(floor_cells, start))
       all = (columns + rows).sorted()
-      (all, rows, -from_bottom, columns, -first_row, -@row_starts(floor, start)[0], start)
+      (all, rows, -from_bottom, columns, -first_row, -@row_starts(floor_cells, start)[0], start)
     })
 
   best = ranks.max() else panic("there's a position")
@@ -179,25 +184,25 @@ fn Job.best_staggered_start(self, floor: [Cell], narrowest_by_start: Map<Cell, I
 }
 
 // The lowest height, from the floor's bottom edge up, that isn't in a joint.
-fn Job.height_of_row_1(self, floor: [Cell], start: Cell) -> Int {
-  var y = floor.map(cell => cell.1).min() else 0
+fn Job.height_of_row_1(self, floor_cells: [Cell], start: Cell) -> Int {
+  var y = floor_cells.map(cell => cell.1).min() else 0
   while tile_at(y - start.1, @tile.1, @joint) is none { y += 1 }
   y
 }
 
 // The start of row 1 and of those above it, for one repeat of the pattern.
-pub fn Job.row_starts(self, floor: [Cell], start: Cell) -> List<Int> {
+pub fn Job.row_starts(self, floor_cells: [Cell], start: Cell) -> List<Int> {
   List.filled_by(@shifts.size + 1, row => {
-    y = @height_of_row_1(floor, start) + row * (@tile.1 + @joint)
-    first_start(floor, @corner_in_row(start, y), @tile.0 + @joint)
+    y = @height_of_row_1(floor_cells, start) + row * (@tile.1 + @joint)
+    first_start(floor_cells, @corner_in_row(start, y), @tile.0 + @joint)
   })
 }
 
 // Like cuts_across, but a run is only cut by the row that it lies in.
-fn Job.staggered_cuts_across(self, floor: [Cell], start: Cell) -> List<Int> {
-  cells = Set.of(floor)
+fn Job.staggered_cuts_across(self, floor_cells: [Cell], start: Cell) -> List<Int> {
+  cells = Set.of(floor_cells)
   var cuts = Map<(Int, Int), List<Int>>()
-  for (from, y) in floor {
+  for (from, y) in floor_cells {
     if cells.has((from - 1, y)) { continue }
     is_in_row = tile_at(y - start.1, @tile.1, @joint) is not none
     var to = from, lengths = Map<Int, Int>()
@@ -216,18 +221,18 @@ fn Job.staggered_cuts_across(self, floor: [Cell], start: Cell) -> List<Int> {
 }
 
 // The X of the first tile that doesn't start to the left of the floor.
-fn first_start(floor: [Cell], offset: Int, pitch: Int) -> Int {
-  var x = floor.map(cell => cell.0).min() else 0
+fn first_start(floor_cells: [Cell], offset: Int, pitch: Int) -> Int {
+  var x = floor_cells.map(cell => cell.0).min() else 0
   while (x - offset) % pitch != 0 { x += 1 }
   x
 }
 
 // README.md's rule for ties: the shortest cut in each distinct horizontal run of floor, from the
 // shortest up. A larger list is preferred.
-fn cuts_across(floor: [Cell], offset: Int, tile: Int, joint: Int) -> List<Int> {
-  cells = Set.of(floor)
+fn cuts_across(floor_cells: [Cell], offset: Int, tile: Int, joint: Int) -> List<Int> {
+  cells = Set.of(floor_cells)
   var cuts = Map<(Int, Int), Int>()
-  for (from, y) in floor {
+  for (from, y) in floor_cells {
     if cells.has((from - 1, y)) { continue }
     var to = from, lengths = Map<Int, Int>()
     while cells.has((to, y)) {

@@ -55,9 +55,9 @@ fn number_from(edge: Int, at: Int, start: Int, tile: Int, joint: Int) -> Int {
 data Laid { row: Int, column: Int, lowest: (Int, Int), cells: List<Cell> }
 
 // The whole tiles and the cut pieces, in the order that they should be listed.
-fn in_order(job: Job, floor: [Cell], start: Cell) -> List<Laid> {
-  (edge, _) = bounds(floor)
-  laid = job.pieces(floor, start).map(cells => Laid {
+fn in_order(job: Job, floor_cells: [Cell], start: Cell) -> List<Laid> {
+  (edge, _) = bounds(floor_cells)
+  laid = job.pieces(floor_cells, start).map(cells => Laid {
     row: number_from(edge.1, cells[0].1, start.1, job.tile.1, job.joint),
     column: number_from(
       edge.0,
@@ -73,7 +73,7 @@ fn in_order(job: Job, floor: [Cell], start: Cell) -> List<Laid> {
   laid.sorted_by(piece => (piece.row, piece.column, piece.lowest))
 }
 
-fn summary(job: Job, floor: [Cell], start: Cell, whole: [Laid], cut: [Laid]) -> List<Text> {
+fn summary(job: Job, floor_cells: [Cell], start: Cell, whole: [Laid], cut: [Laid]) -> List<Text> {
   repeat = "{length(job.repeat().0)} x {length(job.repeat().1)}"
   first_whole = if whole.is_empty() {
     "none, since every tile is cut"
@@ -102,7 +102,7 @@ fn summary(job: Job, floor: [Cell], start: Cell, whole: [Laid], cut: [Laid]) -> 
     "Tiles {whole.size} whole{cuts}",
   ]
   if not job.shifts.is_empty() {
-    starts = job.row_starts(floor, start)
+    starts = job.row_starts(floor_cells, start)
     rows = List.filled_by(starts.size, at => "row {at + 1} at {length(starts[at])}")
     lines.insert(1, "Row starts {rows.join(", ")}, then repeating")
   }
@@ -110,12 +110,12 @@ fn summary(job: Job, floor: [Cell], start: Cell, whole: [Laid], cut: [Laid]) -> 
   lines
 }
 
-fn area_table(job: Job, floor: [Cell], whole: [Laid], cut: [Laid]) -> List<Text> {
+fn area_table(job: Job, floor_cells: [Cell], whole: [Laid], cut: [Laid]) -> List<Text> {
   (in_whole, in_cut) = (whole.sum(tile => tile.cells.size), cut.sum(piece => piece.cells.size))
   areas = [
     ("Whole tiles", in_whole),
     ("Cut pieces", in_cut),
-    ("Grout", floor.size - in_whole - in_cut),
+    ("Grout", floor_cells.size - in_whole - in_cut),
     ("Movement gaps", job.cells(:gap).size),
     ("Obstacles", job.cells(:obstacle).size),
     ("Room", model.cells_near(job.corners).size - job.cells(:outside).size),
@@ -174,11 +174,12 @@ fn check_piece(line: Str, number: Int, piece: Laid) {
 
 // Checks every word that's printed for a job whose best position is `start`.
 pub fn check(printed: Str, job: Job, start: Cell) {
-  floor = job.cells(:tileable)
-  laid = in_order(job, floor, start)
+  floor_cells = job.cells(:tileable)
+  laid = in_order(job, floor_cells, start)
   whole = laid.filter(piece => piece.cells.size == job.tile.0 * job.tile.1)
   cut = laid.filter(piece => piece.cells.size < job.tile.0 * job.tile.1)
-  var head = summary(job, floor, start, whole, cut) + [""] + area_table(job, floor, whole, cut)
+  var head =
+    summary(job, floor_cells, start, whole, cut) + [""] + area_table(job, floor_cells, whole, cut)
   if not cut.is_empty() { head.extend(["", "Piece Row Column Place Size Width Shape"]) }
 
   lines = printed.lines().map(line => line.words().list().join(" "))

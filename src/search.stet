@@ -19,9 +19,9 @@ pub spec fn is_slid(plan: Plan, grid: Grid) -> Bool {
 }
 
 // No position leaves a narrowest piece that's wider than this.
-pub spec fn is_limit(width: Int, plan: Plan, floor: [Span]) -> Bool {
+pub spec fn is_limit(width: Int, plan: Plan, spans: [Span]) -> Bool {
   every x in 0..plan.repeat_width() {
-    every y in 0..plan.repeat_height() { narrowest_cut(floor, grid_at(plan, x, y)) <= width }
+    every y in 0..plan.repeat_height() { narrowest_cut(spans, grid_at(plan, x, y)) <= width }
   }
 }
 
@@ -54,23 +54,23 @@ pub fn best_position(plan: Plan, tileable: [Rect]) -> Choice {
 
 // One of the positions whose narrowest piece is widest. It halves the range of widths that are
 // still in doubt.
-fn any_widest(plan: Plan, floor: [Span]) -> Grid {
+fn any_widest(plan: Plan, spans: [Span]) -> Grid {
   claim never panics
   claim terminates
   claim is_slid(plan, result)
-  claim is_limit(narrowest_cut(floor, result), plan, floor)
+  claim is_limit(narrowest_cut(spans, result), plan, spans)
 
   var best = grid_at(plan, 0, 0)
-  var reached = narrowest_cut(floor, best), limit = min(plan.tile_width, plan.tile_height)
+  var reached = narrowest_cut(spans, best), limit = min(plan.tile_width, plan.tile_height)
   while reached < limit {
-    invariant is_slid(plan, best) and reached == narrowest_cut(floor, best)
-    invariant is_limit(limit, plan, floor)
+    invariant is_slid(plan, best) and reached == narrowest_cut(spans, best)
+    invariant is_limit(limit, plan, spans)
     decreases limit - reached
 
     wanted = (reached + limit + 1) / 2
-    if first_free(plan, Traps.narrower_than(wanted, plan, floor)) is some(grid) {
+    if first_free(plan, Traps.narrower_than(wanted, plan, spans)) is some(grid) {
       best = grid
-      reached = narrowest_cut(floor, grid)
+      reached = narrowest_cut(spans, grid)
     } else {
       limit = wanted - 1
     }

@@ -40,9 +40,9 @@ test "a later row of the pattern comes lowest if that leaves a wider piece" {
 }
 
 // README.md's rules, in order, as a key that's greatest for the position that wins.
-fn rank(floor: [Span], grid: Grid) -> (Int, List<Int>, List<Int>, Int, List<Int>, Int, Int) {
+fn rank(spans: [Span], grid: Grid) -> (Int, List<Int>, List<Int>, Int, List<Int>, Int, Int) {
   var across = Map<(Int, Int), Int>(), up = Map<(Int, Int), Int>()
-  for span in floor {
+  for span in spans {
     Rect { left, bottom, right, top } = span.box()
     if span is :up(_) {
       up[(bottom, top)] = grid.rows.shortest_cut(bottom, top) else grid.rows.tile
@@ -59,11 +59,11 @@ fn rank(floor: [Span], grid: Grid) -> (Int, List<Int>, List<Int>, Int, List<Int>
   }
 
   (columns, rows) = (across.values().sorted(), up.values().sorted())
-  left = floor.map(span => span.box().left).min() else 0
-  bottom = floor.map(span => span.box().bottom).min() else 0
+  left = spans.map(span => span.box().left).min() else 0
+  bottom = spans.map(span => span.box().bottom).min() else 0
   row_1 = grid.rows.first_after(bottom)
   (x, y) = (grid.columns_in(row_1).start_from(left), grid.rows.start_from(bottom))
-  (narrowest, all) = (narrowest_cut(floor, grid), (columns + rows).sorted())
+  (narrowest, all) = (narrowest_cut(spans, grid), (columns + rows).sorted())
   if grid.is_staggered() {
     (narrowest, all, rows, -y, columns, -grid.place_in_pattern(row_1), -x)
   } else {
@@ -112,38 +112,38 @@ fn crowded(seed: u64) -> (Plan, List<Rect>) {
     posts.push(box(0, top - (steps - step) * up, (step + 1) * across, top))
   }
 
-  var floor: List<Rect> = [box(0, 0, right, top)]
-  for post in posts { floor = region.without(floor, post) }
+  var tileable: List<Rect> = [box(0, 0, right, top)]
+  for post in posts { tileable = region.without(tileable, post) }
   (tile_width, tile_height, joint) = (rng.between(6, 24), rng.between(6, 24), rng.between(0, 3))
-  (Plan { ..plain_plan(right, top), tile_width, tile_height, joint }, floor)
+  (Plan { ..plain_plan(right, top), tile_width, tile_height, joint }, tileable)
 }
 
 test "in a crowded room, no position that ties has a better list of cuts" (seed: u64) {
   set_time_limit(120s)
   var rng = random.new(seed)
-  (plan, floor) = crowded(rng.next())
+  (plan, tileable) = crowded(rng.next())
   count = each(0, rng.between(1, 5))
   shifts = List.filled_by(count, _ => rng.below(grid_at(plan, 0, 0).repeat_width()))
-  check_against_every_position(Plan { ..plan, shifts: shifts.map(shift => shift) }, floor)
+  check_against_every_position(Plan { ..plan, shifts: shifts.map(shift => shift) }, tileable)
 }
 
 // Whichever position wins, neither direction may be favored.
 test "a straight room's cuts are just as good with X and Y swapped" (seed: u64) {
-  (plan, floor) = crowded(seed)
+  (plan, tileable) = crowded(seed)
   swapped = Plan { ..plan, tile_width: plan.tile_height, tile_height: plan.tile_width }
-  expect best_cuts(plan, floor) == best_cuts(swapped, floor.map(rect => rect.transposed()))
+  expect best_cuts(plan, tileable) == best_cuts(swapped, tileable.map(rect => rect.transposed()))
 }
 
-fn best_cuts(plan: Plan, floor: [Rect]) -> List<Int> {
-  rank(spans_for(plan, floor), best_position(plan, floor).grid).1
+fn best_cuts(plan: Plan, tileable: [Rect]) -> List<Int> {
+  rank(spans_for(plan, tileable), best_position(plan, tileable).grid).1
 }
 
 test "the ends tell just when columns win, and skip none that do" (seed: u64) {
   var rng = random.new(seed)
-  (straight, floor) = crowded(rng.next())
+  (straight, tileable) = crowded(rng.next())
   pitch = grid_at(straight, 0, 0).repeat_width()
   plan = Plan { ..straight, shifts: List.filled_by(rng.between(1, 5), _ => rng.below(pitch)) }
-  across = stretches(region.strips(floor))
+  across = stretches(region.strips(tileable))
   y = rng.below(grid_at(plan, 0, 0).repeat_height())
   lists = List.filled_by(pitch, x => staggered_cuts(grid_at(plan, x, y), across))
   to_beat = lists[rng.below(pitch)].first_items(rng.between(0, across.size + 5))

@@ -12,17 +12,17 @@ data Stretch { from: Coordinate, to: Coordinate, strips: List<Rect> }
 // edges, so the plan's origin has no part in them.
 data Tie { traps: Traps, across: List<Stretch>, up: List<Stretch>, edge: Point }
 
-fn settle_tie(plan: Plan, floor: [Span], widest: Grid) -> Grid {
+fn settle_tie(plan: Plan, spans: [Span], widest: Grid) -> Grid {
   proved require is_slid(plan, widest)
   claim never panics
   claim is_slid(plan, result)
-  claim narrowest_cut(floor, result) >= narrowest_cut(floor, widest)
+  claim narrowest_cut(spans, result) >= narrowest_cut(spans, widest)
 
-  across = stretches(floor.filter(span => span is :across(_)).map(span => span.box()))
-  up = stretches(floor.filter(span => span is :up(_)).map(span => span.box().transposed()))
+  across = stretches(spans.filter(span => span is :across(_)).map(span => span.box()))
+  up = stretches(spans.filter(span => span is :up(_)).map(span => span.box().transposed()))
   left = across.map(stretch => stretch.from).min() else return widest
   bottom = up.map(stretch => stretch.from).min() else return widest
-  traps = Traps.narrower_than(narrowest_cut(floor, widest), plan, floor)
+  traps = Traps.narrower_than(narrowest_cut(spans, widest), plan, spans)
   tie = Tie { traps, across, up, edge: Point { x: left, y: bottom } }
   if widest.is_staggered() {
     best_staggered(plan, tie, widest)

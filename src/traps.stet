@@ -149,22 +149,22 @@ pub spec fn Traps.fit(self, plan: Plan) -> Bool {
   @repeat_width == plan.repeat_width() and plan.repeat_height() <= shelf_count * @shelf_height
 }
 
-pub fn Traps.narrower_than(width: Length, plan: Plan, floor: [Span]) -> Traps {
+pub fn Traps.narrower_than(width: Length, plan: Plan, spans: [Span]) -> Traps {
   proved require width <= min(plan.tile_width, plan.tile_height)
   claim never panics
   claim result.fit(plan)
   claim every x in 0..plan.repeat_width() {
     every y in 0..plan.repeat_height() {
-      result.hold(x, y) == (narrowest_cut(floor, grid_at(plan, x, y)) < width)
+      result.hold(x, y) == (narrowest_cut(spans, grid_at(plan, x, y)) < width)
     }
   }
 
   var all = List<Trap>()
-  for done, span in floor {
+  for done, span in spans {
     invariant every x in 0..plan.repeat_width() {
       every y in 0..plan.repeat_height() {
         is_trapped(all, x, y)
-          == any earlier in floor[..done] { is_cut_short(earlier, grid_at(plan, x, y), width) }
+          == any earlier in spans[..done] { is_cut_short(earlier, grid_at(plan, x, y), width) }
       }
     }
 

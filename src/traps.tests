@@ -15,16 +15,16 @@ test "a position is trapped just when it leaves a narrower piece" (
   plan = small.plan()
   origin = grid_at(plan, 0, 0)
   whole = min(plan.tile_width, plan.tile_height)
-  floor = shapes.spans(punched(holes), whole)
+  spans = shapes.spans(punched(holes), whole)
   wanted = each(0..=whole)
-  traps = Traps.narrower_than(wanted, plan, floor)
+  traps = Traps.narrower_than(wanted, plan, spans)
   for y in 0..origin.repeat_height() {
     Openings { free, until } = traps.openings_at(y)
     last = min(until, origin.repeat_height()) - 1
     for x in 0..origin.repeat_width() {
       is_free = free.any(xs => xs.has(x))
-      expect is_free == (narrowest_cut(floor, grid_at(plan, x, y)) >= wanted)
-      expect is_free or narrowest_cut(floor, grid_at(plan, x, last)) < wanted
+      expect is_free == (narrowest_cut(spans, grid_at(plan, x, y)) >= wanted)
+      expect is_free or narrowest_cut(spans, grid_at(plan, x, last)) < wanted
     }
   }
 }

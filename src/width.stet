@@ -240,18 +240,18 @@ pub fn Span.cut_width(self, grid: Grid) -> Int? { @shortest_cut(grid)?.length }
 
 // The width of the narrowest piece that the grid makes of a floor with these spans. A whole tile is
 // as wide as its shorter side.
-pub fn narrowest_cut(floor: [Span], grid: Grid) -> Int {
+pub fn narrowest_cut(spans: [Span], grid: Grid) -> Int {
   claim never panics
   claim result <= grid.columns.tile and result <= grid.rows.tile
-  claim every span in floor {
+  claim every span in spans {
     if span.cut_width(grid) is some(width) { result <= width }
   }
 
   claim result == min(grid.columns.tile, grid.rows.tile)
-    or any span in floor { span.cut_width(grid) == result }
+    or any span in spans { span.cut_width(grid) == result }
 
   var narrowest: Int = min(grid.columns.tile, grid.rows.tile)
-  for span in floor {
+  for span in spans {
     if span.cut_width(grid) is some(width) { narrowest = min(narrowest, width) }
   }
 

@@ -41,15 +41,15 @@ fn tiles_at(x: Int, y: Int) -> Grid {
 }
 
 test "a neck only counts while it's inside one tile" {
-  floor = spans(notched([box(0, 0, 148, 148), box(152, 152, 300, 300)]), 200)
-  expect narrowest_cut(floor, tiles_at(50, 50)) == 5
-  expect narrowest_cut(floor, tiles_at(152, 152)) == 148
+  found = spans(notched([box(0, 0, 148, 148), box(152, 152, 300, 300)]), 200)
+  expect narrowest_cut(found, tiles_at(50, 50)) == 5
+  expect narrowest_cut(found, tiles_at(152, 152)) == 148
 }
 
 test "a sliver of floor that lies in a joint needs no tile" {
-  floor = spans([box(0, 0, 200, 200), box(200, 50, 203, 53)], 200)
-  expect narrowest_cut(floor, tiles_at(0, 0)) == 200
-  expect narrowest_cut(floor, tiles_at(3, 0)) == 3
+  found = spans([box(0, 0, 200, 200), box(200, 50, 203, 53)], 200)
+  expect narrowest_cut(found, tiles_at(0, 0)) == 200
+  expect narrowest_cut(found, tiles_at(3, 0)) == 3
 }
 
 test "a stretch is only cut by the staggered rows that cross it" {

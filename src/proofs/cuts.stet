@@ -7,12 +7,12 @@ pub proof fn measure_is_not_too_high(
   way: Span,
   piece: [Rect],
   tile: Rect,
-  floor: [Rect],
+  tileable: [Rect],
   found: [Span],
   tiles: Grid,
 ) {
-  require tiles.is_tile(tile), is_part_of(piece, tile, floor), way.is_through(piece)
-  require are_spans_of(found, floor, narrowest_cut(found, tiles))
+  require tiles.is_tile(tile), is_part_of(piece, tile, tileable), way.is_through(piece)
+  require are_spans_of(found, tileable, narrowest_cut(found, tiles))
   claim narrowest_cut(found, tiles) <= way.length()
 
   unfold way.is_through(piece)
@@ -22,11 +22,11 @@ pub proof fn measure_is_not_too_high(
     y = run.bottom
     prove region.is_run(piece, run.left, run.right, y)
     prove layers(piece, run.left, y) > 0 and layers(piece, run.right - 1, y) > 0
-    region.neighbors_go_together(piece, tile, floor, run.right - 1, y, run.right, y)
-    region.neighbors_go_together(piece, tile, floor, run.left, y, run.left - 1, y)
+    region.neighbors_go_together(piece, tile, tileable, run.right - 1, y, run.right, y)
+    region.neighbors_go_together(piece, tile, tileable, run.left, y, run.left - 1, y)
     if found.first_where(span => span is :across(strip) and strip.holds(run.left, y)) is some(span)
         and span is :across(strip) {
-      prove region.is_run(floor, strip.left, strip.right, y)
+      prove region.is_run(tileable, strip.left, strip.right, y)
 
       // The run is just the part of that strip that's in the tile.
       prove max(tile.left, strip.left) == run.left and min(tile.right, strip.right) == run.right
@@ -42,12 +42,12 @@ pub proof fn measure_is_not_too_high(
     x = run.left
     prove region.is_upright_run(piece, x, run.bottom, run.top)
     prove layers(piece, x, run.bottom) > 0 and layers(piece, x, run.top - 1) > 0
-    region.neighbors_go_together(piece, tile, floor, x, run.top - 1, x, run.top)
-    region.neighbors_go_together(piece, tile, floor, x, run.bottom, x, run.bottom - 1)
+    region.neighbors_go_together(piece, tile, tileable, x, run.top - 1, x, run.top)
+    region.neighbors_go_together(piece, tile, tileable, x, run.bottom, x, run.bottom - 1)
     if found.first_where(span => span is :up(strip) and strip.holds(x, run.bottom)) is some(span)
         and span is :up(strip) {
-      unfold span.is_through(floor)
-      prove region.is_upright_run(floor, x, strip.bottom, strip.top)
+      unfold span.is_through(tileable)
+      prove region.is_upright_run(tileable, x, strip.bottom, strip.top)
 
       // The same, from bottom to top.
       prove max(tile.bottom, strip.bottom) == run.bottom and min(tile.top, strip.top) == run.top
@@ -59,7 +59,7 @@ pub proof fn measure_is_not_too_high(
   }
 
   if way is :neck(box, width) {
-    neck_of_piece_is_in_floor(box, piece, tile, floor)
+    neck_of_piece_is_in_floor(box, piece, tile, tileable)
     prove way.length_in(tiles, column, row) == width
     if width < narrowest_cut(found, tiles) {
       no_tile_is_cut_shorter(found, way, tiles, column, row)
@@ -74,41 +74,41 @@ proof fn no_tile_is_cut_shorter(found: [Span], span: Span, tiles: Grid, column: 
   }
 }
 
-proof fn neck_of_piece_is_in_floor(box: Rect, piece: [Rect], tile: Rect, floor: [Rect]) {
-  require is_part_of(piece, tile, floor), is_neck(box, piece)
-  claim is_neck(box, floor)
+proof fn neck_of_piece_is_in_floor(box: Rect, piece: [Rect], tile: Rect, tileable: [Rect]) {
+  require is_part_of(piece, tile, tileable), is_neck(box, piece)
+  claim is_neck(box, tileable)
     and tile.holds(box.left, box.bottom)
     and tile.holds(box.right - 1, box.top - 1)
 
   (left, bottom, right, top) = (box.left, box.bottom, box.right - 1, box.top - 1)
   prove every x: Int, y: Int {
-    if layers(piece, x, y) > 0 { tile.holds(x, y) and layers(floor, x, y) > 0 }
+    if layers(piece, x, y) > 0 { tile.holds(x, y) and layers(tileable, x, y) > 0 }
   }
 
   if is_full_but(box, piece, left, right) {
-    region.neighbors_go_together(piece, tile, floor, left + 1, bottom, left, bottom)
-    region.neighbors_go_together(piece, tile, floor, right - 1, top, right, top)
+    region.neighbors_go_together(piece, tile, tileable, left + 1, bottom, left, bottom)
+    region.neighbors_go_together(piece, tile, tileable, right - 1, top, right, top)
   } else {
-    region.neighbors_go_together(piece, tile, floor, right - 1, bottom, right, bottom)
-    region.neighbors_go_together(piece, tile, floor, left + 1, top, left, top)
+    region.neighbors_go_together(piece, tile, tileable, right - 1, bottom, right, bottom)
+    region.neighbors_go_together(piece, tile, tileable, left + 1, top, left, top)
   }
 }
 
 // The first cell of the floor that the span has in the cut's tile.
-pub spec fn Span.first_cell(self, cut: Cut, floor: [Rect], tiles: Grid) -> (Int, Int) {
-  require @is_through(floor), @has_cut(tiles, cut)
-  claim layers(floor, result.0, result.1) > 0 and tiles.is_tiled(result.0, result.1)
+pub spec fn Span.first_cell(self, cut: Cut, tileable: [Rect], tiles: Grid) -> (Int, Int) {
+  require @is_through(tileable), @has_cut(tiles, cut)
+  claim layers(tileable, result.0, result.1) > 0 and tiles.is_tiled(result.0, result.1)
   claim every tile: Rect {
     if tiles.is_tile(tile) and tile.holds(result.0, result.1) {
       tiles.is_tile_at(tile, cut.column, cut.row)
     }
   }
 
-  proof unfold @is_through(floor)
+  proof unfold @is_through(tileable)
 
   box = @box()
   x = max(box.left, tiles.course(cut.row).edge(cut.column))
-  y = if self is :neck(_, _) and layers(floor, box.left, box.bottom) == 0 {
+  y = if self is :neck(_, _) and layers(tileable, box.left, box.bottom) == 0 {
     box.top - 1
   } else {
     max(box.bottom, tiles.rows.edge(cut.row))
@@ -124,30 +124,33 @@ pub proof fn measure_is_not_too_low(
   cut: Cut,
   piece: [Rect],
   tile: Rect,
-  floor: [Rect],
+  tileable: [Rect],
   tiles: Grid,
 ) {
-  require span.is_through(floor), span.has_cut(tiles, cut)
-  require tiles.is_tile(tile), is_part_of(piece, tile, floor)
-  require layers(piece, span.first_cell(cut, floor, tiles).0, span.first_cell(cut, floor, tiles).1)
-    > 0
+  require span.is_through(tileable), span.has_cut(tiles, cut)
+  require tiles.is_tile(tile), is_part_of(piece, tile, tileable)
+  require layers(
+    piece,
+    span.first_cell(cut, tileable, tiles).0,
+    span.first_cell(cut, tileable, tiles).1,
+  ) > 0
   claim any way: Span { way.is_through(piece) and way.length() == cut.length }
 
-  (x, y) = span.first_cell(cut, floor, tiles)
+  (x, y) = span.first_cell(cut, tileable, tiles)
   prove every u: Int, v: Int {
-    if layers(piece, u, v) > 0 { tile.holds(u, v) and layers(floor, u, v) > 0 }
+    if layers(piece, u, v) > 0 { tile.holds(u, v) and layers(tileable, u, v) > 0 }
   }
 
   prove tile.holds(x, y) and tiles.is_tile_at(tile, cut.column, cut.row)
   if span is :across(strip) {
     run = Rect { left: x, bottom: y, right: min(tile.right, strip.right), top: y + 1 }
-    region.has_all_or_none(piece, tile, floor, run)
+    region.has_all_or_none(piece, tile, tileable, run)
     prove Span.across(run).is_through(piece) and cut.length == Span.across(run).length()
   }
 
   if span is :up(strip) {
     run = Rect { left: x, bottom: y, right: x + 1, top: min(tile.top, strip.top) }
-    region.has_all_or_none(piece, tile, floor, run)
+    region.has_all_or_none(piece, tile, tileable, run)
     prove region.is_upright_run(piece, x, run.bottom, run.top)
 
     // As above, that run is the way through the piece.
@@ -155,7 +158,7 @@ pub proof fn measure_is_not_too_low(
   }
 
   if span is :neck(box, _) {
-    neck_of_floor_is_in_piece(box, piece, tile, floor)
+    neck_of_floor_is_in_piece(box, piece, tile, tileable)
 
     // Here it's the neck itself.
     prove span.is_through(piece) and cut.length == span.length()
@@ -163,24 +166,29 @@ pub proof fn measure_is_not_too_low(
 }
 
 // The floor in a neck is two rectangles that meet, so a piece that has some of it has it all.
-proof fn neck_of_floor_is_in_piece(box: Rect, piece: [Rect], tile: Rect, floor: [Rect]) {
-  require is_part_of(piece, tile, floor), is_neck(box, floor)
+proof fn neck_of_floor_is_in_piece(box: Rect, piece: [Rect], tile: Rect, tileable: [Rect]) {
+  require is_part_of(piece, tile, tileable), is_neck(box, tileable)
   require tile.holds(box.left, box.bottom), tile.holds(box.right - 1, box.top - 1)
   require layers(piece, box.left, box.bottom) > 0 or layers(piece, box.left, box.top - 1) > 0
   claim is_neck(box, piece)
 
   (left, bottom, right, top) = (box.left, box.bottom, box.right - 1, box.top - 1)
 
-  if is_full_but(box, floor, left, right) {
-    region.has_all_or_none(piece, tile, floor, Rect { ..box, bottom: bottom + 1, right })
-    region.has_all_or_none(piece, tile, floor, Rect { ..box, left: left + 1, top })
-    region.neighbors_go_together(piece, tile, floor, left + 1, bottom + 1, left + 1, bottom)
-    region.neighbors_go_together(piece, tile, floor, left, bottom + 1, left + 1, bottom + 1)
+  if is_full_but(box, tileable, left, right) {
+    region.has_all_or_none(piece, tile, tileable, Rect { ..box, bottom: bottom + 1, right })
+    region.has_all_or_none(piece, tile, tileable, Rect { ..box, left: left + 1, top })
+    region.neighbors_go_together(piece, tile, tileable, left + 1, bottom + 1, left + 1, bottom)
+    region.neighbors_go_together(piece, tile, tileable, left, bottom + 1, left + 1, bottom + 1)
   } else {
-    region.has_all_or_none(piece, tile, floor, Rect { ..box, right, top })
-    region.has_all_or_none(piece, tile, floor, Rect { ..box, left: left + 1, bottom: bottom + 1 })
-    region.neighbors_go_together(piece, tile, floor, left + 1, bottom, left + 1, bottom + 1)
-    region.neighbors_go_together(piece, tile, floor, left, bottom + 1, left + 1, bottom + 1)
+    region.has_all_or_none(piece, tile, tileable, Rect { ..box, right, top })
+    region.has_all_or_none(piece, tile, tileable, Rect {
+      ..box,
+      left: left + 1,
+      bottom: bottom + 1,
+    })
+
+    region.neighbors_go_together(piece, tile, tileable, left + 1, bottom, left + 1, bottom + 1)
+    region.neighbors_go_together(piece, tile, tileable, left, bottom + 1, left + 1, bottom + 1)
   }
 }
 

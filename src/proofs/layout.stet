@@ -24,25 +24,25 @@ proof fn pieces_count_cells(pieces: [Piece]) {
   }
 }
 
-proof fn grout_counts_cells(floor: [Rect], grid: Grid) {
-  claim floor.sum(rect => grid.grout_cells(rect))
-    == cells.total((x, y) => grout_on(floor, grid, x, y))
+proof fn grout_counts_cells(tileable: [Rect], grid: Grid) {
+  claim tileable.sum(rect => grid.grout_cells(rect))
+    == cells.total((x, y) => grout_on(tileable, grid, x, y))
 
-  if floor.last() is some(last) {
-    others = floor[..floor.size - 1]
+  if tileable.last() is some(last) {
+    others = tileable[..tileable.size - 1]
     grout_counts_cells(others, grid)
     cells.totals_add(
       (x, y) => grout_on(others, grid, x, y),
       (x, y) => Int(last.holds(x, y) and not grid.is_tiled(x, y)),
-      (x, y) => grout_on(floor, grid, x, y),
+      (x, y) => grout_on(tileable, grid, x, y),
     )
   }
 }
 
-proof fn uses_add_up(plan: Plan, floor: [Rect], layout: Layout) {
-  require layout.is_laid_on(floor)
-  require every x: Int, y: Int { layers(floor, x, y) == Int(plan.is_tileable(x, y)) }
-  claim cells.total((x, y) => grout_on(floor, layout.grid, x, y))
+proof fn uses_add_up(plan: Plan, tileable: [Rect], layout: Layout) {
+  require layout.is_laid_on(tileable)
+  require every x: Int, y: Int { layers(tileable, x, y) == Int(plan.is_tileable(x, y)) }
+  claim cells.total((x, y) => grout_on(tileable, layout.grid, x, y))
     == cells.total((x, y) => Int(plan.is_tileable(x, y) and not layout.grid.is_tiled(x, y)))
   claim 0 <= cells.total((x, y) => Int(plan.is_gap(x, y))) <= cells.most
   claim 0 <= cells.total((x, y) => Int(plan.is_obstacle(x, y))) <= cells.most
@@ -54,7 +54,7 @@ proof fn uses_add_up(plan: Plan, floor: [Rect], layout: Layout) {
       + cells.total((x, y) => Int(plan.is_obstacle(x, y)))
 
   cells.totals_match(
-    (x, y) => grout_on(floor, layout.grid, x, y),
+    (x, y) => grout_on(tileable, layout.grid, x, y),
     (x, y) => Int(plan.is_tileable(x, y) and not layout.grid.is_tiled(x, y)),
   )
   cells.count_is_bounded((x, y) => Int(plan.is_gap(x, y)))
@@ -82,9 +82,9 @@ proof fn uses_add_up(plan: Plan, floor: [Rect], layout: Layout) {
 }
 
 // At any position of the grid, the search's measure is the width of the narrowest real piece.
-pub proof fn measure_is_true(layout: Layout, floor: [Rect], spans: [width.Span]) {
-  require is_region(floor), layout.is_laid_on(floor)
-  require width.are_spans_of(spans, floor, width.narrowest_cut(spans, layout.grid))
+pub proof fn measure_is_true(layout: Layout, tileable: [Rect], spans: [width.Span]) {
+  require is_region(tileable), layout.is_laid_on(tileable)
+  require width.are_spans_of(spans, tileable, width.narrowest_cut(spans, layout.grid))
   claim layout.narrowest() == width.narrowest_cut(spans, layout.grid)
 
   measure = width.narrowest_cut(spans, layout.grid)
@@ -93,25 +93,30 @@ pub proof fn measure_is_true(layout: Layout, floor: [Rect], spans: [width.Span])
       if way.is_through(piece.parts) { measure <= way.length() }
     } by {
       if way.is_through(piece.parts) {
-        width.measure_is_not_too_high(way, piece.parts, piece.tile, floor, spans, layout.grid)
+        width.measure_is_not_too_high(way, piece.parts, piece.tile, tileable, spans, layout.grid)
       }
     }
   }
 
   if spans.first_where(span => span.cut_width(layout.grid) == measure) is some(span)
       and span.shortest_cut(layout.grid) is some(cut) {
-    some_tile_is_as_narrow(layout, floor, span, cut)
+    some_tile_is_as_narrow(layout, tileable, span, cut)
   }
 }
 
-proof fn some_tile_is_as_narrow(layout: Layout, floor: [Rect], span: width.Span, cut: width.Cut) {
-  require layout.is_laid_on(floor), span.is_through(floor), span.has_cut(layout.grid, cut)
+proof fn some_tile_is_as_narrow(
+  layout: Layout,
+  tileable: [Rect],
+  span: width.Span,
+  cut: width.Cut,
+) {
+  require layout.is_laid_on(tileable), span.is_through(tileable), span.has_cut(layout.grid, cut)
   claim layout.narrowest() <= cut.length
 
-  (x, y) = span.first_cell(cut, floor, layout.grid)
+  (x, y) = span.first_cell(cut, tileable, layout.grid)
   prove layout.tiles_on(x, y) > 0
   if layout.pieces.first_where(piece => layers(piece.parts, x, y) > 0) is some(piece) {
-    width.measure_is_not_too_low(span, cut, piece.parts, piece.tile, floor, layout.grid)
+    width.measure_is_not_too_low(span, cut, piece.parts, piece.tile, tileable, layout.grid)
   } else if layout.whole.first_where(tile => tile.holds(x, y)) is some(tile) {
     prove every u: Int, v: Int {
       if tile.holds(u, v) {
@@ -119,7 +124,7 @@ proof fn some_tile_is_as_narrow(layout: Layout, floor: [Rect], span: width.Span,
       }
     }
 
-    width.measure_is_not_too_low(span, cut, [tile], tile, floor, layout.grid)
+    width.measure_is_not_too_low(span, cut, [tile], tile, tileable, layout.grid)
     width.ways_through_a_rectangle(tile)
   } else {
     prove pieces_on(layout.pieces, x, y) == 0
@@ -169,9 +174,9 @@ proof fn remainder_is(distance: Int, repeat: Int, times: Int, rest: Int) {
   claim distance.floor_mod(repeat) == rest
 }
 
-proof fn is_bare_if_it_misses_the_floor(plan: Plan, floor: [Rect], layout: Layout) {
-  require layout.is_laid_on(floor)
-  require every x: Int, y: Int { layers(floor, x, y) == Int(plan.is_tileable(x, y)) }
+proof fn is_bare_if_it_misses_the_floor(plan: Plan, tileable: [Rect], layout: Layout) {
+  require layout.is_laid_on(tileable)
+  require every x: Int, y: Int { layers(tileable, x, y) == Int(plan.is_tileable(x, y)) }
   claim meets_floor(layout.grid, plan) == (layout.whole.size > 0 or layout.pieces.size > 0)
 
   if layout.whole.first() is some(tile) {
@@ -183,16 +188,16 @@ proof fn is_bare_if_it_misses_the_floor(plan: Plan, floor: [Rect], layout: Layou
   }
 }
 
-proof fn piece_is_no_wider_than_its_tile(piece: Piece, tiles: Grid, floor: [Rect]) {
-  require tiles.is_tile(piece.tile), is_cut_from(piece.parts, piece.tile, floor)
+proof fn piece_is_no_wider_than_its_tile(piece: Piece, tiles: Grid, tileable: [Rect]) {
+  require tiles.is_tile(piece.tile), is_cut_from(piece.parts, piece.tile, tileable)
   claim piece.width <= tiles.whole_width()
 }
 
-proof fn whole_tiles_are_on_the_floor(layout: Layout, floor: [Rect]) {
-  require layout.is_laid_on(floor)
+proof fn whole_tiles_are_on_the_floor(layout: Layout, tileable: [Rect]) {
+  require layout.is_laid_on(tileable)
   claim every tile in layout.whole {
     every x: Int, y: Int {
-      if tile.holds(x, y) { layers(floor, x, y) > 0 }
+      if tile.holds(x, y) { layers(tileable, x, y) > 0 }
     }
   }
 
@@ -200,30 +205,30 @@ proof fn whole_tiles_are_on_the_floor(layout: Layout, floor: [Rect]) {
 }
 
 // What the search proves by its measure is true of the real pieces.
-proof fn no_layout_is_wider(plan: Plan, floor: [Rect], spans: [width.Span], layout: Layout) {
-  require is_region(floor), layout.is_laid_on(floor), is_position(plan, layout.grid)
-  require width.are_spans_of(spans, floor, width.narrowest_cut(spans, layout.grid))
+proof fn no_layout_is_wider(plan: Plan, tileable: [Rect], spans: [width.Span], layout: Layout) {
+  require is_region(tileable), layout.is_laid_on(tileable), is_position(plan, layout.grid)
+  require width.are_spans_of(spans, tileable, width.narrowest_cut(spans, layout.grid))
   require search.is_limit(width.narrowest_cut(spans, layout.grid), plan, spans)
   claim every other: Layout {
-    if other.is_laid_on(floor) and is_position(plan, other.grid) {
+    if other.is_laid_on(tileable) and is_position(plan, other.grid) {
       other.narrowest() <= layout.narrowest()
     }
   } by {
-    if other.is_laid_on(floor) and is_position(plan, other.grid) {
-      measure_is_true(other, floor, spans)
-      measure_is_true(layout, floor, spans)  // Both sides of the search's comparison are real.
+    if other.is_laid_on(tileable) and is_position(plan, other.grid) {
+      measure_is_true(other, tileable, spans)
+      measure_is_true(layout, tileable, spans)  // Both sides of the search's comparison are real.
     }
   }
 }
 
 // So the check of the narrowest piece at run time always passes.
-proof fn narrowest_is_as_measured(layout: Layout, floor: [Rect], spans: [width.Span]) {
-  require is_region(floor), layout.is_laid_on(floor)
-  require width.are_spans_of(spans, floor, width.narrowest_cut(spans, layout.grid))
+proof fn narrowest_is_as_measured(layout: Layout, tileable: [Rect], spans: [width.Span]) {
+  require is_region(tileable), layout.is_laid_on(tileable)
+  require width.are_spans_of(spans, tileable, width.narrowest_cut(spans, layout.grid))
   claim layout.narrowest() == width.narrowest_cut(spans, layout.grid)
   claim every piece in layout.pieces { piece.width <= layout.grid.whole_width() } by {
-    piece_is_no_wider_than_its_tile(piece, layout.grid, floor)
+    piece_is_no_wider_than_its_tile(piece, layout.grid, tileable)
   }
 
-  measure_is_true(layout, floor, spans)
+  measure_is_true(layout, tileable, spans)
 }
