@@ -5,17 +5,20 @@
 // each height, the ends are sorted by the X at which a joint meets them.
 part of search
 
+// From one Coordinate to another.
+type Distance = Int where -200_000_000 <= it <= 200_000_000
+
 // How far the search slides the pattern to the right in one go.
 type Jump = Int where 1 <= it <= 1_000_000_000
 
 // One end of a stretch, in a row that crosses it. With the pattern at X, the piece there is 0 long.
-data End { stretch: Size, length: Place, x: Coordinate }
+data End { stretch: Size, length: Distance, x: Coordinate }
 
 // Sliding the pattern to the right makes a piece at a left end longer. Any other piece gets no
 // longer, for as far as it lasts.
 type Trend = grows | lasts(Jump)
 
-data EndCut { length: Place, trend: Trend }
+data EndCut { length: Distance, trend: Trend }
 
 type Ends {
   columns: Axis,

@@ -43,18 +43,21 @@ pub spec fn Axis.is_tile(self, from: Int, to: Int) -> Bool {
   any index: Int { from == @edge(index) and to == from + @tile }
 }
 
-// The columns of any row, for claims.
+// A course is the columns of one row. This is `columns_in` for claims.
 pub spec fn Grid.course(self, row: Int) -> Axis {
   opaque
 
   claim result.tile == @columns.tile and result.joint == @columns.joint
   claim if @shifts.size == 0 { result == @columns }
 
-  place = row.floor_mod(@shifts.size + 1)
-  Axis { ..@columns, offset: @columns.offset + if place == 0 { 0 } else { @shifts[place - 1] } }
+  pattern_row = row.floor_mod(@shifts.size + 1)
+  Axis {
+    ..@columns,
+    offset: @columns.offset + if pattern_row == 0 { 0 } else { @shifts[pattern_row - 1] },
+  }
 }
 
-// The columns of the row that's at this height.
+// The course of the row that's at this height.
 pub spec fn Grid.course_at(self, y: Int) -> Axis { @course(@rows.index_at(y)) }
 
 pub spec fn Grid.is_tiled(self, x: Int, y: Int) -> Bool {
@@ -216,7 +219,7 @@ pub fn Grid.repeat_width(self) -> Offset { @columns.pitch() }
 pub fn Grid.repeat_height(self) -> Offset { @pattern_size() * @rows.pitch() }
 
 // Which row of the pattern this is, counting from 0.
-pub fn Grid.place_in_pattern(self, row: Int) -> Int {
+pub fn Grid.pattern_row_of(self, row: Int) -> Int {
   claim result == row.floor_mod(@shifts.size + 1)
 
   // The search asks this millions of times, so straight rows are spared the division.
@@ -227,8 +230,8 @@ pub fn Grid.columns_in(self, row: Int) -> Axis {
   claim never panics
   claim result == @course(row)
 
-  place = @place_in_pattern(row)
-  shift: Shift = if place == 0 { 0 } else { @shifts[place - 1] }
+  pattern_row = @pattern_row_of(row)
+  shift: Shift = if pattern_row == 0 { 0 } else { @shifts[pattern_row - 1] }
   Axis { ..@columns, offset: @columns.offset + shift }
 }
 

@@ -41,7 +41,8 @@ const staggered = Grid {
 
 test "each shift is from the pattern's first row, in every repeat above and below" {
   repeat = each(-1_000_000, -1, 0, 1, 1_000_000)
-  expect [0, 1, 2].map(place => staggered.tile(0, 3 * repeat + place).left) == [1, 5, 10]
+  expect [0, 1, 2].map(pattern_row => staggered.tile(0, 3 * repeat + pattern_row).left)
+    == [1, 5, 10]
 }
 
 test "each staggered row has its own grout" {

@@ -276,15 +276,16 @@ fn lay(floor: Floor, grid: Grid) -> Layout {
     proof tiles_are_in_order(grid.rows, first_row, row, last_row)
     columns = grid.columns_in(row)
     (first_column, last_column) = (columns.first_after(box.left), columns.last_before(box.right))
-    course = grid.tile(first_column, row)
-    in_row = region.within(floor.tileable, Rect { ..box, bottom: course.bottom, top: course.top })
+    first_tile = grid.tile(first_column, row)
+    in_row =
+      region.within(floor.tileable, Rect { ..box, bottom: first_tile.bottom, top: first_tile.top })
     for column in first_column..last_column + 1 {
       invariant 0 <= whole_count <= (row - first_row) * 3 * max_index + column - first_column
       invariant whole_count == whole.size and first_whole == whole.first()
 
       // So are the tiles to the left of this one.
       invariant every x: Int, y: Int {
-        is_done = y < course.bottom or (y < course.top and x < columns.edge(column))
+        is_done = y < first_tile.bottom or (y < first_tile.top and x < columns.edge(column))
         layers(whole, x, y) + pieces_on(pieces, x, y)
           == if is_done and grid.is_tiled(x, y) { layers(floor.tileable, x, y) } else { 0 }
       }

@@ -95,8 +95,8 @@ fn Job.pattern_row(self, start: Cell, y: Int) -> Int {
 
 // The X of one tile's left edge, in the row at height y.
 pub fn Job.corner_in_row(self, start: Cell, y: Int) -> Int {
-  place = @pattern_row(start, y)
-  if place == 0 { start.0 } else { start.0 + @shifts[place - 1] }
+  row = @pattern_row(start, y)
+  if row == 0 { start.0 } else { start.0 + @shifts[row - 1] }
 }
 
 pub fn tile_at(distance: Int, tile: Int, joint: Int) -> Int? {
@@ -198,7 +198,7 @@ pub fn Job.row_starts(self, floor_cells: [Cell], start: Cell) -> List<Int> {
   })
 }
 
-// Like cuts_across, but a run is only cut by the row that it lies in.
+// Like cuts_across, but a stretch is only cut by the row that it lies in.
 fn Job.staggered_cuts_across(self, floor_cells: [Cell], start: Cell) -> List<Int> {
   cells = Set.of(floor_cells)
   var cuts = Map<(Int, Int), List<Int>>()
@@ -227,8 +227,8 @@ fn first_start(floor_cells: [Cell], offset: Int, pitch: Int) -> Int {
   x
 }
 
-// README.md's rule for ties: the shortest cut in each distinct horizontal run of floor, from the
-// shortest up. A larger list is preferred.
+// README.md's rule for ties: the shortest cut in each distinct horizontal stretch of floor, from
+// the shortest up. A larger list is preferred.
 fn cuts_across(floor_cells: [Cell], offset: Int, tile: Int, joint: Int) -> List<Int> {
   cells = Set.of(floor_cells)
   var cuts = Map<(Int, Int), Int>()

@@ -24,10 +24,11 @@ pub spec fn none_is_empty(rects: [Rect]) -> Bool {
 
 // Each row of the strip is in the shape, and reaches from one of its edges to the next.
 pub spec fn reaches_across(strip: Rect, shape: [Rect]) -> Bool {
-  every y in strip.bottom..strip.top { is_run(shape, strip.left, strip.right, y) }
+  every y in strip.bottom..strip.top { is_segment(shape, strip.left, strip.right, y) }
 }
 
-pub spec fn is_run(shape: [Rect], left: Int, right: Int, y: Int) -> Bool {
+// A segment is an unbroken line of cells, from one edge of the shape to the next.
+pub spec fn is_segment(shape: [Rect], left: Int, right: Int, y: Int) -> Bool {
   left < right
     and layers(shape, left - 1, y) == 0
     and layers(shape, right, y) == 0
@@ -36,10 +37,10 @@ pub spec fn is_run(shape: [Rect], left: Int, right: Int, y: Int) -> Bool {
 
 // The same, for each column of the strip.
 pub spec fn reaches_up(strip: Rect, shape: [Rect]) -> Bool {
-  every x in strip.left..strip.right { is_upright_run(shape, x, strip.bottom, strip.top) }
+  every x in strip.left..strip.right { is_upright_segment(shape, x, strip.bottom, strip.top) }
 }
 
-pub spec fn is_upright_run(shape: [Rect], x: Int, bottom: Int, top: Int) -> Bool {
+pub spec fn is_upright_segment(shape: [Rect], x: Int, bottom: Int, top: Int) -> Bool {
   bottom < top
     and layers(shape, x, bottom - 1) == 0
     and layers(shape, x, top) == 0
@@ -257,9 +258,9 @@ pub fn strips(region: [Rect]) -> List<Rect> {
     }
 
     proof band_is_uniform(region, bottom, top)
-    runs = runs_at(from_left, bottom)
+    segments = segments_at(from_left, bottom)
     spec below = found
-    for next, (left, right) in runs {
+    for next, (left, right) in segments {
       invariant every ends, at in latest {
         0 <= at < found.size and found[at].left == ends.0 and found[at].right == ends.1
       }
@@ -267,10 +268,10 @@ pub fn strips(region: [Rect]) -> List<Rect> {
       invariant every strip in found { strip.bottom < strip.top and reaches_across(strip, region) }
       invariant every x: Int, y: Int {
         layers(found, x, y)
-          == layers(below, x, y) + if bottom <= y < top { holding(runs[..next], x) } else { 0 }
+          == layers(below, x, y) + if bottom <= y < top { holding(segments[..next], x) } else { 0 }
       }
 
-      prove is_run(region, left, right, bottom)
+      prove is_segment(region, left, right, bottom)
       if latest.get((left, right)) is some(at) and found[at].top == bottom {
         found[at].top = top
       } else {
@@ -318,37 +319,39 @@ pub fn is_copy(region: [Rect], original: [Rect], right: Int, up: Int) -> Bool {
   true
 }
 
-// The left and right end of each unbroken run of cells at height y.
-fn runs_at(from_left: [Rect], y: Coordinate) -> List<(Coordinate, Coordinate)> {
+// The left and right end of each segment at height y.
+fn segments_at(from_left: [Rect], y: Coordinate) -> List<(Coordinate, Coordinate)> {
   proved require is_region(from_left)
   proved require every j in 0..from_left.size {
     every i in 0..j { from_left[i].left <= from_left[j].left }
   }
 
   claim every x: Int { holding(result, x) == layers(from_left, x, y) }
-  claim every run in result { is_run(from_left, run.0, run.1, y) }
+  claim every segment in result { is_segment(from_left, segment.0, segment.1, y) }
 
-  var runs = List<(Coordinate, Coordinate)>()
+  var segments = List<(Coordinate, Coordinate)>()
   for done, rect in from_left {
-    invariant every x: Int { holding(runs, x) == layers(from_left[..done], x, y) }
-    invariant are_apart(runs)
-    invariant if runs.last() is some(run) { done > 0 and run.0 <= from_left[done - 1].left }
+    invariant every x: Int { holding(segments, x) == layers(from_left[..done], x, y) }
+    invariant are_apart(segments)
+    invariant if segments.last() is some(segment) {
+      done > 0 and segment.0 <= from_left[done - 1].left
+    }
 
     if not (rect.bottom <= y < rect.top) { continue }
-    prove holding(runs, rect.left) == 0
-    if runs.last() is some((left, right)) and right == rect.left {
-      runs[runs.size - 1] = (left, rect.right)
+    prove holding(segments, rect.left) == 0
+    if segments.last() is some((left, right)) and right == rect.left {
+      segments[segments.size - 1] = (left, rect.right)
     } else {
-      runs.push((rect.left, rect.right))
+      segments.push((rect.left, rect.right))
     }
   }
 
-  runs
+  segments
 }
 
-spec fn are_apart(runs: [(Coordinate, Coordinate)]) -> Bool {
-  every j, run in runs {
-    run.0 < run.1 and every i in 0..j { runs[i].1 < run.0 }
+spec fn are_apart(segments: [(Coordinate, Coordinate)]) -> Bool {
+  every j, segment in segments {
+    segment.0 < segment.1 and every i in 0..j { segments[i].1 < segment.0 }
   }
 }
 

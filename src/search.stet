@@ -6,7 +6,7 @@ import ./grid { Axis, Grid, Offset, grid_at }
 import ./plan { Length, Plan }
 import ./rect { Coordinate, Point, Rect }
 import ./region { is_region }
-import ./traps { Place, Range, Traps, touching }
+import ./traps { Bound, Range, Traps, touching }
 import ./width { Span, are_spans_of, narrowest_cut }
 
 part ties, staggered, ends, proofs/ends

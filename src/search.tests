@@ -65,7 +65,7 @@ fn rank(spans: [Span], grid: Grid) -> (Int, List<Int>, List<Int>, Int, List<Int>
   (x, y) = (grid.columns_in(row_1).start_from(left), grid.rows.start_from(bottom))
   (narrowest, all) = (narrowest_cut(spans, grid), (columns + rows).sorted())
   if grid.is_staggered() {
-    (narrowest, all, rows, -y, columns, -grid.place_in_pattern(row_1), -x)
+    (narrowest, all, rows, -y, columns, -grid.pattern_row_of(row_1), -x)
   } else {
     (narrowest, all, columns, -x, rows, -y, 0)
   }

@@ -23,10 +23,10 @@ pub fn drawn(rows: [Str]) -> List<Rect> {
   cells
 }
 
-type Place = Int where 0 <= it <= 9
+type Inset = Int where 0 <= it <= 9
 type Side = Int where 1 <= it <= 5
 
-pub data Hole { x: Place, y: Place, width: Side, height: Side }
+pub data Hole { x: Inset, y: Inset, width: Side, height: Side }
 
 pub fn Hole.rect(self) -> Rect { box(@x, @y, @x + @width, @y + @height) }
 

@@ -12,9 +12,9 @@ fn best_staggered(plan: Plan, tie: Tie, widest: Grid) -> Grid {
   var best = widest, best_cuts: List<Length> = [0]
   for rows in heights(plan, tie) {
     row_cuts = cuts(rows, tie.up)
-    for place in 0..widest.pattern_size() {
-      // This is where the pattern starts if the floor's lowest row has that place in it.
-      y = rows.start((rows.first_after(tie.edge.y) - place).floor_mod(widest.pattern_size()))
+    for pattern_row in 0..widest.pattern_size() {
+      // This is where the pattern starts if the floor's lowest row is that row of it.
+      y = rows.start((rows.first_after(tie.edge.y) - pattern_row).floor_mod(widest.pattern_size()))
       grid = best_columns(plan, tie, y, left_to_beat(best_cuts, row_cuts)) else continue
       best = grid
       best_cuts = ascending(staggered_cuts(grid, tie.across) + row_cuts)
@@ -71,7 +71,7 @@ fn best_columns(plan: Plan, tie: Tie, y: Offset, take to_beat: List<Length>) -> 
 }
 
 // The same Xs, from `first` up, and then around from 0. Some of the ranges are empty.
-fn starting_at(first: Place, ranges: [Range]) -> List<Range> {
+fn starting_at(first: Bound, ranges: [Range]) -> List<Range> {
   claim every part in result {
     any xs in ranges { xs.from <= part.from and part.to <= xs.to }
   }

@@ -1,7 +1,7 @@
 // Which positions of the grid leave a piece that's too narrow.
 //
-// Whether a tile cuts a span short depends on its X and on its Y, each by itself. So the places
-// where it does are rectangles, and so are the positions of the grid that put some tile there.
+// Whether a tile cuts a span short depends on its X and on its Y, each by itself. So the corners
+// of the tiles that do make up rectangles, and so do the positions of the grid with such a tile.
 import ./grid { Grid, Offset, grid_at }
 import ./plan { Length, Plan, Side }
 import ./rect { Coordinate, Rect }
@@ -9,18 +9,18 @@ import ./width { Span, narrowest_cut }
 
 part proofs/traps
 
-// This has room for any coordinate or offset, less a tile or a repeat.
-pub type Place = Int where -1_000_000_000 <= it <= 1_000_000_000
+// One end of a range. This has room for any coordinate or offset, less a tile or a repeat.
+pub type Bound = Int where -1_000_000_000 <= it <= 1_000_000_000
 
 // It includes `from`, but not `to`.
-pub data Range { from: Place, to: Place }
+pub data Range { from: Bound, to: Bound }
 
 fn Range.has(self, at: Int) -> Bool { @from <= at < @to }
 
 // The same for claims, whose numbers have no limit.
 spec fn Range.holds(self, at: Int) -> Bool { @from <= at < @to }
 
-// A block of places for a tile's lower left corner, or of positions of the grid.
+// A block of tiles' lower left corners, or of positions of the grid.
 pub data Trap { xs: Range, ys: Range }
 
 spec fn is_trapped(traps: [Trap], x: Int, y: Int) -> Bool {

@@ -372,7 +372,7 @@ fn tip_at(corner: Point, shape: [Rect]) -> Tip? {
   }
 }
 
-// The places where two tips point at each other, with nothing but the shape between them. Neither
+// The spans where two tips point at each other, with nothing but the shape between them. Neither
 // kind of strip shows these, since the way from one tip to the other is diagonal.
 fn necks(shape: [Rect], wide_enough: Int) -> List<Span> {
   proved require is_region(shape)

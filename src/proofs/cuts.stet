@@ -18,18 +18,20 @@ pub proof fn measure_is_not_too_high(
   unfold way.is_through(piece)
   (column, row) = tiles.indexes_of(tile)
 
-  if way is :across(run) {
-    y = run.bottom
-    prove region.is_run(piece, run.left, run.right, y)
-    prove layers(piece, run.left, y) > 0 and layers(piece, run.right - 1, y) > 0
-    region.neighbors_go_together(piece, tile, tileable, run.right - 1, y, run.right, y)
-    region.neighbors_go_together(piece, tile, tileable, run.left, y, run.left - 1, y)
-    if found.first_where(span => span is :across(strip) and strip.holds(run.left, y)) is some(span)
+  if way is :across(segment) {
+    y = segment.bottom
+    prove region.is_segment(piece, segment.left, segment.right, y)
+    prove layers(piece, segment.left, y) > 0 and layers(piece, segment.right - 1, y) > 0
+    region.neighbors_go_together(piece, tile, tileable, segment.right - 1, y, segment.right, y)
+    region.neighbors_go_together(piece, tile, tileable, segment.left, y, segment.left - 1, y)
+    if found.first_where(span => span is :across(strip) and strip.holds(segment.left, y))
+          is some(span)
         and span is :across(strip) {
-      prove region.is_run(tileable, strip.left, strip.right, y)
+      prove region.is_segment(tileable, strip.left, strip.right, y)
 
-      // The run is just the part of that strip that's in the tile.
-      prove max(tile.left, strip.left) == run.left and min(tile.right, strip.right) == run.right
+      // The segment is just the part of that strip that's in the tile.
+      prove max(tile.left, strip.left) == segment.left
+        and min(tile.right, strip.right) == segment.right
 
       // So the tile meets the strip both ways, and the search saw a cut that's no longer.
       prove span.length_in(tiles, column, row) == way.length()
@@ -38,19 +40,21 @@ pub proof fn measure_is_not_too_high(
   }
 
   // These steps mirror those above.
-  if way is :up(run) {
-    x = run.left
-    prove region.is_upright_run(piece, x, run.bottom, run.top)
-    prove layers(piece, x, run.bottom) > 0 and layers(piece, x, run.top - 1) > 0
-    region.neighbors_go_together(piece, tile, tileable, x, run.top - 1, x, run.top)
-    region.neighbors_go_together(piece, tile, tileable, x, run.bottom, x, run.bottom - 1)
-    if found.first_where(span => span is :up(strip) and strip.holds(x, run.bottom)) is some(span)
+  if way is :up(segment) {
+    x = segment.left
+    prove region.is_upright_segment(piece, x, segment.bottom, segment.top)
+    prove layers(piece, x, segment.bottom) > 0 and layers(piece, x, segment.top - 1) > 0
+    region.neighbors_go_together(piece, tile, tileable, x, segment.top - 1, x, segment.top)
+    region.neighbors_go_together(piece, tile, tileable, x, segment.bottom, x, segment.bottom - 1)
+    if found.first_where(span => span is :up(strip) and strip.holds(x, segment.bottom))
+          is some(span)
         and span is :up(strip) {
       unfold span.is_through(tileable)
-      prove region.is_upright_run(tileable, x, strip.bottom, strip.top)
+      prove region.is_upright_segment(tileable, x, strip.bottom, strip.top)
 
       // The same, from bottom to top.
-      prove max(tile.bottom, strip.bottom) == run.bottom and min(tile.top, strip.top) == run.top
+      prove max(tile.bottom, strip.bottom) == segment.bottom
+        and min(tile.top, strip.top) == segment.top
 
       // So the tile meets the strip both ways, and the search saw a cut that's no longer.
       prove span.length_in(tiles, column, row) == way.length()
@@ -143,18 +147,18 @@ pub proof fn measure_is_not_too_low(
 
   prove tile.holds(x, y) and tiles.is_tile_at(tile, cut.column, cut.row)
   if span is :across(strip) {
-    run = Rect { left: x, bottom: y, right: min(tile.right, strip.right), top: y + 1 }
-    region.has_all_or_none(piece, tile, tileable, run)
-    prove Span.across(run).is_through(piece) and cut.length == Span.across(run).length()
+    segment = Rect { left: x, bottom: y, right: min(tile.right, strip.right), top: y + 1 }
+    region.has_all_or_none(piece, tile, tileable, segment)
+    prove Span.across(segment).is_through(piece) and cut.length == Span.across(segment).length()
   }
 
   if span is :up(strip) {
-    run = Rect { left: x, bottom: y, right: x + 1, top: min(tile.top, strip.top) }
-    region.has_all_or_none(piece, tile, tileable, run)
-    prove region.is_upright_run(piece, x, run.bottom, run.top)
+    segment = Rect { left: x, bottom: y, right: x + 1, top: min(tile.top, strip.top) }
+    region.has_all_or_none(piece, tile, tileable, segment)
+    prove region.is_upright_segment(piece, x, segment.bottom, segment.top)
 
-    // As above, that run is the way through the piece.
-    prove Span.up(run).is_through(piece) and cut.length == Span.up(run).length()
+    // As above, that segment is the way through the piece.
+    prove Span.up(segment).is_through(piece) and cut.length == Span.up(segment).length()
   }
 
   if span is :neck(box, _) {

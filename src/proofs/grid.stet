@@ -18,7 +18,7 @@ pub proof fn one_row(grid: Grid, row: Index) {
   }
 }
 
-// The first row, from `lowest` up, that has the same place in the pattern as this one.
+// The first row, from `lowest` up, that's the same row of the pattern as this one.
 pub spec fn Grid.first_like(self, row: Int, lowest: Int) -> Int {
   opaque
 

@@ -18,7 +18,7 @@ spec fn is_short_at(span: Span, plan: Plan, width: Int, x: Int, y: Int) -> Bool 
   }
 }
 
-// The range holds this place, or one that's a whole number of repeats from it.
+// The range holds this number, or one that's a whole number of repeats from it.
 spec fn Range.recurs_at(self, at: Int, repeat: Int) -> Bool {
   repeat > 0 and (at - @from).floor_mod(repeat) < @to - @from
 }
@@ -28,7 +28,7 @@ proof fn recurs_if_held(range: Range, at: Int, repeat: Int, times: Int) {
   claim range.recurs_at(at, repeat)
 }
 
-// How many repeats from this place the range holds one.
+// How many repeats from this number the range holds one.
 spec fn Range.repeats_from(self, at: Int, repeat: Int) -> Int {
   opaque
 
@@ -51,15 +51,22 @@ spec fn Trap.catches(self, plan: Plan, x: Int, y: Int) -> Bool {
 }
 
 // Each tile is some repeats away from the first one in its row of the pattern.
-proof fn tile_recurs(plan: Plan, x: Offset, y: Offset, place: Int, column: Int, repeats: Int) {
+proof fn tile_recurs(
+  plan: Plan,
+  x: Offset,
+  y: Offset,
+  pattern_row: Int,
+  column: Int,
+  repeats: Int,
+) {
   spec (grid, origin) = (grid_at(plan, x, y), grid_at(plan, 0, 0))
-  spec row = place + repeats * (plan.shifts.size + 1)
+  spec row = pattern_row + repeats * (plan.shifts.size + 1)
 
-  require x < plan.repeat_width(), 0 <= place <= plan.shifts.size
+  require x < plan.repeat_width(), 0 <= pattern_row <= plan.shifts.size
 
   claim grid.course(row).edge(column)
-    == x + origin.course(place).offset + column * plan.repeat_width()
-  claim grid.rows.edge(row) == y + origin.rows.edge(place) + repeats * plan.repeat_height()
+    == x + origin.course(pattern_row).offset + column * plan.repeat_width()
+  claim grid.rows.edge(row) == y + origin.rows.edge(pattern_row) + repeats * plan.repeat_height()
 }
 
 proof fn short_cut_is_caught(
@@ -86,10 +93,15 @@ proof fn short_cut_is_caught(
     prove is_short_at(span, plan, width, left, bottom)
     if traps.first_where(trap => trap.xs.holds(left) and trap.ys.holds(bottom)) is some(trap) {
       (count, origin) = (plan.shifts.size + 1, grid_at(plan, 0, 0))
-      (place, repeats) = (cut.row.floor_mod(count), cut.row.floor_div(count))
-      recurs_if_held(trap.xs, x + origin.course(place).offset, plan.repeat_width(), cut.column)
-      recurs_if_held(trap.ys, y + origin.rows.edge(place), plan.repeat_height(), repeats)
-      prove trap.catches_row(plan, place, x, y)
+      (pattern_row, repeats) = (cut.row.floor_mod(count), cut.row.floor_div(count))
+      recurs_if_held(
+        trap.xs,
+        x + origin.course(pattern_row).offset,
+        plan.repeat_width(),
+        cut.column,
+      )
+      recurs_if_held(trap.ys, y + origin.rows.edge(pattern_row), plan.repeat_height(), repeats)
+      prove trap.catches_row(plan, pattern_row, x, y)
     }
   }
 }
@@ -110,16 +122,16 @@ proof fn catch_is_cut_short(
   }
 
   claim every trap in traps {
-    every place in 0..plan.shifts.size + 1 {
-      if trap.catches_row(plan, place, x, y) { is_cut_short(span, grid, width) }
+    every pattern_row in 0..plan.shifts.size + 1 {
+      if trap.catches_row(plan, pattern_row, x, y) { is_cut_short(span, grid, width) }
     }
   } by {
-    if trap.catches_row(plan, place, x, y) {
+    if trap.catches_row(plan, pattern_row, x, y) {
       origin = grid_at(plan, 0, 0)
-      column = trap.xs.repeats_from(x + origin.course(place).offset, plan.repeat_width())
-      repeats = trap.ys.repeats_from(y + origin.rows.edge(place), plan.repeat_height())
-      row = place + repeats * (plan.shifts.size + 1)
-      tile_recurs(plan, x, y, place, column, repeats)
+      column = trap.xs.repeats_from(x + origin.course(pattern_row).offset, plan.repeat_width())
+      repeats = trap.ys.repeats_from(y + origin.rows.edge(pattern_row), plan.repeat_height())
+      row = pattern_row + repeats * (plan.shifts.size + 1)
+      tile_recurs(plan, x, y, pattern_row, column, repeats)
       prove span.length_in(grid, column, row) is some(length) and length < width
     }
   }

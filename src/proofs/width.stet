@@ -83,11 +83,11 @@ proof fn is_matched(way: Span, found: [Span], shape: [Rect], wide_enough: Int) {
   claim way is :neck(_, _) or any span in found { span.length() == way.length() }
 
   unfold way.is_through(shape)
-  if way is :across(run) { prove layers(shape, run.left, run.bottom) > 0 }
+  if way is :across(segment) { prove layers(shape, segment.left, segment.bottom) > 0 }
 
-  if way is :up(run) {
-    prove region.is_upright_run(shape, run.left, run.bottom, run.top)
-    if found.first_where(span => span is :up(strip) and strip.holds(run.left, run.bottom))
+  if way is :up(segment) {
+    prove region.is_upright_segment(shape, segment.left, segment.bottom, segment.top)
+    if found.first_where(span => span is :up(strip) and strip.holds(segment.left, segment.bottom))
           is some(span)
         and span is :up(strip) {
       unfold span.is_through(shape)
