@@ -1,5 +1,6 @@
 // A region is any shape with square corners, kept as a list of rectangles that don't overlap.
 import ./cells
+import ./range { Range, holding }
 import ./rect { Coordinate, Rect }
 
 part proofs/region
@@ -196,10 +197,10 @@ fn transposed(region: [Rect]) -> List<Rect> {
   region.map(rect => rect.transposed())
 }
 
-// Each pair of neighboring heights at which one of the rectangles starts or ends, from the bottom
-// up. Nothing changes between the two heights of a pair.
-pub fn bands(rects: [Rect]) -> List<(Coordinate, Coordinate)> {
-  claim every band in result { is_band(rects, band.0, band.1) }
+// The ranges between the heights at which one of the rectangles starts or ends, from the bottom up.
+// Nothing changes within a band.
+pub fn bands(rects: [Rect]) -> List<Range> {
+  claim every band in result { band.is_in_reach() and is_band(rects, band.from, band.to) }
   claim every y: Int { holding(result, y) <= 1 }
   claim every rect in rects {
     every y in rect.bottom..rect.top { holding(result, y) == 1 }
@@ -210,28 +211,23 @@ pub fn bands(rects: [Rect]) -> List<(Coordinate, Coordinate)> {
   heights.sort()
   heights.dedup()
   prove every rect in rects { heights.has(rect.bottom) and heights.has(rect.top) }
-  var pairs = List<(Coordinate, Coordinate)>()
+  var found = List<Range>()
   for at in 1..heights.size {
-    invariant every band in pairs { is_band(rects, band.0, band.1) }
+    invariant every band in found { band.is_in_reach() and is_band(rects, band.from, band.to) }
     invariant every y: Int {
-      holding(pairs, y) == Int(at > 1 and heights[0] <= y < heights[at - 1])
+      holding(found, y) == Int(at > 1 and heights[0] <= y < heights[at - 1])
     }
 
-    pairs.push((heights[at - 1], heights[at]))
+    found.push(Range { from: heights[at - 1], to: heights[at] })
   }
 
-  pairs
+  found
 }
 
 // No rectangle starts or ends between these two heights.
 pub spec fn is_band(rects: [Rect], bottom: Int, top: Int) -> Bool {
   bottom < top
     and every rect in rects { not (bottom < rect.bottom < top or bottom < rect.top < top) }
-}
-
-// How many of the ranges hold this number.
-pub spec fn holding(ranges: [(Coordinate, Coordinate)], at: Int) -> Int {
-  ranges.count(range => range.0 <= at < range.1)
 }
 
 // The same region, as strips that each reach from one of its edges to the next on the right, and
@@ -247,7 +243,7 @@ pub fn strips(region: [Rect]) -> List<Rect> {
   var found = List<Rect>()
   var latest = Map<(Int, Int), Int>()  // The index of the highest strip with each left and right.
   all_bands = bands(region)
-  for done, (bottom, top) in all_bands {
+  for done, Range { from: bottom, to: top } in all_bands {
     invariant every ends, at in latest {
       0 <= at < found.size and found[at].left == ends.0 and found[at].right == ends.1
     }
@@ -260,7 +256,7 @@ pub fn strips(region: [Rect]) -> List<Rect> {
     proof band_is_uniform(region, bottom, top)
     segments = segments_at(from_left, bottom)
     spec below = found
-    for next, (left, right) in segments {
+    for next, Range { from: left, to: right } in segments {
       invariant every ends, at in latest {
         0 <= at < found.size and found[at].left == ends.0 and found[at].right == ends.1
       }
@@ -319,39 +315,40 @@ pub fn is_copy(region: [Rect], original: [Rect], right: Int, up: Int) -> Bool {
   true
 }
 
-// The left and right end of each segment at height y.
-fn segments_at(from_left: [Rect], y: Coordinate) -> List<(Coordinate, Coordinate)> {
+// The segments at height y, from left to right.
+fn segments_at(from_left: [Rect], y: Coordinate) -> List<Range> {
   proved require is_region(from_left)
   proved require every j in 0..from_left.size {
     every i in 0..j { from_left[i].left <= from_left[j].left }
   }
 
   claim every x: Int { holding(result, x) == layers(from_left, x, y) }
-  claim every segment in result { is_segment(from_left, segment.0, segment.1, y) }
+  claim every segment in result { segment.is_in_reach() }
+  claim every segment in result { is_segment(from_left, segment.from, segment.to, y) }
 
-  var segments = List<(Coordinate, Coordinate)>()
+  var segments = List<Range>()
   for done, rect in from_left {
     invariant every x: Int { holding(segments, x) == layers(from_left[..done], x, y) }
     invariant are_apart(segments)
     invariant if segments.last() is some(segment) {
-      done > 0 and segment.0 <= from_left[done - 1].left
+      done > 0 and segment.from <= from_left[done - 1].left
     }
 
     if not (rect.bottom <= y < rect.top) { continue }
     prove holding(segments, rect.left) == 0
-    if segments.last() is some((left, right)) and right == rect.left {
-      segments[segments.size - 1] = (left, rect.right)
+    if segments.last() is some(last) and last.to == rect.left {
+      segments[segments.size - 1].to = rect.right
     } else {
-      segments.push((rect.left, rect.right))
+      segments.push(Range { from: rect.left, to: rect.right })
     }
   }
 
   segments
 }
 
-spec fn are_apart(segments: [(Coordinate, Coordinate)]) -> Bool {
+spec fn are_apart(segments: [Range]) -> Bool {
   every j, segment in segments {
-    segment.0 < segment.1 and every i in 0..j { segments[i].1 < segment.0 }
+    segment.from < segment.to and every i in 0..j { segments[i].to < segment.from }
   }
 }
 

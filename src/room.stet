@@ -1,6 +1,7 @@
 // The outline of a room.
+import ./range { Range, holding }
 import ./rect { Coordinate, Point, Rect }
-import ./region { holding, is_band, is_region, layers, none_is_empty }
+import ./region { is_band, is_region, layers, none_is_empty }
 
 // Its walls are all horizontal or vertical, and each meets only its two neighbors.
 pub type Room { pub readonly walls: List<Rect>, pub readonly area: Int }
@@ -137,7 +138,7 @@ pub fn Room.inside(self) -> List<Rect> {
 
   bands = region.bands(@walls)
   var slices = List<Rect>()
-  for done, (bottom, top) in bands {
+  for done, Range { from: bottom, to: top } in bands {
     invariant every x: Int, y: Int {
       layers(slices, x, y) == if @has(x, y) { holding(bands[..done], y) } else { 0 }
     }

@@ -4,9 +4,10 @@
 // position. That's 36 million positions for a tile of 600 mm, so they're ruled out in blocks.
 import ./grid { Axis, Grid, Offset, grid_at }
 import ./plan { Length, Plan }
+import ./range { Bound, Range }
 import ./rect { Coordinate, Point, Rect }
 import ./region { is_region }
-import ./traps { Bound, Range, Traps, touching }
+import ./traps { Traps, touching }
 import ./width { Span, are_spans_of, narrowest_cut }
 
 part ties, staggered, ends, proofs/ends

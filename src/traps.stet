@@ -4,21 +4,11 @@
 // of the tiles that do make up rectangles, and so do the positions of the grid with such a tile.
 import ./grid { Grid, Offset, grid_at }
 import ./plan { Length, Plan, Side }
+import ./range { Range, recurs_if_held }
 import ./rect { Coordinate, Rect }
 import ./width { Span, narrowest_cut }
 
 part proofs/traps
-
-// One end of a range. This has room for any coordinate or offset, less a tile or a repeat.
-pub type Bound = Int where -1_000_000_000 <= it <= 1_000_000_000
-
-// It includes `from`, but not `to`.
-pub data Range { from: Bound, to: Bound }
-
-fn Range.has(self, at: Int) -> Bool { @from <= at < @to }
-
-// The same for claims, whose numbers have no limit.
-spec fn Range.holds(self, at: Int) -> Bool { @from <= at < @to }
 
 // A block of tiles' lower left corners, or of positions of the grid.
 pub data Trap { xs: Range, ys: Range }

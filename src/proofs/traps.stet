@@ -18,26 +18,6 @@ spec fn is_short_at(span: Span, plan: Plan, width: Int, x: Int, y: Int) -> Bool 
   }
 }
 
-// The range holds this number, or one that's a whole number of repeats from it.
-spec fn Range.recurs_at(self, at: Int, repeat: Int) -> Bool {
-  repeat > 0 and (at - @from).floor_mod(repeat) < @to - @from
-}
-
-proof fn recurs_if_held(range: Range, at: Int, repeat: Int, times: Int) {
-  require repeat > 0, range.holds(at + times * repeat)
-  claim range.recurs_at(at, repeat)
-}
-
-// How many repeats from this number the range holds one.
-spec fn Range.repeats_from(self, at: Int, repeat: Int) -> Int {
-  opaque
-
-  require @recurs_at(at, repeat)
-  claim @holds(at + result * repeat)
-
-  -(at - @from).floor_div(repeat)
-}
-
 // With the grid at x, y, this row of the pattern has a tile in the trap, in one of its repeats.
 spec fn Trap.catches_row(self, plan: Plan, row: Int, x: Int, y: Int) -> Bool {
   opaque
