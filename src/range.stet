@@ -4,7 +4,7 @@ import ./cells
 part proofs/range
 
 // One end of a range. This has room for any coordinate or offset, less a tile or a repeat.
-pub type Bound = Int where -1_000_000_000 <= it <= 1_000_000_000
+type Bound = Int where -1_000_000_000 <= it <= 1_000_000_000
 
 // It includes `from`, but not `to`.
 pub data Range { from: Bound, to: Bound }

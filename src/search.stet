@@ -4,13 +4,13 @@
 // position. That's 36 million positions for a tile of 600 mm, so they're ruled out in blocks.
 import ./grid { Axis, Grid, Offset, grid_at }
 import ./plan { Length, Plan }
-import ./range { Bound, Range }
+import ./range { Range }
 import ./rect { Coordinate, Point, Rect }
 import ./region { is_region }
 import ./traps { Traps, touching }
 import ./width { Span, are_spans_of, narrowest_cut }
 
-part ties, staggered, ends, proofs/ends
+part ties, heights, straight, staggered, ends, proofs/ends
 
 // It's the plan's grid, slid by less than one repeat of its pattern.
 pub spec fn is_slid(plan: Plan, grid: Grid) -> Bool {

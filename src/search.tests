@@ -157,8 +157,8 @@ test "the ends tell just when columns win, and skip none that do" (seed: u64) {
 }
 
 // The lists are 5, 7, 9 and 5, 7, 10.
-test "columns that only equal what's left of the best list win if the rows' last cut is longer" {
-  expect left_to_beat([5, 7, 9], [5, 10]) == [7, 9]
+test "columns that only equal their target win if the rows' last cut is longer" {
+  expect target_for_columns([5, 7, 9], [5, 10]) == [7, 9]
   plan = Plan { ..plain_plan(7, 10), shifts: [0] }
   var ends = Ends.of(stretches([box(0, 0, 7, 10)]), grid_at(plan, 0, 0))
   expect ends.loses_for(0, [7, 9]) is none

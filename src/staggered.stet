@@ -1,47 +1,50 @@
-// Settles a tie for staggered rows, where what the columns cut depends on the height of the rows.
+// Settles a tie for staggered rows, by rules 1, 3, 4 and 5 of ties.stet.
+//
+// Here what the columns cut depends on the height of the rows, so each X has to be tried at each Y.
+// The positions are taken from the best down by rules 3 to 5. So a later one can only win by rule
+// 1, and it's dropped as soon as its list of cuts is seen to be no better than the best so far.
 part of search
 
-// It goes through the positions in the order of the last rules, so the first with the best list of
-// cuts wins.
-fn best_staggered(plan: Plan, tie: Tie, widest: Grid) -> Grid {
-  proved require tie.traps.fit(plan) and is_slid(plan, widest)
+fn best_staggered(plan: Plan, tie: Tie) -> Grid? {
+  proved require tie.traps.fit(plan)
   claim never panics
-  claim result == widest or is_free(plan, tie.traps, result)
+  claim if result is some(grid) { is_free(plan, tie.traps, grid) }
 
-  // Any real list beats this one.
-  var best = widest, best_cuts: List<Length> = [0]
+  var best: Grid? = none, best_cuts: Cuts? = none
   for rows in heights(plan, tie) {
     row_cuts = cuts(rows, tie.up)
-    for pattern_row in 0..widest.pattern_size() {
-      // This is where the pattern starts if the floor's lowest row is that row of it.
-      y = rows.start((rows.first_after(tie.edge.y) - pattern_row).floor_mod(widest.pattern_size()))
-      grid = best_columns(plan, tie, y, left_to_beat(best_cuts, row_cuts)) else continue
+    for y in tie.ys_by_pattern_row(plan, rows) {
+      to_beat = best_cuts.map(list => target_for_columns(list, row_cuts))
+      grid = best_columns(plan, tie, y, to_beat) else continue
       best = grid
-      best_cuts = ascending(staggered_cuts(grid, tie.across) + row_cuts)
+      best_cuts = all_cuts(staggered_cuts(grid, tie.across), row_cuts)
     }
   }
 
   best
 }
 
-// The best list, with these rows' cuts crossed off. It stops at the first of them that isn't there,
-// since the columns have to be ahead by then.
-fn left_to_beat(best_cuts: [Length], row_cuts: [Length]) -> List<Length> {
-  var left = List<Length>(), crossed_off = 0
+// What the columns have to beat, for them and these rows together to beat the best list.
+//
+// A cut that's in both of two lists makes no difference to which is better, so the rows' cuts are
+// crossed off. If the rows have a cut that the best list hasn't, the columns have to be ahead
+// before it comes up, so the target stops there.
+fn target_for_columns(best_cuts: Cuts, row_cuts: Cuts) -> Cuts {
+  var target = List<Length>(), crossed_off = 0
   for length in best_cuts {
     match row_cuts.get(crossed_off) {
       some(cut) if cut < length => break
       some(cut) if cut == length => crossed_off += 1
-      else => left.push(length)
+      else => target.push(length)
     }
   }
 
-  left
+  target
 }
 
-// The position at this Y that has the best cuts across, and then the least start for row 1. It's
-// none unless those cuts beat the list.
-fn best_columns(plan: Plan, tie: Tie, y: Offset, take to_beat: List<Length>) -> Grid? {
+// The best position at this Y, by rules 1 and 5. If there's a target, it's none unless the cuts
+// across beat that.
+fn best_columns(plan: Plan, tie: Tie, y: Offset, take to_beat: Cuts?) -> Grid? {
   proved require tie.traps.fit(plan) and y < plan.repeat_height()
   claim never panics
   claim terminates
@@ -51,14 +54,14 @@ fn best_columns(plan: Plan, tie: Tie, y: Offset, take to_beat: List<Length>) -> 
   if free.is_empty() { return none }
 
   origin = grid_at(plan, 0, y)
-  row_1 = origin.columns_in(origin.rows.first_after(tie.edge.y))
   var ends = Ends.of(tie.across, origin), best: Grid? = none
-  for xs in starting_at((tie.edge.x - row_1.offset).floor_mod(row_1.pitch()), free) {
+  for xs in tie.xs_by_row_1_start(origin, free) {
     var x: Int = xs.from
     while x < xs.to {
-      if ends.loses_for(x, to_beat) is some(distance) {
+      if to_beat is some(target) and ends.loses_for(x, target) is some(distance) {
         x += distance
       } else {
+        // The rows stay the same, so a later X only has to beat this one's cuts across.
         grid = grid_at(plan, x, y)
         best = grid
         to_beat = staggered_cuts(grid, tie.across)
@@ -68,24 +71,4 @@ fn best_columns(plan: Plan, tie: Tie, y: Offset, take to_beat: List<Length>) -> 
   }
 
   best
-}
-
-// The same Xs, from `first` up, and then around from 0. Some of the ranges are empty.
-fn starting_at(first: Bound, ranges: [Range]) -> List<Range> {
-  claim every part in result {
-    any xs in ranges { xs.from <= part.from and part.to <= xs.to }
-  }
-
-  ranges.map(xs => Range { ..xs, from: max(xs.from, first) })
-    + ranges.map(xs => Range { ..xs, to: min(xs.to, first) })
-}
-
-// Like `cuts`, but a stretch is only cut by the rows that cross it.
-fn staggered_cuts(grid: Grid, stretches: [Stretch]) -> List<Length> {
-  claim never panics
-
-  ascending(stretches.map(stretch => {
-    lengths = stretch.strips.filter_map(strip => Span.across(strip).cut_width(grid))
-    lengths.min() else grid.columns.tile
-  }))
 }

@@ -1,15 +1,21 @@
-// Chooses among the positions whose narrowest piece is widest, by README.md's rules for ties.
+// The rules that choose among the positions whose narrowest piece is widest. They have the same
+// numbers as in README.md, and each only decides if those before it tie.
 //
-// The best has the best list of cuts, across and up together. Without that, one narrow piece that
-// no position avoids would excuse others as narrow along a whole wall. Making either direction's
-// list better always makes the whole list better, which is why most positions needn't be tried.
+//   1. The best list of cuts, across and up together     all_cuts
+//   2. If the rows are straight, the best columns        Tie.columns_rank
+//   3. The best rows                                     Tie.rows_rank
+//   4. The earliest row of the pattern as row 1          Tie.ys_by_pattern_row
+//   5. The smallest start for row 1                      Tie.xs_by_row_1_start
+//
+// Millions of positions may tie, so straight.stet and staggered.stet apply these to just a few of
+// them. Their choice is tested against a ranking of every position, but it isn't proved.
 part of search
 
 // All of the strips that have the same two ends. Those that go up are turned to go across.
 data Stretch { from: Coordinate, to: Coordinate, strips: List<Rect> }
 
-// The positions that tie are those in no trap. The last rules go by the floor's own left and bottom
-// edges, so the plan's origin has no part in them.
+// The positions that tie are those in no trap. The rules measure from the floor's own left and
+// bottom edges, so the plan's origin has no part in them.
 data Tie { traps: Traps, across: List<Stretch>, up: List<Stretch>, edge: Point }
 
 fn settle_tie(plan: Plan, spans: [Span], widest: Grid) -> Grid {
@@ -24,11 +30,10 @@ fn settle_tie(plan: Plan, spans: [Span], widest: Grid) -> Grid {
   bottom = up.map(stretch => stretch.from).min() else return widest
   traps = Traps.narrower_than(narrowest_cut(spans, widest), plan, spans)
   tie = Tie { traps, across, up, edge: Point { x: left, y: bottom } }
-  if widest.is_staggered() {
-    best_staggered(plan, tie, widest)
-  } else {
-    best_straight(plan, tie, widest)
-  }
+  winner = if widest.is_staggered() { best_staggered(plan, tie) } else { best_straight(plan, tie) }
+
+  // There's always a winner, since `widest` is in no trap, but that's only tested.
+  winner else widest
 }
 
 fn stretches(strips: [Rect]) -> List<Stretch> {
@@ -37,98 +42,74 @@ fn stretches(strips: [Rect]) -> List<Stretch> {
     .map(((from, to), alike) => Stretch { from, to, strips: alike })
 }
 
-// The shortest cut in each stretch, from the shortest up, so the greater of two lists is the
-// better. A stretch that lies in a joint is as good as a whole tile.
-fn cuts(axis: Axis, stretches: [Stretch]) -> List<Length> {
-  ascending(stretches.map(stretch => axis.shortest_cut(stretch.from, stretch.to) else axis.tile))
-}
+// A list of cuts has the shortest cut in each stretch, from the shortest up. So the greater of two
+// lists is the better.
+type Cuts = List<Length>
 
-fn ascending(take lengths: List<Length>) -> List<Length> {
+fn ascending(take lengths: List<Length>) -> Cuts {
   lengths.sort_by_int(length => length)
   lengths
 }
 
-// A key that's greatest for the best cuts, and then for the first start from the floor's edge.
-fn preference(axis: Axis, stretches: [Stretch], edge: Coordinate) -> (List<Length>, Int) {
-  (cuts(axis, stretches), -axis.start_from(edge))
+// The cuts that rows, or straight columns, make. A stretch that lies in a joint is as good as a
+// whole tile.
+fn cuts(axis: Axis, stretches: [Stretch]) -> Cuts {
+  ascending(stretches.map(stretch => axis.shortest_cut(stretch.from, stretch.to) else axis.tile))
 }
 
-// They're the plan's rows, slid by less than one row.
-spec fn is_height(plan: Plan, rows: Axis) -> Bool {
-  rows.tile == plan.tile_height
-    and rows.joint == plan.joint
-    and rows.offset < rows.tile + rows.joint
-}
-
-// The rows that could win, from the most preferred down. Only the best of each band can.
-fn heights(plan: Plan, tie: Tie) -> List<Axis> {
-  proved require tie.traps.fit(plan)
+// The same for staggered columns, where a stretch is only cut by the rows that cross it.
+fn staggered_cuts(grid: Grid, stretches: [Stretch]) -> Cuts {
   claim never panics
-  claim every rows in result { is_height(plan, rows) }
 
-  var found = List<Axis>()
-  for band in bands(plan, tie) {
-    invariant every rows in found { is_height(plan, rows) }
+  ascending(stretches.map(stretch => {
+    lengths = stretch.strips.filter_map(strip => Span.across(strip).cut_width(grid))
+    lengths.min() else grid.columns.tile
+  }))
+}
 
-    lowest = grid_at(plan, 0, band.from)
-    ys = List.filled_by(lowest.pattern_size(), row => lowest.rows.start(row))
-    if ys.all(y => tie.traps.openings_at(y).free.is_empty()) { continue }
+// Rule 1. Without it, one narrow piece that no position avoids would excuse others as narrow along
+// a whole wall.
+//
+// If one direction's cuts stay the same, making the other's better always makes this list better.
+// That's what lets the search improve one direction at a time.
+fn all_cuts(across: Cuts, up: Cuts) -> Cuts { ascending(across + up) }
 
-    choices = List.filled_by(band.to - band.from, up => grid_at(plan, 0, band.from + up).rows)
-    best = choices.max_by(rows => preference(rows, tie.up, tie.edge.y)) else continue
-    found.push(best)
+// The greater rank has the better cuts, or else a tile that starts sooner after the floor's edge.
+data AxisRank { cuts: Cuts, earliness: Int }
+
+AxisRank is Ordered
+
+// Rule 2.
+fn Tie.columns_rank(self, columns: Axis) -> AxisRank {
+  AxisRank { cuts: cuts(columns, @across), earliness: -columns.start_from(@edge.x) }
+}
+
+// Rule 3.
+fn Tie.rows_rank(self, rows: Axis) -> AxisRank {
+  AxisRank { cuts: cuts(rows, @up), earliness: -rows.start_from(@edge.y) }
+}
+
+// Rule 4. The Ys of the pattern that give these rows, from the best down. The first Y makes the
+// pattern's first row the floor's row 1, the next makes its second row that, and so on.
+fn Tie.ys_by_pattern_row(self, plan: Plan, rows: Axis) -> List<Offset> {
+  proved require is_height(plan, rows)
+  claim never panics
+  claim every y in result { y < plan.repeat_height() }
+
+  (row_1, size) = (rows.first_after(@edge.y), grid_at(plan, 0, 0).pattern_size())
+  List.filled_by(size, pattern_row => rows.start((row_1 - pattern_row).floor_mod(size)))
+}
+
+// Rule 5. The same Xs as in `ranges`, from the best down. The best starts row 1 at the floor's left
+// edge, and the others follow to the right and then around from 0, so some ranges come out empty.
+// `origin` is the pattern at its Y, with an X of 0.
+fn Tie.xs_by_row_1_start(self, origin: Grid, ranges: [Range]) -> List<Range> {
+  claim every part in result {
+    any xs in ranges { xs.from <= part.from and part.to <= xs.to }
   }
 
-  found.sorted_by(rows => preference(rows, tie.up, tie.edge.y)).reversed()
-}
-
-// Divides the rows' offsets wherever a trap starts or ends, or a row meets or leaves a strip.
-// Within a band, the columns have the same choices, and make the same cuts.
-fn bands(plan: Plan, tie: Tie) -> List<Range> {
-  claim never panics
-  claim every band in result { 0 <= band.from <= band.to <= plan.tile_height + plan.joint }
-
-  rise = plan.tile_height + plan.joint
-  crossings = tie.across
-    .flat_map(stretch => stretch.strips)
-    .map(strip => touching(strip.bottom, strip.top, plan.tile_height))
-  var edges: List<Int> = [0, rise]
-  for ys in crossings + tie.traps.all.map(trap => trap.ys) {
-    invariant edges.size > 0 and every edge in edges { 0 <= edge <= rise }
-
-    edges.extend([ys.from.floor_mod(rise), ys.to.floor_mod(rise)])
-  }
-
-  edges.sort()
-  edges.dedup()
-  List.filled_by(edges.size - 1, at => Range { from: edges[at], to: edges[at + 1] })
-}
-
-// Straight columns make the same cuts at any height, so each is only tried with the best rows that
-// it can have.
-fn best_straight(plan: Plan, tie: Tie, widest: Grid) -> Grid {
-  proved require tie.traps.fit(plan)
-  claim never panics
-  claim result == widest or is_free(plan, tie.traps, result)
-
-  var best = widest, best_rank = (List<Length>(), (List<Length>(), 0))
-  var is_tried = List.filled(grid_at(plan, 0, 0).repeat_width(), false)
-  for rows in heights(plan, tie) {
-    row_cuts = cuts(rows, tie.up)
-    for xs in tie.traps.openings_at(rows.offset).free {
-      for x in xs.from..xs.to {
-        if replace(edit is_tried[x], true) { continue }
-
-        grid = grid_at(plan, x, rows.offset)
-        columns = preference(grid.columns, tie.across, tie.edge.x)
-        rank = (ascending(columns.0 + row_cuts), columns)
-        if rank > best_rank {
-          best = grid
-          best_rank = rank
-        }
-      }
-    }
-  }
-
-  best
+  row_1 = origin.columns_in(origin.rows.first_after(@edge.y))
+  best = (@edge.x - row_1.offset).floor_mod(row_1.pitch())
+  ranges.map(xs => Range { ..xs, from: max(xs.from, best) })
+    + ranges.map(xs => Range { ..xs, to: min(xs.to, best) })
 }
