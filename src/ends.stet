@@ -2,7 +2,8 @@
 //
 // A stepped wall has thousands of stretches, and millions of positions may tie. But nearly all of
 // them lose on their first few cuts, and those are at the ends that are nearest to a joint. So at
-// each height, the ends are sorted by the X at which a joint meets them.
+// each height, the ends are sorted by the X at which a joint meets them. Walking out from any X
+// then gives its cuts from the shortest up, and can stop at the first that decides.
 part of search
 
 // From one Coordinate to another.
@@ -11,8 +12,12 @@ type Distance = Int where -200_000_000 <= it <= 200_000_000
 // How far the search slides the pattern to the right in one go.
 type Jump = Int where 1 <= it <= 1_000_000_000
 
-// One end of a stretch, in a row that crosses it. With the pattern at X, the piece there is 0 long.
-data End { stretch: Size, length: Distance, x: Coordinate }
+// One end of a stretch, in a row that crosses it. With the pattern at `x`, the piece there is 0
+// long. So at any other X, that piece is as long as the distance between the two.
+data End { stretch: Size, x: Coordinate }
+
+// A stretch that's shorter than a tile, in a row that crosses it.
+data ShortStretch { right_end: End, length: Distance }
 
 // Sliding the pattern to the right makes a piece at a left end longer. Any other piece gets no
 // longer, for as far as it lasts.
@@ -20,79 +25,79 @@ type Trend = grows | lasts(Jump)
 
 data EndCut { length: Distance, trend: Trend }
 
+// A cut piece is at a stretch's left end or its right end, or else it's all of a short stretch.
+// There's a list for each kind, in the order that gives its pieces from the shortest up.
 type Ends {
   columns: Axis,
-  lefts: List<End>,   // From right to left, through two repeats.
-  rights: List<End>,  // From left to right, through two repeats.
-  shorts: List<End>,  // The right ends of the stretches that fit in one tile, from the shortest up.
-
-  // For each stretch, the X at which it last gave its shortest cut.
-  counted_at: List<Int>,
+  stretch_count: Size,
+  left_ends: List<End>,        // From right to left, through two repeats.
+  right_ends: List<End>,       // From left to right, through two repeats.
+  shorts: List<ShortStretch>,  // From the shortest up.
 }
-  claim every end in @lefts + @rights + @shorts { end.stretch < @counted_at.size }
-  claim are_from_left(@rights)
+  claim every end in @left_ends + @right_ends { end.stretch < @stretch_count }
+  claim every short in @shorts { short.right_end.stretch < @stretch_count }
+  claim are_from_left(@right_ends)
 
-// The X that's being measured, and the first end in each list that hasn't been.
-data Walk { x: Coordinate, left: Size, right: Size, short: Size }
+// The X that's being measured, and the first item in each list that hasn't been.
+data Walk { x: Coordinate, next_left: Size, next_right: Size, next_short: Size = 0 }
 
-// `origin` has the height, and an X of 0.
+// `origin` is the pattern at its Y, with an X of 0.
 fn Ends.of(stretches: [Stretch], origin: Grid) -> Ends {
   claim never panics
 
   Grid { columns, rows, .. } = origin
-  var lefts = List<End>(), rights = List<End>()
+  pitch = columns.pitch()
+  var left_ends = List<End>(), right_ends = List<End>(), shorts = List<ShortStretch>()
   for stretch, Stretch { from, to, strips } in stretches {
-    invariant every end in lefts + rights {
-      end.stretch < stretches.size and 0 <= end.x < columns.pitch()
+    invariant every end in left_ends + right_ends {
+      end.stretch < stretches.size and 0 <= end.x < pitch
     }
 
     for strip in strips {
       first = rows.first_between(strip.bottom, strip.top) else continue
       for row in first..min(rows.last_before(strip.top) + 1, first + origin.pattern_size()) {
-        (length, shift) = (to - from, origin.columns_in(row).offset)
-        lefts.push(End {
-          stretch,
-          length,
-          x: (from - columns.tile - shift).floor_mod(columns.pitch()),
-        })
-
-        rights.push(End { stretch, length, x: (to - shift).floor_mod(columns.pitch()) })
+        shift = origin.columns_in(row).offset
+        right_end = End { stretch, x: (to - shift).floor_mod(pitch) }
+        left_ends.push(End { stretch, x: (from - columns.tile - shift).floor_mod(pitch) })
+        right_ends.push(right_end)
+        if to - from < columns.tile { shorts.push(ShortStretch { right_end, length: to - from }) }
       }
     }
   }
 
-  var shorts = rights.filter(end => end.length < columns.tile)
-  shorts.sort_by_int(end => end.length)
-  lefts.sort_by_int(end => -end.x)
-  rights.sort_by_int(end => end.x)
+  left_ends.sort_by_int(end => -end.x)
+  right_ends.sort_by_int(end => end.x)
+  shorts.sort_by_int(short => short.length)
   Ends {
     columns,
-    lefts: lefts + lefts.map(end => End { ..end, x: end.x - columns.pitch() }),
-    rights: rights + rights.map(end => End { ..end, x: end.x + columns.pitch() }),
+    stretch_count: stretches.size,
+    left_ends: left_ends + left_ends.map(end => End { ..end, x: end.x - pitch }),
+    right_ends: right_ends + right_ends.map(end => End { ..end, x: end.x + pitch }),
     shorts,
-    counted_at: List.filled(stretches.size, -1),
   }
 }
 
-// Returns none if the cuts at this X get ahead of the list, or match it and run out first.
-// Otherwise, it's how far the pattern has to slide to the right before they might. Ask only once
-// for each X.
-fn Ends.loses_for(edit self, x: Coordinate, to_beat: [Length]) -> Jump? {
+// Returns none if the cuts at this X get ahead of the list, or match it and have no more.
+// Otherwise, it's how far the pattern has to slide to the right before they might.
+//
+// That's safe to skip: all the way there, the pieces that were compared still exist, and none has
+// grown enough to change the answer. Any other piece could only make the list worse.
+fn Ends.loses_for(self, x: Coordinate, to_beat: Cuts) -> Jump? {
   claim never panics
   claim terminates
 
   var walk = Walk {
     x,
-    left: @lefts.partition_point(end => end.x >= x),
-    right: @rights.partition_point(end => end.x <= x),
-    short: 0,
+    next_left: @left_ends.partition_point(end => end.x >= x),
+    next_right: @right_ends.partition_point(end => end.x <= x),
   }
 
+  var is_counted = List.filled(@stretch_count, false)
   var distance: Jump = @columns.pitch()
   for at, wanted in to_beat {
-    if at == @counted_at.size { return none }
+    if at == @stretch_count { return none }
 
-    cut = @next_cut(edit walk)
+    cut = @next_cut(edit walk, edit is_counted)
     if cut.length > wanted { return none }
 
     distance = min(distance, match cut.trend {
@@ -106,48 +111,60 @@ fn Ends.loses_for(edit self, x: Coordinate, to_beat: [Length]) -> Jump? {
   distance
 }
 
-// The shortest cut in any stretch that hasn't given one yet.
-fn Ends.next_cut(edit self, edit walk: Walk) -> EndCut {
-  proved require @are_ahead_of(walk)
+// The shortest cut in any stretch that isn't counted yet, which it then counts.
+fn Ends.next_cut(self, edit walk: Walk, edit is_counted: [Bool]) -> EndCut {
+  proved require @are_ahead_of(walk) and is_counted.size == @stretch_count
   claim never panics
   claim @are_ahead_of(walk)
 
   while @next_piece(edit walk) is some((stretch, cut)) {
-    decreases @left_for(walk)
+    decreases @remaining_in(walk)
 
-    if replace(edit @counted_at[stretch], walk.x) != walk.x { return cut }
+    if not replace(edit is_counted[stretch], true) { return cut }
   }
 
   EndCut { length: @columns.tile, trend: :lasts(@columns.pitch()) }
 }
 
-// The next shortest piece, and its stretch, or none if the rest are whole. A stretch that lies in
-// one tile comes up again later, with the distance from an end to a joint that it doesn't reach.
+// Merges the three lists. It gives the next shortest piece and its stretch, or none if the rest are
+// whole tiles.
+//
+// A stretch that's inside one tile comes up again later for its ends, with lengths that are too
+// great. That does no harm, since it has been counted by then.
 fn Ends.next_piece(self, edit walk: Walk) -> (Size, EndCut)? {
   proved require @are_ahead_of(walk)
   claim never panics
   claim @are_ahead_of(walk)
   claim if result is some((stretch, _)) {
-    stretch < @counted_at.size and @left_for(walk) < @left_for(old walk)
+    stretch < @stretch_count and @remaining_in(walk) < @remaining_in(old walk)
   }
 
   tile = @columns.tile
-  at_left = if @lefts.get(walk.left) is some(end) { walk.x - end.x } else { tile }
-  at_right = if @rights.get(walk.right) is some(end) { end.x - walk.x } else { tile }
-  while @shorts.get(walk.short) is some(end) and end.length <= min(at_left, at_right) {
-    walk.short += 1
-    reach = (end.x - walk.x - 1).floor_mod(@columns.pitch()) + 1
-    if end.length <= reach <= tile {
-      return (end.stretch, EndCut { length: end.length, trend: :lasts(reach) })
-    }
+  at_left = if @left_ends.get(walk.next_left) is some(end) { walk.x - end.x } else { tile }
+  at_right = if @right_ends.get(walk.next_right) is some(end) { end.x - walk.x } else { tile }
+  while @shorts.get(walk.next_short) is some(short) and short.length <= min(at_left, at_right) {
+    walk.next_short += 1
+    if short.as_one_piece(@columns, walk.x) is some(cut) { return (short.right_end.stretch, cut) }
   }
 
   if at_left < min(at_right, tile) {
-    walk.left += 1
-    (@lefts[walk.left - 1].stretch, EndCut { length: at_left, trend: :grows })
+    walk.next_left += 1
+    (@left_ends[walk.next_left - 1].stretch, EndCut { length: at_left, trend: :grows })
   } else if at_right < tile {
-    walk.right += 1
-    (@rights[walk.right - 1].stretch, EndCut { length: at_right, trend: :lasts(at_right) })
+    walk.next_right += 1
+    (@right_ends[walk.next_right - 1].stretch, EndCut { length: at_right, trend: :lasts(at_right) })
+  } else {
+    none
+  }
+}
+
+// The piece that's all of this stretch, if it's inside one tile when the pattern is at X.
+fn ShortStretch.as_one_piece(self, columns: Axis, x: Coordinate) -> EndCut? {
+  // How far the stretch's right end is past the start of the last tile before it. Sliding that far
+  // takes the tile off the stretch.
+  into_tile = (@right_end.x - x - 1).floor_mod(columns.pitch()) + 1
+  if @length <= into_tile <= columns.tile {
+    EndCut { length: @length, trend: :lasts(into_tile) }
   } else {
     none
   }

@@ -148,7 +148,7 @@ test "the ends tell just when columns win, and skip none that do" (seed: u64) {
   lists = List.filled_by(pitch, x => staggered_cuts(grid_at(plan, x, y), across))
   to_beat = lists[rng.below(pitch)].first_items(rng.between(0, across.size + 5))
   wins = lists.map(list => list.first_items(to_beat.size) > to_beat)
-  var ends = Ends.of(across, grid_at(plan, 0, y))
+  ends = Ends.of(across, grid_at(plan, 0, y))
   for x in 0..pitch {
     distance = ends.loses_for(x, to_beat)
     expect (distance is none) == wins[x]
@@ -160,7 +160,7 @@ test "the ends tell just when columns win, and skip none that do" (seed: u64) {
 test "columns that only equal their target win if the rows' last cut is longer" {
   expect target_for_columns([5, 7, 9], [5, 10]) == [7, 9]
   plan = Plan { ..plain_plan(7, 10), shifts: [0] }
-  var ends = Ends.of(stretches([box(0, 0, 7, 10)]), grid_at(plan, 0, 0))
+  ends = Ends.of(stretches([box(0, 0, 7, 10)]), grid_at(plan, 0, 0))
   expect ends.loses_for(0, [7, 9]) is none
   expect ends.loses_for(9, [7]) is not none
 }

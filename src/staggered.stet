@@ -54,7 +54,8 @@ fn best_columns(plan: Plan, tie: Tie, y: Offset, take to_beat: Cuts?) -> Grid? {
   if free.is_empty() { return none }
 
   origin = grid_at(plan, 0, y)
-  var ends = Ends.of(tie.across, origin), best: Grid? = none
+  ends = Ends.of(tie.across, origin)
+  var best: Grid? = none
   for xs in tie.xs_by_row_1_start(origin, free) {
     var x: Int = xs.from
     while x < xs.to {

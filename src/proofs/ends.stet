@@ -9,12 +9,12 @@ spec fn are_from_left(ends: [End]) -> Bool {
 
 // The right ends that are still to come are all ahead of it.
 spec fn Ends.are_ahead_of(self, walk: Walk) -> Bool {
-  every at in walk.right..@rights.size { @rights[at].x > walk.x }
+  every at in walk.next_right..@right_ends.size { @right_ends[at].x > walk.x }
 }
 
-// How many ends it has still to come to.
-spec fn Ends.left_for(self, walk: Walk) -> Int {
-  max(@lefts.size - walk.left, 0)
-    + max(@rights.size - walk.right, 0)
-    + max(@shorts.size - walk.short, 0)
+// How many items of the three lists the walk has still to come to.
+spec fn Ends.remaining_in(self, walk: Walk) -> Int {
+  max(@left_ends.size - walk.next_left, 0)
+    + max(@right_ends.size - walk.next_right, 0)
+    + max(@shorts.size - walk.next_short, 0)
 }
