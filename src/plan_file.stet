@@ -1,6 +1,6 @@
 // Reads the file that describes a job. README.md gives its format.
 import ./millimeters
-import ./plan { Plan, Shifts, max_length, max_shifts }
+import ./plan { Length, Plan, Shift, Shifts, Side, max_length, max_shifts }
 import ./rect { Point, Rect }
 import ./region
 import ./room { Flaw, Room }
@@ -27,38 +27,47 @@ table minimum(keyword: Keyword, operand: Str) -> Int {
   _                               | _          => 1
 }
 
-// One line of the file, with a number in range for each of its keyword's operands. A `stagger` line
-// keeps its words instead, since they depend on the tile and the joint, which may come later.
-data Entry { line: Int, keyword: Keyword, numbers: List<Int> = [], words: List<Text> = [] }
+// One line of the file that isn't blank, with the words after its keyword.
+data Entry { line: Int, keyword: Keyword, words: List<Str> }
 
+data Corner { line: Int, point: Point }
+data Obstacle { line: Int, rect: Rect }
+
+// What the lines have said, before they're checked against each other.
+data Draft {
+  tile: (Side, Side)? = none,
+  joint: Length? = none,
+  wall_gap: Length? = none,
+  obstacle_gap: Length? = none,
+  corners: List<Corner> = [],
+  obstacles: List<Obstacle> = [],
+  stagger: Entry? = none,  // Its shifts depend on the tile and the joint, which may come later.
+}
+
+// Only the first mistake is reported, in the order of the steps here.
 pub fn read(text: Str) -> Plan {
   refuse_odd_breaks(text)
-  entries = read_entries(text)
-  tile = required(entries, :tile)
-  joint = required(entries, :joint)[0]
-  wall_gap = required(entries, :gap)[0]
-  room = read_room(entries.filter(entry => entry.keyword == :corner))
-  inside = room.inside()
+  draft = read_lines(text)
+  (tile_width, tile_height) = draft.tile else fail missing(:tile)
+  joint = draft.joint else fail missing(:joint)
+  wall_gap = draft.wall_gap else fail missing(:gap)
+  room = read_room(draft.corners)
+  refuse_outside(draft.obstacles, room)
+  shifts = if draft.stagger is some(entry) { entry.shifts(tile_width + joint) } else { [] }
   Plan {
     room,
-    obstacles: entries
-      .filter(entry => entry.keyword == :obstacle)
-      .map(entry => read_obstacle(entry, inside)),
-    tile_width: tile[0],
-    tile_height: tile[1],
+    obstacles: draft.obstacles.map(obstacle => obstacle.rect),
+    tile_width,
+    tile_height,
     joint,
     wall_gap,
-    obstacle_gap: if find(entries, :obstacle_gap) is some(entry) {
-      entry.numbers[0]
-    } else {
-      wall_gap
-    },
-    shifts: if find(entries, :stagger) is some(entry) {
-      read_shifts(entry, tile[0] + joint)
-    } else {
-      []
-    },
+    obstacle_gap: draft.obstacle_gap else wall_gap,
+    shifts,
   }
+}
+
+fn missing(keyword: Keyword) -> Mistake {
+  Mistake { line: none, message: "there's no line {keyword.usage()}" }
 }
 
 // Some editors show these as a new line, so a comment would seem to end at one.
@@ -82,114 +91,131 @@ fn refuse_odd_breaks(text: Str) {
   }
 }
 
-fn read_entries(text: Str) -> List<Entry> {
-  var entries = List<Entry>()
+fn read_lines(text: Str) -> Draft {
+  var draft = Draft {}, given_on = Map<Keyword, Int>()
   for index, whole_line in text.trim_prefix("\u{feff}").lines() {
     line = index + 1
     words = whole_line.cut('#').0.words().list()
     if words.is_empty() { continue }
 
-    entry = read_entry(line, words)
-    if not entry.keyword.repeats and find(entries, entry.keyword) is some(first) {
-      fail Mistake {
-        line,
-        message: "`{entry.keyword.word}` was already given on line {first.line}",
-      }
+    keyword = read_keyword(line, words[0])
+    draft.add(Entry { line, keyword, words: words[1..] })
+    if not keyword.repeats and given_on.get(keyword) is some(first) {
+      fail Mistake { line, message: "`{keyword.word}` was already given on line {first}" }
     }
 
-    entries.push(entry)
+    given_on[keyword] = line
   }
 
-  entries
+  draft
 }
 
-fn read_entry(line: Int, words: [Str]) -> Entry {
-  keyword = Keyword.all.first_where(keyword => keyword.word == words[0]) else {
+fn read_keyword(line: Int, word: Str) -> Keyword {
+  Keyword.all.first_where(keyword => keyword.word == word) else {
     known = Keyword.all.map(keyword => keyword.word).join(", ")
-    fail Mistake { line, message: "`{words[0]}` isn't one of {known}" }
+    fail Mistake { line, message: "`{word}` isn't one of {known}" }
   }
+}
 
-  if keyword == :stagger {
-    return Entry { line, keyword, words: words[1..].map(word => word) }
+fn Draft.add(edit self, take entry: Entry) {
+  match entry.keyword {
+    :tile => {
+      [width, height] = entry.lengths() else panic("a tile has two operands")
+      @tile = (width, height)
+    }
+    :joint => @joint = entry.lengths()[0]
+    :gap => @wall_gap = entry.lengths()[0]
+    :obstacle_gap => @obstacle_gap = entry.lengths()[0]
+    :corner => {
+      [x, y] = entry.lengths() else panic("a corner has two operands")
+      @corners.push(Corner { line: entry.line, point: Point { x, y } })
+    }
+    :obstacle => {
+      [left, bottom, width, height] = entry.lengths() else panic("an obstacle has four operands")
+      rect = Rect { left, bottom, right: left + width, top: bottom + height }
+      @obstacles.push(Obstacle { line: entry.line, rect })
+    }
+    :stagger => @stagger = entry
   }
+}
 
-  operands = keyword.operands.words().list()
-  if words.size != operands.size + 1 {
-    fail Mistake { line, message: "expected {keyword.usage()}" }
+// A number in range for each of its keyword's operands.
+fn Entry.lengths(self) -> List<Int> {
+  operands = @keyword.operands.words().list()
+  if @words.size != operands.size {
+    fail Mistake { line: @line, message: "expected {@keyword.usage()}" }
   }
 
   var numbers = List<Int>()
-  for at, word in words[1..] {
-    least = minimum(keyword, operands[at])
+  for at, word in @words {
+    least = minimum(@keyword, operands[at])
     if millimeters.read(word) is some(number) and least <= number <= max_length {
       numbers.push(number)
     } else {
       range = "from {millimeters.text(least)} to {millimeters.text(max_length)}"
       message = "{operands[at]} must be millimeters {range}, with at most one decimal, not `{word}`"
-      fail Mistake { line, message }
+      fail Mistake { line: @line, message }
     }
   }
 
-  Entry { line, keyword, numbers }
+  numbers
 }
 
-fn find(entries: [Entry], keyword: Keyword) -> read Entry? {
-  entries.first_where(entry => entry.keyword == keyword)
-}
-
-fn required(entries: [Entry], keyword: Keyword) -> List<Int> {
-  entry = find(entries, keyword)
-    else fail Mistake { line: none, message: "there's no line {keyword.usage()}" }
-  entry.numbers
-}
-
-fn read_shifts(entry: Entry, pitch: Int) -> Shifts {
-  Entry { line, words, .. } = entry
+// The advice on a shift that's under 1 mm comes ahead of any other bad shift, even an earlier one.
+fn Entry.shifts(self, pitch: Int) -> Shifts {
+  Entry { line, keyword, words } = self
   if not (1 <= words.size <= max_shifts) {
-    fail Mistake {
-      line,
-      message: "expected {entry.keyword.usage()}, with 1 to {max_shifts} shifts",
-    }
+    fail Mistake { line, message: "expected {keyword.usage()}, with 1 to {max_shifts} shifts" }
   }
 
-  // Whoever writes 0.5 or 0.33 means that part of the pitch, and not rows that look straight.
-  for word in words {
-    if word.to_float() is some(length) and 0.0 < length < 1.0 {
-      advice = "write a part of the pitch as a fraction, such as `1/2`"
-      fail Mistake { line, message: "a shift of `{word}` is under 1 mm; {advice}" }
-    }
+  readings = words.map(word => read_shift(word, pitch))
+  if readings.find(:under_1_mm) is some(at) {
+    advice = "write a part of the pitch as a fraction, such as `1/2`"
+    fail Mistake { line, message: "a shift of `{words[at]}` is under 1 mm; {advice}" }
   }
 
-  words.map(word => read_shift(word, pitch) else {
-    length = "millimeters from 0 to {millimeters.text(pitch - 1)}, with at most one decimal"
-    fraction = "a fraction A/B with 0 < A < B <= {max_denominator}"
-    fail Mistake { line, message: "SHIFT must be {length}, or {fraction}, not `{word}`" }
-  })
+  var shifts = List<Shift>()
+  for at, reading in readings {
+    :good(shift) = reading else {
+      length = "millimeters from 0 to {millimeters.text(pitch - 1)}, with at most one decimal"
+      fraction = "a fraction A/B with 0 < A < B <= {max_denominator}"
+      fail Mistake { line, message: "SHIFT must be {length}, or {fraction}, not `{words[at]}`" }
+    }
+
+    shifts.push(shift)
+  }
+
+  shifts
 }
+
+// Whoever writes 0.5 or 0.33 means that part of the pitch, and not rows that look straight.
+type ShiftReading = good(Shift) | under_1_mm | bad
 
 const max_denominator = 100
 
-// A length, or a fraction of the pitch that's rounded down.
-fn read_shift(word: Str, pitch: Int) -> Int? {
-  (above, some(below)) = word.cut('/') else {
-    length = try millimeters.read(word)
-    return if 0 <= length < pitch { length } else { none }
+// A fraction of the pitch that's rounded down, or a length.
+fn read_shift(word: Str, pitch: Int) -> ShiftReading {
+  if word.cut('/') is (above, some(below)) {
+    numerator = above.parse_digits(10) else return :bad
+    denominator = below.parse_digits(10) else return :bad
+    is_in_range = 0 < numerator < denominator <= max_denominator
+    return if is_in_range { :good(pitch * numerator / denominator) } else { :bad }
   }
 
-  (numerator, denominator) = (try above.parse_digits(10), try below.parse_digits(10))
-  if 0 < numerator < denominator <= max_denominator {
-    pitch * numerator / denominator
-  } else {
-    none
+  match millimeters.read(word) {
+    some(1..=9) => :under_1_mm
+    some(tenths) => if 0 <= tenths < pitch { :good(tenths) } else { :bad }
+
+    // It's refused either way. But one like 0.25, which isn't a length, still gets the advice.
+    none => if word.to_float() is some(number) and 0.0 < number < 1.0 { :under_1_mm } else { :bad }
   }
 }
 
-fn read_room(corners: [Entry]) -> Room {
-  points = corners.map(corner => Point { x: corner.numbers[0], y: corner.numbers[1] })
-  Room.from_corners(points) catch flaw { fail explain(flaw, corners) }
+fn read_room(corners: [Corner]) -> Room {
+  Room.from_corners(corners.map(corner => corner.point)) catch flaw { fail explain(flaw, corners) }
 }
 
-fn explain(flaw: Flaw, corners: [Entry]) -> Mistake {
+fn explain(flaw: Flaw, corners: [Corner]) -> Mistake {
   (line, message): (Int?, Text) = match flaw {
     :too_few_corners => (none, "a room needs at least four lines {Keyword.corner.usage()}")
     :repeated_corner(at) => (corners[at].line, "the next corner is the same as this one")
@@ -205,12 +231,11 @@ fn explain(flaw: Flaw, corners: [Entry]) -> Mistake {
 }
 
 // An obstacle may reach into a wall. One that misses the room altogether is a typing mistake.
-fn read_obstacle(entry: Entry, inside: [Rect]) -> Rect {
-  [left, bottom, width, height] = entry.numbers else panic("an obstacle has four operands")
-  obstacle = Rect { left, bottom, right: left + width, top: bottom + height }
-  if region.within(inside, obstacle).is_empty() {
-    fail Mistake { line: entry.line, message: "this obstacle is outside the room" }
+fn refuse_outside(obstacles: [Obstacle], room: Room) {
+  inside = room.inside()
+  for Obstacle { line, rect } in obstacles {
+    if region.within(inside, rect).is_empty() {
+      fail Mistake { line, message: "this obstacle is outside the room" }
+    }
   }
-
-  obstacle
 }
