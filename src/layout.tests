@@ -6,7 +6,7 @@ import ./printout
 import ./rect { Point }
 import ./report
 import ./room { Room }
-import ./shapes { box, plain_plan, plan_of, winding }
+import ./shapes { box, plain_plan, plan_of }
 
 fn boxes(layout: Layout) -> List<Rect> { layout.pieces.map(piece => region.bounds(piece.parts)) }
 
@@ -94,14 +94,6 @@ fn checked_widths(job: Job, floor_cells: [Cell]) -> Map<Cell, Int> {
   widths
 }
 
-// The cells that a piece's outline encloses.
-fn enclosed(job: Job, piece: Piece) -> List<Cell> {
-  loops = outline.loops(piece.parts)
-  model.cells_near(job.corners)
-    .filter(((x, y)) => loops.sum(corners => winding(corners, x, y)) != 0)
-    .sorted()
-}
-
 fn check_against_model(job: Job) {
   floor_cells = job.cells(:tileable)
   start = job.best_start(floor_cells, checked_widths(job, floor_cells))
@@ -119,7 +111,9 @@ fn check_laid_at(start: Cell, layout: Layout, job: Job, floor_cells: [Cell]) {
   cut = laid.filter(piece => piece.size < tile_area)
   expect (layout.grid.columns.offset, layout.grid.rows.offset) == start
   expect layout.whole_count == laid.size - cut.size
-  expect layout.pieces.map(piece => (enclosed(job, piece), piece.width)).sorted()
+  expect layout.pieces
+      .map(piece => (model.enclosed(outline.loops(piece.parts)), piece.width))
+      .sorted()
     == cut.map(piece => (piece, model.width_of(piece)))
   expect layout.areas == Areas {
     whole_tiles: (laid.size - cut.size) * tile_area,

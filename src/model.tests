@@ -49,6 +49,13 @@ pub fn cells_near(corners: [Point]) -> List<Cell> {
   cells_between((xs[0] - 1, ys[0] - 1), (xs[xs.size - 1], ys[ys.size - 1]))
 }
 
+// The cells that an outline and its holes enclose, sorted.
+pub fn enclosed(loops: [List<Point>]) -> List<Cell> {
+  cells_near(loops.flat_map(corners => corners))
+    .filter(((x, y)) => loops.sum(corners => winding(corners, x, y)) != 0)
+    .sorted()
+}
+
 pub fn Job.cells(self, use: Use) -> List<Cell> {
   cells_near(@corners).filter(cell => @use_of(cell.0, cell.1) == use)
 }
@@ -152,8 +159,8 @@ pub fn Job.best_start(self, floor_cells: [Cell], narrowest_by_start: Map<Cell, I
   }
 
   turned = floor_cells.map(((x, y)) => (y, x))
-  across = List.filled_by(@tile.0 + @joint, x => cuts_across(floor_cells, x, @tile.0, @joint))
-  up = List.filled_by(@tile.1 + @joint, y => cuts_across(turned, y, @tile.1, @joint))
+  across = List.filled_by(@tile.0 + @joint, x => @cuts_across(floor_cells, @tile.0, _ => x))
+  up = List.filled_by(@tile.1 + @joint, y => @cuts_across(turned, @tile.1, _ => y))
   ranks = narrowest_by_start.map(((x, y), narrowest) => {
     from_left = first_start(floor_cells, x, @tile.0 + @joint)
     from_bottom = first_start(turned, y, @tile.1 + @joint)
@@ -171,9 +178,14 @@ fn Job.best_staggered_start(self, floor_cells: [Cell], narrowest_by_start: Map<C
   ranks = narrowest_by_start.keys()
     .filter(start => narrowest_by_start[start] == widest)
     .map(start => {
-      rows = cuts_across(turned, start.1, @tile.1, @joint)
+      rows = @cuts_across(turned, @tile.1, _ => start.1)
       from_bottom = first_start(turned, start.1, @tile.1 + @joint)
-      columns = @staggered_cuts_across(floor_cells, start)
+
+      // A stretch is only cut by the row that it lies in.
+      columns = @cuts_across(floor_cells, @tile.0, y => {
+        tile_at(y - start.1, @tile.1, @joint).map(_ => @corner_in_row(start, y))
+      })
+
       first_row = @pattern_row(start, @height_of_row_1(floor_cells, start))
       all = (columns + rows).sorted()
       (all, rows, -from_bottom, columns, -first_row, -@row_starts(floor_cells, start)[0], start)
@@ -198,16 +210,24 @@ pub fn Job.row_starts(self, floor_cells: [Cell], start: Cell) -> List<Int> {
   })
 }
 
-// Like cuts_across, but a stretch is only cut by the row that it lies in.
-fn Job.staggered_cuts_across(self, floor_cells: [Cell], start: Cell) -> List<Int> {
+// The X of the first tile that doesn't start to the left of the floor.
+fn first_start(floor_cells: [Cell], offset: Int, pitch: Int) -> Int {
+  var x = floor_cells.map(cell => cell.0).min() else 0
+  while (x - offset) % pitch != 0 { x += 1 }
+  x
+}
+
+// README.md's list of cuts: the shortest cut in each distinct horizontal stretch of floor, from the
+// shortest up. A larger list is preferred. `edge_at` gives the X of one tile's left edge at a
+// height, or none if nothing is cut there.
+fn Job.cuts_across(self, floor_cells: [Cell], tile: Int, edge_at: fn(Int) -> Int?) -> List<Int> {
   cells = Set.of(floor_cells)
   var cuts = Map<(Int, Int), List<Int>>()
   for (from, y) in floor_cells {
     if cells.has((from - 1, y)) { continue }
-    is_in_row = tile_at(y - start.1, @tile.1, @joint) is not none
     var to = from, lengths = Map<Int, Int>()
     while cells.has((to, y)) {
-      if is_in_row and tile_at(to - @corner_in_row(start, y), @tile.0, @joint) is some(index) {
+      if edge_at(y) is some(edge) and tile_at(to - edge, tile, @joint) is some(index) {
         lengths.increment(index)
       }
 
@@ -217,31 +237,5 @@ fn Job.staggered_cuts_across(self, floor_cells: [Cell], start: Cell) -> List<Int
     cuts.get_or_insert((from, to), []).extend(lengths.values())
   }
 
-  cuts.values().map(lengths => lengths.min() else @tile.0).sorted()
-}
-
-// The X of the first tile that doesn't start to the left of the floor.
-fn first_start(floor_cells: [Cell], offset: Int, pitch: Int) -> Int {
-  var x = floor_cells.map(cell => cell.0).min() else 0
-  while (x - offset) % pitch != 0 { x += 1 }
-  x
-}
-
-// README.md's rule for ties: the shortest cut in each distinct horizontal stretch of floor, from
-// the shortest up. A larger list is preferred.
-fn cuts_across(floor_cells: [Cell], offset: Int, tile: Int, joint: Int) -> List<Int> {
-  cells = Set.of(floor_cells)
-  var cuts = Map<(Int, Int), Int>()
-  for (from, y) in floor_cells {
-    if cells.has((from - 1, y)) { continue }
-    var to = from, lengths = Map<Int, Int>()
-    while cells.has((to, y)) {
-      if tile_at(to - offset, tile, joint) is some(index) { lengths.increment(index) }
-      to += 1
-    }
-
-    cuts[(from, to)] = lengths.values().min() else tile
-  }
-
-  cuts.values().sorted()
+  cuts.values().map(lengths => lengths.min() else tile).sorted()
 }

@@ -2,7 +2,6 @@
 import random { Rng }
 import ./model { Cell, Job, tile_at }
 import ./rect { Point }
-import ./shapes { winding }
 
 // A cell is a tenth of a millimeter wide.
 fn length(cells: Int) -> Text {
@@ -138,8 +137,8 @@ fn read_corner(word: Str) -> Point {
   }
 }
 
-// The cells that a printed outline and its holes enclose, if it's drawn from this place.
-fn enclosed(shape: Str, from: Cell) -> List<Cell> {
+// A printed outline and its holes, which have to turn square at each corner.
+fn read_outline(shape: Str) -> List<List<Point>> {
   listed = shape.strip_prefix("outline ") else panic("a shape that's no rectangle has an outline")
   loops =
     listed.split_text("; hole ").map(corners => corners.words().map(word => read_corner(word)))
@@ -151,10 +150,7 @@ fn enclosed(shape: Str, from: Cell) -> List<Cell> {
     }
   }
 
-  model.cells_near(loops.flat_map(corners => corners))
-    .filter(((x, y)) => loops.sum(corners => winding(corners, x, y)) != 0)
-    .map(((x, y)) => (from.0 + x, from.1 + y))
-    .sorted()
+  loops
 }
 
 fn check_piece(line: Str, number: Int, piece: Laid) {
@@ -168,7 +164,8 @@ fn check_piece(line: Str, number: Int, piece: Laid) {
   if piece.cells.size == width * height {
     expect shape == "rectangle"
   } else {
-    expect enclosed(shape, corner) == piece.cells
+    expect model.enclosed(read_outline(shape))
+      == piece.cells.map(((x, y)) => (x - corner.0, y - corner.1))
   }
 }
 
@@ -219,11 +216,11 @@ fn folded(cut: [Laid], job: Job) -> List<List<Int>> {
   })
 
   across = runs_along((1, 0), unsplit, cut, job)
-  runs = across + runs_along((0, 1), left_by(across, unsplit), cut, job)
-  (runs + left_by(runs, all).map(at => List.filled(1, at))).sorted()
+  runs = across + runs_along((0, 1), not_in(across, unsplit), cut, job)
+  (runs + not_in(runs, all).map(at => List.filled(1, at))).sorted()
 }
 
-fn left_by(runs: [List<Int>], pieces: [Int]) -> List<Int> {
+fn not_in(runs: [List<Int>], pieces: [Int]) -> List<Int> {
   pieces.filter(at => not runs.any(run => run.has(at)))
 }
 
