@@ -17,8 +17,10 @@ test "a sliver is shared out with one whole tile" {
   expect searched(plain_plan(32, 24)) == (6, 7, 6)
 }
 
-test "of two equal positions, the smaller offset wins" {
+// Moving the room gives the losing position the smaller offsets.
+test "of two equal positions, the one whose tile starts sooner after the floor's edge wins" {
   expect searched(plain_plan(31, 23)) == (5, 6, 5)
+  expect searched(shapes.plan_of([(4, 3), (35, 3), (35, 26), (4, 26)])) == (9, 9, 5)
 }
 
 test "a narrow piece that can't be avoided doesn't excuse others" {
@@ -39,8 +41,22 @@ test "a later row of the pattern comes lowest if that leaves a wider piece" {
   expect searched(Plan { ..plain_plan(30, 20), shifts: [1, 1] }) == (9, 20, 10)
 }
 
-// README.md's rules, in order, as a key that's greatest for the position that wins.
-fn rank(spans: [Span], grid: Grid) -> (Int, List<Int>, List<Int>, Int, List<Int>, Int, Int) {
+// README.md's rules, in order, as a key that's greatest for the position that wins. It's kept apart
+// from the ranks in the code that it checks.
+data Rank {
+  narrowest: Int,
+  all_cuts: List<Int>,
+  straight_column_cuts: List<Int>,  // This and the next are the same for all staggered positions.
+  straight_column_earliness: Int,
+  row_cuts: List<Int>,
+  row_earliness: Int,
+  pattern_row_earliness: Int,
+  row_1_start_earliness: Int,
+}
+
+Rank is Ordered
+
+fn rank(spans: [Span], grid: Grid) -> Rank {
   var across = Map<(Int, Int), Int>(), up = Map<(Int, Int), Int>()
   for span in spans {
     Rect { left, bottom, right, top } = span.box()
@@ -63,11 +79,15 @@ fn rank(spans: [Span], grid: Grid) -> (Int, List<Int>, List<Int>, Int, List<Int>
   bottom = spans.map(span => span.box().bottom).min() else 0
   row_1 = grid.rows.first_after(bottom)
   (x, y) = (grid.columns_in(row_1).start_from(left), grid.rows.start_from(bottom))
-  (narrowest, all) = (narrowest_cut(spans, grid), (columns + rows).sorted())
-  if grid.is_staggered() {
-    (narrowest, all, rows, -y, columns, -grid.pattern_row_of(row_1), -x)
-  } else {
-    (narrowest, all, columns, -x, rows, -y, 0)
+  Rank {
+    narrowest: narrowest_cut(spans, grid),
+    all_cuts: (columns + rows).sorted(),
+    straight_column_cuts: if grid.is_staggered() { [] } else { columns },
+    straight_column_earliness: if grid.is_staggered() { 0 } else { -x },
+    row_cuts: rows,
+    row_earliness: -y,
+    pattern_row_earliness: -grid.pattern_row_of(row_1),
+    row_1_start_earliness: -x,
   }
 }
 
@@ -135,7 +155,7 @@ test "a straight room's cuts are just as good with X and Y swapped" (seed: u64) 
 }
 
 fn best_cuts(plan: Plan, tileable: [Rect]) -> List<Int> {
-  rank(spans_for(plan, tileable), best_position(plan, tileable).grid).1
+  rank(spans_for(plan, tileable), best_position(plan, tileable).grid).all_cuts
 }
 
 test "the ends tell just when columns win, and skip none that do" (seed: u64) {
