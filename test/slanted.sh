@@ -1,39 +1,26 @@
 #!/bin/sh
 # Rooms with walls at 45 degrees, drawn in steps, are laid in the times that README.md gives.
 set -eu
+. "$(dirname "$0")/stepped_walls.sh"
 
 # A hall of 7 m², whose middle part is about 1 m wide and slants up to the right, in steps of $1.
 hall() {
-  awk -v step="$1" 'function corner(x, y) { print "corner", x, y } BEGIN {
-    corner(0, 0); corner(1400, 0)
-    for (d = 0; d < 3000; d += step) { corner(1400 + d, 1000 + d); corner(1400 + d + step, 1000 + d) }
-    corner(1400 + d, 2000 + d); corner(d, 2000 + d)
-    for (; d > 0; d -= step) { corner(d, 1000 + d); corner(d - step, 1000 + d) }
-  }'
+  {
+    printf '%s\n' '0 0' '1400 0' '0 1000'
+    steps $((3000 / $1)) "$1 0" "0 $1"
+    printf '%s\n' '0 1000' '-1400 0' '0 -1000'
+    steps $((3000 / $1)) "-$1 0" "0 -$1"
+  } | corners
 }
 
 # A room of 4.2 by 3.4 m that's turned by 45 degrees, in steps of $1.
 turned() {
-  awk -v step="$1" 'function wall(reach, x1, y1, x2, y2,   d) {
-    for (d = 0; d < reach; d += step) {
-      print "corner", x += x1 * step, y += y1 * step
-      print "corner", x += x2 * step, y += y2 * step
-    }
-  } BEGIN {
-    wall(2970, 1, 0, 0, 1); wall(2400, 0, 1, -1, 0); wall(2970, -1, 0, 0, -1); wall(2400, 0, -1, 1, 0)
-  }'
-}
-
-mirrored() { awk '{ $2 = 0 - $2 } 1'; }
-on_its_side() { awk '{ print $1, $3, $2 }'; }
-
-# Lays the room on standard input: lay TILE JOINT SHIFTS SECONDS NARROWEST. It counts processor
-# time, so a busy machine doesn't matter.
-lay() {
-  { printf 'tile %s\njoint %s\ngap 8\n' "$1" "$2"; [ -z "$3" ] || echo "stagger $3"; cat; } > plan
-  job="tile $1, joint $2, stagger $3, $(grep -c corner plan) corners"
-  (ulimit -t "$4"; exec "$PROGRAM" plan > out) || { echo "$job: stopped with $?"; exit 1; }
-  grep -q "^Narrowest piece  *$5 mm" out || { echo "$job: expected $5 mm in: $(head -n 4 out)"; exit 1; }
+  {
+    steps $((2970 / $1)) "$1 0" "0 $1"
+    steps $((2400 / $1)) "0 $1" "-$1 0"
+    steps $((2970 / $1)) "-$1 0" "0 -$1"
+    steps $((2400 / $1)) "0 -$1" "$1 0"
+  } | corners
 }
 
 hall 3 | lay '1000 1000' 3 '' 10 1
