@@ -84,8 +84,7 @@ pub fn Axis.first_after(self, from: Coordinate) -> Index {
   claim @edge(result - 1) + @tile <= from < @edge(result) + @tile
   claim every at in from..@edge(result) { not @is_tiled(at) }
 
-  index = (from - @offset + @joint).floor_div(@pitch())
-  index
+  (from - @offset + @joint).floor_div(@pitch())
 }
 
 // The last tile that starts before `to`.
@@ -222,7 +221,8 @@ pub fn Grid.repeat_height(self) -> Offset { @pattern_size() * @rows.pitch() }
 pub fn Grid.pattern_row_of(self, row: Int) -> Int {
   claim result == row.floor_mod(@shifts.size + 1)
 
-  // The search asks this millions of times, so straight rows are spared the division.
+  // Laying a floor asks this for each of millions of tiles, so straight rows are spared the
+  // division.
   if @is_staggered() { row.floor_mod(@pattern_size()) } else { 0 }
 }
 

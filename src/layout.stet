@@ -218,7 +218,7 @@ pub fn Layout.best_for(plan: Plan) -> Layout uses nothing {
   proof no_row_drifts(plan, layout.grid)
   proof whole_tiles_are_on_the_floor(layout, floor.tileable)
   proof no_layout_is_wider(plan, floor.tileable, choice.spans, layout)
-  proof narrowest_is_as_measured(layout, floor.tileable, choice.spans)
+  proof measure_is_true(layout, floor.tileable, choice.spans)
   proof uses_add_up(plan, floor.tileable, layout)
 
   // Each side of these is worked out without the other, so a bug stops here and not on site.

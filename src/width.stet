@@ -168,7 +168,6 @@ fn cut_across(strip: Rect, grid: Grid) -> Cut? {
 
   first = try grid.rows.first_between(strip.bottom, strip.top)
   var shortest = cut_across_in_row(strip, grid, first)
-  if not grid.is_staggered() { return shortest }
 
   // After one repeat of the pattern, the rows make the same cuts again.
   end = min(grid.rows.last_before(strip.top) + 1, first + grid.pattern_size())
@@ -211,17 +210,11 @@ fn cut_up(strip: Rect, grid: Grid) -> Cut? {
     }
   }
 
-  if grid.is_staggered() {
-    return shorter(
-      cut_up_in_row(strip, grid, grid.rows.first_after(strip.bottom)),
-      cut_up_in_row(strip, grid, grid.rows.last_before(strip.top)),
-    )
-  }
-
-  // Straight rows all have a tile on the strip, or none does.
-  column = try grid.columns.first_between(strip.left, strip.right)
-  row = try grid.rows.shortest_tile(strip.bottom, strip.top)
-  Cut { column, row, length: grid.rows.length_between(row, strip.bottom, strip.top) }
+  // The rows between these two are whole.
+  shorter(
+    cut_up_in_row(strip, grid, grid.rows.first_after(strip.bottom)),
+    cut_up_in_row(strip, grid, grid.rows.last_before(strip.top)),
+  )
 }
 
 fn cut_up_in_row(strip: Rect, grid: Grid, row: Index) -> Cut? {
@@ -437,6 +430,7 @@ spec fn joins(span: Span, low: Tip, high: Tip, shape: [Rect]) -> Bool {
     and high.cell.x == (if low.toward_x > 0 { box.right - 1 } else { box.left })
 }
 
+// It's inline only for the prover, which otherwise takes over twice as long on `necks`.
 inline fn neck_between(low: Tip, high: Tip, shape: [Rect], wide_enough: Int) -> Span? {
   proved require is_region(shape) and low.is_of(shape) and high.is_of(shape)
   claim if result is some(neck) { neck.is_through(shape) }

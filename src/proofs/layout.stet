@@ -87,6 +87,11 @@ pub proof fn measure_is_true(layout: Layout, tileable: [Rect], spans: [width.Spa
   require width.are_spans_of(spans, tileable, width.narrowest_cut(spans, layout.grid))
   claim layout.narrowest() == width.narrowest_cut(spans, layout.grid)
 
+  // So the check at run time, which only looks at the cut pieces, always passes.
+  claim every piece in layout.pieces { piece.width <= layout.grid.whole_width() } by {
+    piece_is_no_wider_than_its_tile(piece, layout.grid, tileable)
+  }
+
   measure = width.narrowest_cut(spans, layout.grid)
   prove every piece in layout.pieces { measure <= piece.width } by {
     prove every way: width.Span {
@@ -219,16 +224,4 @@ proof fn no_layout_is_wider(plan: Plan, tileable: [Rect], spans: [width.Span], l
       measure_is_true(layout, tileable, spans)  // Both sides of the search's comparison are real.
     }
   }
-}
-
-// So the check of the narrowest piece at run time always passes.
-proof fn narrowest_is_as_measured(layout: Layout, tileable: [Rect], spans: [width.Span]) {
-  require is_region(tileable), layout.is_laid_on(tileable)
-  require width.are_spans_of(spans, tileable, width.narrowest_cut(spans, layout.grid))
-  claim layout.narrowest() == width.narrowest_cut(spans, layout.grid)
-  claim every piece in layout.pieces { piece.width <= layout.grid.whole_width() } by {
-    piece_is_no_wider_than_its_tile(piece, layout.grid, tileable)
-  }
-
-  measure_is_true(layout, tileable, spans)
 }
