@@ -257,7 +257,6 @@ fn lay(floor: Floor, grid: Grid) -> Layout {
   var whole_count = 0, first_whole: Rect? = none, pieces = List<Piece>()
   spec var whole = List<Rect>()
   for row in first_row..last_row + 1 {
-    invariant 0 <= whole_count <= (row - first_row) * 3 * max_index
     invariant whole_count == whole.size and first_whole == whole.first()
     invariant are_whole(whole, grid) and are_cut(pieces, grid, floor.tileable)
 

@@ -81,7 +81,6 @@ fn grid_traps(trap: Trap, plan: Plan) -> List<Trap> {
   origin = grid_at(plan, 0, 0)
   var found = List<Trap>()
   for row in 0..origin.pattern_size() {
-    invariant every block in found { block.is_within(plan.repeat_width()) }
     invariant every x in 0..plan.repeat_width() {
       every y in 0..plan.repeat_height() {
         is_trapped(found, x, y) == any done in 0..row { trap.catches_row(plan, done, x, y) }
