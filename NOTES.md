@@ -56,8 +56,6 @@ None.
 - The list of cuts has no entry for a neck, and takes no account of how many tiles are cut along a
   stretch. So ties don't go to the fewest cuts: rows that fit the room exactly may all be cut, to add
   3 mm to a piece that isn't the narrowest.
-- Stretches are the same if they have the same two ends, however far apart they lie. Such a stretch
-  counts once, by its shortest cut.
 - A stretch's cut is in the list even if a joint that runs along the stretch hides it. The exception
   is a left-to-right stretch under staggered rows.
 - A position that lays no tile is as good as whole tiles in a tie, and the plan is refused if it

@@ -1,15 +1,57 @@
 # tile-layout
 
-Positions a tile grid in a room so that the narrowest cut piece is as wide as possible, and lists
-the shape and place of every cut piece. It searches every position, in steps of 0.1 mm. The rows may
-be straight or staggered.
+This command tells a tile setter where to start the tiles in a room, so as to avoid slivers. A
+*sliver* is a thin cut piece, which looks bad and snaps easily. The command searches every position
+of the grid, in steps of 0.1 mm, for the one whose narrowest piece is widest. Then it lists the shape
+and place of every cut piece. The rows may be straight or staggered.
 
-    stet build                        # writes tmp/main
-    tmp/main examples/cloakroom.txt   # or give it the plan on standard input
-    tmp/main --short examples/cloakroom.txt
+## A first example
 
-It exits with 1 for a mistake in the plan, 2 for a wrong option or a file that can't be read, and 3
-if its output can't be written. If a pipe's reader goes away, it stops quietly with 141.
+You describe the job in a *plan*, such as [examples/closet.txt](examples/closet.txt):
+
+    # A closet, with a boxed-in pipe in one corner. Lengths are in millimeters.
+    tile 300 300
+    joint 3
+    gap 8
+    corner 0 0
+    corner 940 0
+    corner 940 619
+    corner 0 619
+    obstacle 0 519 100 100
+
+Build the program, and give it the plan:
+
+    stet build
+    tmp/main examples/closet.txt
+
+It prints this layout:
+
+    Grid position     a tile's lower left corner at 218.5,5, repeating every 303 x 303 mm
+    First whole tile  lower left corner at 218.5,308
+    Narrowest piece   107.5 mm (piece 4)
+    Tiles             2 whole, and 6 cut to make 6 pieces
+
+    Area             m²         mm²
+    Whole tiles    0.18  180,000.00
+    Cut pieces     0.36  356,555.00
+    Grout          0.01   10,617.00
+    Movement gaps  0.02   24,688.00
+    Obstacles      0.01   10,000.00
+    Room           0.58  581,860.00
+
+    Piece  Row  Column  Place      Size         Width  Shape
+        1    1       1  8,8        207.5 x 297  207.5  rectangle
+        2    1       2  218.5,8    300 x 297      297  rectangle
+        3    1       3  521.5,8    300 x 297      297  rectangle
+        4    1       4  824.5,8    107.5 x 297  107.5  rectangle
+        5    2       1  8,308      207.5 x 300  107.5  outline 0,0 207.5,0 207.5,300 100,300 100,203 0,203
+        6    2       4  824.5,308  107.5 x 300  107.5  rectangle
+
+Starting with a whole tile at the left wall would have left a sliver of 15 mm at the right.
+
+If you name no file, or name `-`, it reads the plan from standard input. It exits with 1 for a
+mistake in the plan, 2 for a wrong option or a file that can't be read, and 3 if its output can't be
+written. If a pipe's reader goes away, it stops quietly with 141.
 
 ## The plan
 
@@ -22,57 +64,27 @@ Since the last line needs no line feed, a file that's cut short can't always be 
 
 | Line | Meaning |
 |-|-|
-| `tile WIDTH HEIGHT` | The tile's size along X and Y. Swap them to try it the other way. |
-| `joint WIDTH` | The grout between tiles. It may be 0. |
-| `gap WIDTH` | The movement gap along the walls. It may be 0. |
-| `corner X Y` | One for each corner, in order around the room, either way. |
-| `obstacle X Y WIDTH HEIGHT` | Any number, each from its lower left corner. Overlap them to make other shapes. |
-| `obstacle-gap WIDTH` | The gap around obstacles. If it's left out, it's the same as `gap`. |
-| `stagger SHIFT ...` | One to five shifts, for [staggered rows](#staggered-rows). If it's left out, the rows are straight. |
+| `tile WIDTH HEIGHT` | This is the tile's size along X and Y. Swap them to try it the other way. |
+| `joint WIDTH` | This is the grout between tiles. It may be 0. |
+| `gap WIDTH` | This is the movement gap, which is left bare along the walls. It may be 0. |
+| `corner X Y` | Give one for each corner, in order around the room, either way. Each wall has to be horizontal or vertical. |
+| `obstacle X Y WIDTH HEIGHT` | Give any number, each from its lower left corner. Overlap them to make other shapes. |
+| `obstacle-gap WIDTH` | This is the gap around obstacles. If it's left out, it's the same as `gap`. |
+| `stagger SHIFT ...` | Give one to five shifts for [staggered rows](#staggered-rows). If it's left out, the rows are straight. |
 
 ## The layout
 
-[examples/cloakroom.txt](examples/cloakroom.txt) gives [this](examples/cloakroom.out), in part:
-
-    Grid position     a tile's lower left corner at 236,188, repeating every 403 x 403 mm
-    First whole tile  lower left corner at 236,188
-    Narrowest piece   177 mm (piece 1)
-    Tiles             6 whole, and 17 cut to make 17 pieces
-
-    Piece  Row  Column  Place     Size       Width  Shape
-        1    1       1  8,8       225 x 177    177  rectangle
-        7    2       4  1042,188  400 x 400    284  outline 0,0 400,0 400,400 116,400 116,284 0,284
-
+- **Grid position** gives the corner of one tile, and the others repeat from there. It's measured
+  from the plan's own origin, as is the **First whole tile**, which is the one to lay first.
 - **Place** and **Size** are the lower left corner and the size of the rectangle around a piece. The
   corners of an **outline**, and of any **hole**, are measured from that place. Rows count from the
   bottom, and columns from the left.
-- **Width** is the piece's thinnest arm, or the diagonal neck between two notches if that's less.
-- A table of areas shows how tiles, grout, gaps and obstacles add up to the room.
+- **Width** is the piece's thinnest arm, or a *neck* if that's less. A neck is the diagonal way from
+  the corner of one notch to the corner of another.
+- The table of areas shows how tiles, grout, gaps and obstacles add up to the room.
 
-**Ties.** Among positions with the same narrowest piece, it prefers the best list of cuts. That has
-the shortest cut in each different left-to-right stretch of floor, and in each bottom-to-top one. The
-best list has the longest shortest cut, then the longest next one, and so on. So one sliver that
-can't be avoided doesn't excuse others along the walls. A stretch with no tile on it counts as a
-whole tile.
-
-If the whole lists tie, straight rows go by:
-1. The best columns, by the list of the left-to-right stretches alone.
-2. The first of those, as a tile slides to the right from the floor's left edge.
-3. The rows, chosen in the same two ways, from the bottom.
-
-**Time.** An ordinary room takes well under a second, straight or staggered. Walls that are drawn in
-small steps take longer. These times are for a hall with two walls at 45 degrees, each 4 m long,
-whichever way they slant:
-
-| Steps | Tile | Straight | Staggered, in up to six rows |
-|-|-|-|-|
-| 10 mm | up to 1200 mm | under 1 s | under 1 s |
-| 3 mm | up to 1200 mm, or slabs of 3 m | up to 3 s | up to 5 s |
-| 1 mm | 1200 mm | about 3 s | about 15 s |
-
-It's slowest if a single slab covers two such walls that face each other. With 700 to 1,000 steps in
-each, that takes about 10 s straight and 30 s staggered, and more steps take far longer.
-Each 40 million tiles add a second or two, and 1,600 posts take about 20.
+[examples/cloakroom.txt](examples/cloakroom.txt) is a larger plan, with an alcove and a post, and
+it gives [this layout](examples/cloakroom.out).
 
 ## The short cut list
 
@@ -121,12 +133,44 @@ lowest. [examples/hall.txt](examples/hall.txt) has `tile 1200 200` and `stagger 
   that's left to tile.
 - In each row, column 1 is the first tile that reaches past the floor's left edge.
 
-**Ties** are settled in this order:
-1. The best list of cuts, as for straight rows. But a left-to-right stretch is only cut by the rows
-   that really cross it.
-2. The height of the rows, as for straight rows.
-3. The earliest row of the pattern as row 1.
-4. The smallest start for row 1.
+## Ties
+
+Many positions may have the same narrowest piece, as when a pipe by a wall leaves one sliver that
+can't be avoided. That mustn't excuse other slivers, so the other cuts are compared too.
+
+A *stretch* is an unbroken line of floor from one edge to the next, either from left to right or
+from bottom to top. Stretches that have the same two ends count as one, however far apart they lie,
+so a plain rectangular room has one each way.
+
+A position's *list of cuts* has the shortest length of tile along each stretch. A stretch with no
+tile on it counts as a whole tile, and under staggered rows, a left-to-right stretch is only cut by
+the rows that really cross it. The best list has the longest shortest cut, then the longest next
+one, and so on.
+
+Each of these rules only decides if those before it tie:
+1. The best list of cuts wins, with the stretches of both directions in one list.
+2. If the rows are straight, the best columns win. They have the best list for the left-to-right
+   stretches alone, and then the tile that starts soonest at or after the floor's left edge.
+3. The best rows win. They're chosen in the same two ways, by the bottom-to-top stretches and the
+   floor's bottom edge. For straight rows, that leaves one position.
+4. The position wins that has the earliest row of the pattern as row 1.
+5. The position wins that has the smallest start for row 1.
+
+## How long it takes
+
+An ordinary room takes well under a second, straight or staggered. A wall that slants has to be
+drawn in small steps, which takes longer. These times are for a hall with two walls at 45 degrees,
+each 4 m long, whichever way they slant:
+
+| Steps | Tile | Straight | Staggered, in up to six rows |
+|-|-|-|-|
+| 10 mm | up to 1200 mm | under 1 s | under 1 s |
+| 3 mm | up to 1200 mm, or slabs of 3 m | up to 3 s | up to 5 s |
+| 1 mm | 1200 mm | about 3 s | about 15 s |
+
+It's slowest if a single slab covers two such walls that face each other. With 700 to 1,000 steps in
+each, that takes about 10 s straight and 30 s staggered, and more steps take far longer.
+Each 40 million tiles add a second or two, and 1,600 posts take about 20.
 
 ## How sure it is
 
@@ -134,7 +178,7 @@ The proofs start from the numbers that were read from the plan, and stop at the 
 that are handed to the printer. They treat the floor as cells of 0.1 mm by 0.1 mm. Most are claims on
 `Layout.best_for` in src/layout.stet, and their lemmas are in src/proofs.
 
-**Proved, for every plan, straight or staggered:**
+**These are proved for every plan, straight or staggered:**
 - No position of the grid or pattern, in steps of 0.1 mm, would leave a wider narrowest piece than
   the one that's laid. Another position may still have fewer slivers or fewer cuts.
 - No row drifts. Every tile, whole or cut, is an exact number of repeats from where the grid
@@ -161,30 +205,47 @@ that are handed to the printer. They treat the floor as cells of 0.1 mm by 0.1 m
 - Laying out a plan ends, and doesn't overflow or crash, unless it fails the check of the areas below
   or runs out of memory. How long it takes isn't proved.
 
-**Checked on every run,** before anything is printed:
+**These are checked for each layout,** before anything is printed:
 - The five areas add up to the area that's worked out from the corners alone. That this check always
   passes is only tested.
 - The narrowest piece is as wide as the search expected. This check is proved always to pass.
 - Each edge of a piece's outline starts where the one before it ends. That they always do is only
   tested.
 
-**Only tested:**
-- Reading the plan, which includes turning a fraction into a shift, and refusing its other mistakes,
-  such as a line break that a comment would hide.
-- Which position wins a tie, including that none has a better list of cuts, and that the origin and
+**The rest is only tested:**
+- The plan is read correctly. That includes turning a fraction into a shift, and refusing its other
+  mistakes, such as a line break that a comment would hide.
+- A tie goes by the rules above, so no position that ties has a better list of cuts. The origin and
   the order of the corners and obstacles have no part in it. The compiler does check that no clock or
   random number is used.
-- The order of the pieces, their row and column numbers, and that the first whole tile is the
+- The pieces are in order, and have the right row and column numbers. The first whole tile is the
   leftmost in the lowest row that has one.
-- The row starts.
-- Which pieces `--short` folds: that runs go as far as they can, that rows come before columns, and
-  that a tile's several pieces stay apart. Also the order of the lines, and that nothing above the
-  list changes.
-- All that's printed, including each piece's place, size and outline.
-- That reading, folding and printing don't crash.
+- The row starts are right.
+- `--short` folds the right pieces: runs go as far as they can, rows come before columns, and a
+  tile's several pieces stay apart. Its lines are in order, and nothing above the list changes.
+- All that's printed is right, including each piece's place, size and outline.
+- Reading, folding and printing don't crash.
 
 Random small rooms are compared with a separate model, which cuts the tiles one cell at a time at
 every position. They have alcoves in any wall, negative corners, diagonal necks, pipes and staggered
 rows. Some are written to a file and run through the command, and every word that it prints is
 checked, with and without `--short`. In larger rooms, crowded so that many positions tie, the choice
-is compared with a ranking of every position. test/slanted.sh times rooms with stepped walls.
+is compared with a ranking of every position.
+
+## Working on it
+
+`stet test --scripts` runs the tests, and `stet prove` proves the claims. [NOTES.md](NOTES.md) has the
+rules that must always hold, and the finer ones that this page leaves out.
+
+A plan goes through these modules of src, in order:
+1. plan_file.stet reads it.
+2. floor.stet takes out the gaps and obstacles, which leaves the region that's *tileable*.
+3. search.stet finds the best position. It measures the floor by its *spans*, which are the ways
+   through it from edge to edge (width.stet), and rules out *traps*, which are blocks of positions
+   that leave too narrow a piece (traps.stet). ties.stet has the rules for ties.
+4. layout.stet lays the tiles there, and cuts the pieces.
+5. report.stet prints the layout, with runs.stet folding the short list.
+
+The scripts in test run the built program. In test's folders, each NAME.txt is a plan, NAME.out is
+its layout, and NAME.short is its layout with `--short`. The rooms that test ties are in test/ties,
+and test/steps.sh and test/slanted.sh time rooms with stepped walls.

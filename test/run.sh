@@ -41,6 +41,15 @@ for expected in "$tests"/*/*.short; do
   diff "$expected" out
 done
 
+# README.md's first example shows the whole of a plan and its layout.
+readme=$(sed 's/^    //' "$tests"/../README.md)
+for shown in "$tests"/../examples/closet.*; do
+  case $readme in
+    *"$(cat "$shown")"*) ;;
+    *) echo "README.md doesn't show $shown as it is"; exit 1 ;;
+  esac
+done
+
 echo 'tile 300' > short
 expect_exit 1 "$PROGRAM" short
 expect_text err 'line 1: expected'
