@@ -1,4 +1,5 @@
 import random
+import sim
 import ./floor { Floor }
 import ./region
 import ./shapes { Hole, SmallGrid, box, plain_plan, punched }
@@ -183,4 +184,28 @@ test "columns that only equal their target win if the rows' last cut is longer" 
   ends = Ends.of(stretches([box(0, 0, 7, 10)]), grid_at(plan, 0, 0))
   expect ends.loses_for(0, [7, 9]) is none
   expect ends.loses_for(9, [7]) is not none
+}
+
+// The slanted part of a hall with 3,000 steps of 1 mm. Thousands of Xs are tried at each height.
+// This counts bytes and not seconds, so a slower machine makes no difference.
+test "in a finely stepped hall, trying every X allocates less than sorting the ends does" {
+  shifts: List<Int> = each([6015], [2005, 4010, 6015, 8020, 10025])
+  plan = Plan {
+    ..plain_plan(44000, 30000),
+    tile_width: 12000,
+    tile_height: 12000,
+    joint: 30,
+    shifts: shifts.map(shift => shift),
+  }
+
+  slant = each(10, -10)
+  strips = List.filled_by(3000, at => box(at * slant, at * 10, at * slant + 13840, at * 10 + 10))
+  across = stretches(strips)
+  tie = Tie { traps: Traps.narrower_than(0, plan, []), across, up: [], edge: Point { x: 0, y: 0 } }
+  best = best_columns(plan, tie, 0, none) else panic("every X is free")
+  best_cuts = staggered_cuts(best, across)
+
+  for_ends = sim.bytes_allocated(() => { _ = Ends.of(across, grid_at(plan, 0, 0)) })
+  in_all = sim.bytes_allocated(() => { expect best_columns(plan, tie, 0, best_cuts) is none })
+  expect in_all - for_ends < for_ends
 }
