@@ -86,6 +86,11 @@ fn Ends.loses_for(self, x: Coordinate, to_beat: Cuts) -> Jump? {
   claim never panics
   claim terminates
 
+  // It's asked for millions of Xs, and most lose at once. So getting ready to walk may take two
+  // binary searches, but no work for each stretch.
+  claim never allocates
+  claim if to_beat.is_empty() { cost.steps() <= 200 }
+
   var walk = Walk {
     x,
     next_left: @left_ends.partition_point(end => end.x >= x),
