@@ -1,0 +1,48 @@
+// A set of indexes that's quick to clear, however many it has room for.
+
+const last_round = 65_535
+
+// Each index is marked with the round in which it was last added, and only this round's marks
+// count. So clearing the set just starts the next round.
+pub type IndexSet { round: u16, added_in: List<u16> }
+  claim every round in @added_in { round <= @round }
+
+// An empty set, with room for the indexes below `limit`.
+pub fn IndexSet.below(limit: Size) -> IndexSet {
+  claim result.limit() == limit and result.is_empty()
+
+  IndexSet { round: 1, added_in: List.filled(limit, 0) }
+}
+
+pub spec fn IndexSet.limit(self) -> Int { @added_in.size }
+
+pub spec fn IndexSet.has(self, index: Int) -> Bool {
+  0 <= index < @limit() and @added_in[index] == @round
+}
+
+pub spec fn IndexSet.is_empty(self) -> Bool {
+  every index in 0..@limit() { not @has(index) }
+}
+
+// The rounds have run out, so the next `clear` has to wipe the marks and start over.
+pub fn IndexSet.needs_wiping(self) -> Bool { @round == last_round }
+
+pub fn IndexSet.clear(edit self) {
+  claim @limit() == old @limit() and @is_empty()
+
+  if @needs_wiping() {
+    @added_in.fill(0)
+    @round = 0
+  }
+
+  @round += 1
+}
+
+// Returns true if the index is new.
+pub fn IndexSet.add(edit self, index: Size) -> Bool {
+  proved require index < @limit()
+  claim @limit() == old @limit() and result == not (old self).has(index)
+  claim every other: Int { @has(other) == (other == index or (old self).has(other)) }
+
+  replace(edit @added_in[index], @round) != @round
+}
