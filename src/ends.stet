@@ -82,14 +82,18 @@ fn Ends.of(stretches: [Stretch], origin: Grid) -> Ends {
 //
 // That's safe to skip: all the way there, the pieces that were compared still exist, and none has
 // grown enough to change the answer. Any other piece could only make the list worse.
-fn Ends.loses_for(self, x: Coordinate, to_beat: Cuts) -> Jump? {
+//
+// `counted` is scratch space. It's cleared first, so what it held makes no difference.
+fn Ends.loses_for(self, x: Coordinate, to_beat: Cuts, edit counted: IndexSet) -> Jump? {
+  proved require counted.limit() == @stretch_count
   claim never panics
   claim terminates
+  claim counted.limit() == @stretch_count
 
   // It's asked for millions of Xs, and most lose at once. So getting ready to walk may take two
   // binary searches, but no work for each stretch.
   claim never allocates
-  claim if to_beat.is_empty() { cost.steps() <= 200 }
+  claim if to_beat.is_empty() and not (old counted).needs_wiping() { cost.steps() <= 200 }
 
   var walk = Walk {
     x,
@@ -97,12 +101,12 @@ fn Ends.loses_for(self, x: Coordinate, to_beat: Cuts) -> Jump? {
     next_right: @right_ends.partition_point(end => end.x <= x),
   }
 
-  var is_counted = List.filled(@stretch_count, false)
+  counted.clear()
   var distance: Jump = @columns.pitch()
   for at, wanted in to_beat {
     if at == @stretch_count { return none }
 
-    cut = @next_cut(edit walk, edit is_counted)
+    cut = @next_cut(edit walk, edit counted)
     if cut.length > wanted { return none }
 
     distance = min(distance, match cut.trend {
@@ -117,15 +121,15 @@ fn Ends.loses_for(self, x: Coordinate, to_beat: Cuts) -> Jump? {
 }
 
 // The shortest cut in any stretch that isn't counted yet, which it then counts.
-fn Ends.next_cut(self, edit walk: Walk, edit is_counted: [Bool]) -> EndCut {
-  proved require @are_ahead_of(walk) and is_counted.size == @stretch_count
+fn Ends.next_cut(self, edit walk: Walk, edit counted: IndexSet) -> EndCut {
+  proved require @are_ahead_of(walk) and counted.limit() == @stretch_count
   claim never panics
-  claim @are_ahead_of(walk)
+  claim @are_ahead_of(walk) and counted.limit() == @stretch_count
 
   while @next_piece(edit walk) is some((stretch, cut)) {
     decreases @remaining_in(walk)
 
-    if not replace(edit is_counted[stretch], true) { return cut }
+    if counted.add(stretch) { return cut }
   }
 
   EndCut { length: @columns.tile, trend: :lasts(@columns.pitch()) }

@@ -4,6 +4,7 @@
 // position. That's 36 million positions for a tile of 600 mm, so they're ruled out in blocks.
 import cost
 import ./grid { Axis, Grid, Offset, grid_at }
+import ./index_set { IndexSet }
 import ./plan { Length, Plan }
 import ./range { Range }
 import ./rect { Coordinate, Point, Rect }

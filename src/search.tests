@@ -170,8 +170,10 @@ test "the ends tell just when columns win, and skip none that do" (seed: u64) {
   to_beat = lists[rng.below(pitch)].first_items(rng.between(0, across.size + 5))
   wins = lists.map(list => list.first_items(to_beat.size) > to_beat)
   ends = Ends.of(across, grid_at(plan, 0, y))
+  var counted = IndexSet.below(across.size)
   for x in 0..pitch {
-    distance = ends.loses_for(x, to_beat)
+    distance = ends.loses_for(x, to_beat, edit counted)
+    expect ends.loses_for(x, to_beat, edit counted) == distance
     expect (distance is none) == wins[x]
     expect not wins[x..min(x + (distance else 0), pitch)].has(true)
   }
@@ -182,8 +184,9 @@ test "columns that only equal their target win if the rows' last cut is longer" 
   expect target_for_columns([5, 7, 9], [5, 10]) == [7, 9]
   plan = Plan { ..plain_plan(7, 10), shifts: [0] }
   ends = Ends.of(stretches([box(0, 0, 7, 10)]), grid_at(plan, 0, 0))
-  expect ends.loses_for(0, [7, 9]) is none
-  expect ends.loses_for(9, [7]) is not none
+  var counted = IndexSet.below(1)
+  expect ends.loses_for(0, [7, 9], edit counted) is none
+  expect ends.loses_for(9, [7], edit counted) is not none
 }
 
 // The slanted part of a hall with 3,000 steps of 1 mm. Thousands of Xs are tried at each height.

@@ -55,11 +55,11 @@ fn best_columns(plan: Plan, tie: Tie, y: Offset, take to_beat: Cuts?) -> Grid? {
 
   origin = grid_at(plan, 0, y)
   ends = Ends.of(tie.across, origin)
-  var best: Grid? = none
+  var best: Grid? = none, counted = IndexSet.below(ends.stretch_count)
   for xs in tie.xs_by_row_1_start(origin, free) {
     var x: Int = xs.from
     while x < xs.to {
-      if to_beat is some(target) and ends.loses_for(x, target) is some(distance) {
+      if to_beat is some(target) and ends.loses_for(x, target, edit counted) is some(distance) {
         x += distance
       } else {
         // The rows stay the same, so a later X only has to beat this one's cuts across.
