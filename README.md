@@ -249,3 +249,8 @@ A plan goes through these modules of src, in order:
 The scripts in test run the built program. In test's folders, each NAME.txt is a plan, NAME.out is
 its layout, and NAME.short is its layout with `--short`. The rooms that test ties are in test/ties,
 and test/steps.sh and test/slanted.sh time rooms with stepped walls.
+
+Those scripts' limits are loose, so as to pass on a slow machine. The staggered search's innermost
+step, `Ends.loses_for`, is also held to counts of bytes and steps, by its claims and by a test in
+src/search.tests. To see a small change in speed, compare two builds with
+`stet profile OLD NEW -- PLAN`.
