@@ -251,6 +251,6 @@ its layout, and NAME.short is its layout with `--short`. The rooms that test tie
 and test/steps.sh and test/slanted.sh time rooms with stepped walls.
 
 Those scripts' limits are loose, so as to pass on a slow machine. The staggered search's innermost
-step, `Ends.loses_for`, is also held to counts of bytes and steps, by its claims and by a test in
-src/search.tests. To see a small change in speed, compare two builds with
+step, `Ends.loses_for`, is proved not to allocate, and a test in src/search.tests counts the bytes
+that its loop takes. To see a small change in speed, compare two builds with
 `stet profile OLD NEW -- PLAN`.

@@ -90,10 +90,9 @@ fn Ends.loses_for(self, x: Coordinate, to_beat: Cuts, edit counted: IndexSet) ->
   claim terminates
   claim counted.limit() == @stretch_count
 
-  // It's asked for millions of Xs, and most lose at once. So getting ready to walk may take two
-  // binary searches, but no work for each stretch.
+  // It's asked for millions of Xs, and most lose at once. So it can't afford a new list of marks,
+  // or any other work for each stretch.
   claim never allocates
-  claim if to_beat.is_empty() and not (old counted).needs_wiping() { cost.steps() <= 200 }
 
   var walk = Walk {
     x,

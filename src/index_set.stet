@@ -24,13 +24,12 @@ pub spec fn IndexSet.is_empty(self) -> Bool {
   every index in 0..@limit() { not @has(index) }
 }
 
-// The rounds have run out, so the next `clear` has to wipe the marks and start over.
-pub fn IndexSet.needs_wiping(self) -> Bool { @round == last_round }
-
+// It only wipes the marks when the rounds have run out.
 pub fn IndexSet.clear(edit self) {
   claim @limit() == old @limit() and @is_empty()
+  claim if old @round < last_round { @added_in == old @added_in }
 
-  if @needs_wiping() {
+  if @round == last_round {
     @added_in.fill(0)
     @round = 0
   }

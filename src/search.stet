@@ -2,7 +2,6 @@
 //
 // The grid repeats, so sliding it by one repeat of its pattern in each direction covers every
 // position. That's 36 million positions for a tile of 600 mm, so they're ruled out in blocks.
-import cost
 import ./grid { Axis, Grid, Offset, grid_at }
 import ./index_set { IndexSet }
 import ./plan { Length, Plan }
